@@ -1,0 +1,26 @@
+# Notes
+
+## Open questions
+
+SPEC.md is a brief, so these were decided here. The owner may want them otherwise.
+
+- **What does running out score?** The total width of the ribbons left in the other hands. Points
+  add up over a room's rounds, and there's no target that ends a match.
+- **What if nobody can run out?** Once the pile is empty and every player has passed in a row, the
+  round ends and nobody scores, since the spec scores only a player who runs out.
+- **Must a turn add a ribbon?** Yes. The spec has players rearrange "while adding ribbons", so a
+  player who adds none draws instead, and the table stays as it was.
+- **Has a costume a least size?** No. Every requested color is a mix, so it takes two ribbons.
+- **Can a player come back after a lost connection?** No. There are no accounts, and nothing is
+  saved, so a lost connection gives up the seat and its points.
+
+## Rules that must always hold
+
+1. My costume counts as a color only if its widths are in exactly that color's proportions. Close
+   is never enough, and exact is always enough.
+2. A turn is accepted only if every costume is a requested color and every ribbon that was on the
+   table is still there. A turn that does that, and adds a ribbon from my hand, is never refused.
+3. If I abandon a rearrangement, the table and my hand are exactly as they were.
+4. No ribbon ever appears from nowhere or vanishes, so nobody plays one that they don't hold.
+5. Nobody else can move on my turn, or see my hand.
+6. Only the player who runs out first scores, and only once for the round.
