@@ -1,0 +1,14 @@
+// Reads ribbons such as "r1 y2".
+pub fn ribbons(text: Str) -> List<Ribbon> {
+  text.words().map(word => parse(word) else panic("not a ribbon"))
+}
+
+test "a ribbon's code reads back" (ribbon: Ribbon) { expect parse(ribbon.code()) == ribbon }
+
+test "other words aren't ribbons" {
+  word =
+    each("", "r", "3", "r0", "r5", "g1", "r-1", "r+1", "rr1", "r1x", "é1", "r99999999999999999999")
+  expect parse(word) is none
+}
+
+expect codes(ribbons("b1 r4 y2 r1")) == "r1 r4 y2 b1"
