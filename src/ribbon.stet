@@ -7,6 +7,7 @@ pub table Color | letter: Str {
 }
 
 pub const max_width = 4
+const copies_in_deck = 8
 
 pub type Width = Int where 1 <= it <= max_width
 pub data Ribbon { color: Color, width: Width }
@@ -23,4 +24,41 @@ pub fn Ribbon.code(self) -> Text { "{@color.letter}{@width}" }
 // Lists ribbons by color and then by width, which is how a player would sort them.
 pub fn codes(ribbons: [Ribbon]) -> Text {
   ribbons.sorted_by(each => (Int(each.color), Int(each.width))).map(each => each.code()).join(" ")
+}
+
+pub fn deck() -> List<Ribbon> {
+  var ribbons = List<Ribbon>()
+  for color in Color.all {
+    for width in 1..=max_width { ribbons.grow_by(copies_in_deck, Ribbon { color, width }) }
+  }
+
+  ribbons
+}
+
+// Returns what's left of `ribbons` once one copy is removed for each item of `taken`.
+pub fn except(ribbons: [Ribbon], taken: [Ribbon]) -> List<Ribbon> {
+  claim every kind: Ribbon {
+    result.count_of(kind) == max(ribbons.count_of(kind) - taken.count_of(kind), 0)
+  }
+
+  claim if taken.is_empty() { result == ribbons }
+
+  var left = copy ribbons
+  for done, each in taken {
+    invariant every kind: Ribbon {
+      left.count_of(kind) == max(ribbons.count_of(kind) - taken[..done].count_of(kind), 0)
+    }
+
+    if left.find(each) is some(at) { _ = left.remove(at) }
+  }
+
+  left
+}
+
+// Returns a ribbon that `wanted` has more copies of than `supply` does.
+pub fn first_lacking(supply: [Ribbon], wanted: [Ribbon]) -> Ribbon? {
+  claim (result is none) == every kind: Ribbon { wanted.count_of(kind) <= supply.count_of(kind) }
+  claim if result is some(kind) { wanted.count_of(kind) > supply.count_of(kind) }
+
+  except(wanted, supply).first()
 }

@@ -12,3 +12,10 @@ test "other words aren't ribbons" {
 }
 
 expect codes(ribbons("b1 r4 y2 r1")) == "r1 r4 y2 b1"
+expect except(ribbons("r1 y2 r1"), ribbons("r1 b3")) == ribbons("y2 r1")
+expect first_lacking(ribbons("r1 y2"), ribbons("y2 r1")) is none
+expect first_lacking(ribbons("r1 y2"), ribbons("r1 r1")) == parse("r1")
+
+test "the deck has eight of each ribbon" (kind: Ribbon) {
+  expect deck().count(each => each == kind) == 8
+}

@@ -1,0 +1,113 @@
+// One round, from the deal until someone runs out.
+import ./festival { Festival }
+import ./ribbon { Ribbon }
+
+pub const min_players = 2
+pub const max_players = 5
+const hand_size = 12
+
+pub type Costume = List<Ribbon>
+pub data Player { name: Text, hand: List<Ribbon> }
+
+pub type Round {
+  pub readonly festival: Festival,
+  pub readonly players: List<Player>,
+  pub readonly pile: List<Ribbon>,            // The last one is drawn first.
+  pub readonly costumes: List<Costume> = [],  // the table, as the last accepted turn left it
+  pub readonly turn: Size = 0,                // an index into `players`
+}
+  claim @turn < @players.size
+  claim every costume in @costumes { @festival.is_valid(costume) }
+  // No ribbon appears or vanishes.
+  claim every method {
+    every kind: Ribbon { @copies(kind) == (old self).copies(kind) }
+  }
+
+pub type Refusal =
+  | not_your_turn
+  | not_held(Ribbon)
+  | left_off_table(Ribbon)
+  | not_requested(index: Int)
+  | nothing_added
+
+// Deals from the end of `deck`. The first name has the first turn.
+pub fn deal(festival: Festival, names: [Text], deck: [Ribbon]) -> Round {
+  require min_players <= names.size <= max_players, deck.size >= names.size * hand_size
+  claim every kind: Ribbon { result.copies(kind) == deck.count_of(kind) }
+
+  var pile = copy deck, players = List<Player>()
+  for name in names {
+    invariant every kind: Ribbon {
+      held(players, kind) + pile.count_of(kind) == deck.count_of(kind)
+    }
+
+    players.push(Player { name, hand: pile.split_off(pile.size - hand_size) })
+  }
+
+  Round { festival, players, pile }
+}
+
+pub fn Round.current(self) -> read Player { @players[@turn] }
+
+// Replaces the table with `arrangement`, and takes the ribbons that it adds from the player's hand.
+fn Round.play(edit self, name: Str, arrangement: [Costume]) fails Refusal {
+  claim succeeds == (old self).is_fair_turn(name, arrangement)
+  claim if succeeds { @costumes == arrangement } else { identical(self, old self) }
+
+  @check_turn(name)
+  before = ribbons_in(@costumes)
+  after = ribbons_in(arrangement)
+  if ribbon.first_lacking(after, before) is some(lost) { fail Refusal.left_off_table(lost) }
+
+  added = ribbon.except(after, before)
+  if ribbon.first_lacking(@current().hand, added) is some(extra) { fail Refusal.not_held(extra) }
+  if arrangement.find_where(costume => not @festival.accepts(costume)) is some(index) {
+    fail Refusal.not_requested(index)
+  }
+
+  if added.is_empty() { fail Refusal.nothing_added }
+
+  @players[@turn].hand = ribbon.except(@current().hand, added)
+  @costumes = copy arrangement
+  @turn = (@turn + 1) % @players.size
+}
+
+fn Round.check_turn(self, name: Str) fails Refusal {
+  if @current().name != name { fail Refusal.not_your_turn }
+}
+
+fn ribbons_in(costumes: [Costume]) -> List<Ribbon> {
+  claim every kind: Ribbon { result.count_of(kind) == worn(costumes, kind) }
+
+  var ribbons = List<Ribbon>()
+  for done, costume in costumes {
+    invariant every kind: Ribbon { ribbons.count_of(kind) == worn(costumes[..done], kind) }
+
+    ribbons.extend(costume)
+  }
+
+  ribbons
+}
+
+// Every costume is valid, every ribbon that was on the table still is, and at least one is added,
+// all from the hand of the player whose turn it is.
+spec fn Round.is_fair_turn(self, name: Str, arrangement: [Costume]) -> Bool {
+  name == @current().name
+    and (every costume in arrangement { @festival.is_valid(costume) })
+    and (every kind: Ribbon {
+      0 <= worn(arrangement, kind) - worn(@costumes, kind) <= @current().hand.count_of(kind)
+    })
+    and any kind: Ribbon { worn(arrangement, kind) > worn(@costumes, kind) }
+}
+
+spec fn Round.copies(self, kind: Ribbon) -> Int {
+  worn(@costumes, kind) + held(@players, kind) + @pile.count_of(kind)
+}
+
+spec fn worn(costumes: [Costume], kind: Ribbon) -> Int {
+  costumes.sum(costume => costume.count_of(kind))
+}
+
+spec fn held(players: [Player], kind: Ribbon) -> Int {
+  players.sum(player => player.hand.count_of(kind))
+}
