@@ -1,4 +1,6 @@
 // One round, from the deal until someone runs out.
+part rearranging
+
 import ./festival { Festival }
 import ./ribbon { Ribbon }
 
@@ -15,9 +17,16 @@ pub type Round {
   pub readonly pile: List<Ribbon>,            // The last one is drawn first.
   pub readonly costumes: List<Costume> = [],  // the table, as the last accepted turn left it
   pub readonly turn: Size = 0,                // an index into `players`
+
+  // The table as the current player is rearranging it. Until the turn is accepted, nothing else
+  // changes. A costume that's pulled apart stays as an empty one, so the others keep their numbers.
+  pub readonly draft: List<Costume> = [],
 }
   claim @turn < @players.size
   claim every costume in @costumes { @festival.is_valid(costume) }
+  claim every kind: Ribbon {
+    worn(@draft, kind) <= worn(@costumes, kind) + @players[@turn].hand.count_of(kind)
+  }
   // No ribbon appears or vanishes.
   claim every method {
     every kind: Ribbon { @copies(kind) == (old self).copies(kind) }
@@ -27,8 +36,10 @@ pub type Refusal =
   | not_your_turn
   | not_held(Ribbon)
   | left_off_table(Ribbon)
-  | not_requested(index: Int)
+  | not_requested(Costume)
   | nothing_added
+  | no_such_costume
+  | not_in_costume(Ribbon)
 
 // Deals from the end of `deck`. The first name has the first turn.
 pub fn deal(festival: Festival, names: [Text], deck: [Ribbon]) -> Round {
@@ -52,7 +63,8 @@ pub fn Round.current(self) -> read Player { @players[@turn] }
 // Replaces the table with `arrangement`, and takes the ribbons that it adds from the player's hand.
 fn Round.play(edit self, name: Str, arrangement: [Costume]) fails Refusal {
   claim succeeds == (old self).is_fair_turn(name, arrangement)
-  claim if succeeds { @costumes == arrangement } else { identical(self, old self) }
+  claim if fails { identical(self, old self) }
+  claim if succeeds { @costumes == arrangement and @draft == arrangement }
 
   @check_turn(name)
   before = ribbons_in(@costumes)
@@ -61,14 +73,15 @@ fn Round.play(edit self, name: Str, arrangement: [Costume]) fails Refusal {
 
   added = ribbon.except(after, before)
   if ribbon.first_lacking(@current().hand, added) is some(extra) { fail Refusal.not_held(extra) }
-  if arrangement.find_where(costume => not @festival.accepts(costume)) is some(index) {
-    fail Refusal.not_requested(index)
+  if arrangement.first_where(costume => not @festival.accepts(costume)) is some(invalid) {
+    fail Refusal.not_requested(invalid)
   }
 
   if added.is_empty() { fail Refusal.nothing_added }
 
   @players[@turn].hand = ribbon.except(@current().hand, added)
   @costumes = copy arrangement
+  @draft = @costumes
   @turn = (@turn + 1) % @players.size
 }
 

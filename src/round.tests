@@ -14,6 +14,7 @@ fn sample(hand: Str, pile: Str = "b4 r4") -> Round {
     ],
     pile: ribbons(pile),
     costumes: costumes("r2 y2, y1 b2"),
+    draft: costumes("r2 y2, y1 b2"),
   }
 }
 
@@ -39,8 +40,8 @@ test "an unfair turn is refused, and changes nothing" {
   expect round.play("ann", costumes("r2 b1, y1 b2")) fails :left_off_table(_)
   expect round.play("ann", costumes("r2 y2, y1 b2, r3 y3")) fails :not_held(_)
   expect round.play("ann", costumes("r2 y2, y1 b2, r1 y1, r1 y1")) fails :not_held(_)
-  expect round.play("ann", costumes("r2 y2, y1 b2 b1")) fails :not_requested(1)
-  expect round.play("ann", costumes("r2 y2, y1 b2, y1 b1")) fails :not_requested(2)
+  expect round.play("ann", costumes("r2 y2, y1 b2 b1")) fails :not_requested([_, _, _])
+  expect round.play("ann", costumes("r2 y2, y1 b2, y1 b1")) fails :not_requested([_, _])
   expect round.play("ann", costumes("y1 b2, r2 y2")) fails :nothing_added
   expect round == sample("r1 y1 b1")
 }
@@ -48,4 +49,76 @@ test "an unfair turn is refused, and changes nothing" {
 test "two narrow ribbons can't stand in for a wide one that was on the table" {
   var round = sample("r1 r1")
   expect round.play("ann", costumes("r1 r1 y2, y1 b2")) fails :left_off_table(_)
+}
+
+test "ribbons that are pulled off stay loose until they're used again" {
+  var round = sample("b1 b4 r1")
+  round.pull_apart("ann", 0)
+  expect round.loose() == ribbons("r2 y2")
+  expect round.finish("ann") fails :left_off_table(_)
+
+  round.add("ann", 1, ribbons("y2 b4"))
+  round.dress("ann", ribbons("r2 b1"))
+  expect round.loose().is_empty()
+  expect round.hand_left() == ribbons("r1")
+
+  round.finish("ann")
+  expect round.costumes == costumes("r2 b1, y1 b2 y2 b4")
+  expect round.players[0].hand == ribbons("r1")
+}
+
+test "a costume that was pulled apart is gone once the turn is accepted" {
+  var round = sample("b1 r4 r2 y3 y1")
+  round.dress("ann", ribbons("r4 y3 y1"))
+  round.pull_apart("ann", 0)
+  round.add("ann", 2, ribbons("r2 y2"))
+  round.finish("ann")
+  expect round.costumes == costumes("y1 b2, r4 y3 y1 r2 y2")
+}
+
+test "a player's own ribbon goes back to their hand, but one from the table doesn't" {
+  var round = sample("b1 r2")
+  round.add("ann", 0, ribbons("b1 r2"))
+  round.pull("ann", 0, ribbons("b1 r2 r2"))
+  expect round.hand_left() == ribbons("b1 r2")
+  expect round.loose() == ribbons("r2")
+}
+
+test "a step that can't be taken in full isn't taken at all" {
+  var round = sample("b1 r1")
+  expect round.dress("ann", ribbons("r1 r2")) fails :not_held(_)
+  expect round.add("ann", 0, ribbons("b1 b1")) fails :not_held(_)
+  expect round.add("ann", each(-1, 2), ribbons("b1")) fails :no_such_costume
+  expect round.pull("ann", 0, ribbons("r2 b2")) fails :not_in_costume(_)
+  expect round.pull_apart("ann", 2) fails :no_such_costume
+  expect round.pull_apart("bob", 0) fails :not_your_turn
+  expect round == sample("b1 r1")
+}
+
+type Few = Int where 0 <= it <= 3
+type Step = dress(Few) | add(Few, Few) | pull(Few, Few) | pull_apart(Few)
+
+// Ribbons are chosen by position, so that most steps are allowed.
+fn Round.try_step(edit self, step: Step) {
+  free = @loose() + @hand_left()
+  match step {
+    :dress(count) => @dress("ann", free.first_items(count))
+    :add(index, count) => @add("ann", index, free.last_items(count))
+    :pull(index, count) =>
+      @pull("ann", index, copy (@draft.get(index) else return).first_items(count))
+    :pull_apart(index) => @pull_apart("ann", index)
+  }
+}
+
+test "abandoning any rearrangement restores everything" (steps: List<Step>) {
+  var round = sample("r2 b1 y2 r2 b4")
+  for step in steps {
+    round.try_step(step) catch :no_such_costume {}
+    in_sight = round.draft.flat_map(costume => costume) + round.loose() + round.hand_left()
+    expect ribbon.codes(in_sight) == "r2 r2 r2 y1 y2 y2 b1 b2 b4"
+  }
+
+  round.abandon("ann")
+  expect round == sample("r2 b1 y2 r2 b4")
+  expect round.hand_left() == ribbons("r2 b1 y2 r2 b4")
 }
