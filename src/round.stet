@@ -17,6 +17,7 @@ pub type Round {
   pub readonly pile: List<Ribbon>,            // The last one is drawn first.
   pub readonly costumes: List<Costume> = [],  // the table, as the last accepted turn left it
   pub readonly turn: Size = 0,                // an index into `players`
+  pub readonly passes: Size = 0,              // how many players in a row have had nothing to draw
 
   // The table as the current player is rearranging it. Until the turn is accepted, nothing else
   // changes. A costume that's pulled apart stays as an empty one, so the others keep their numbers.
@@ -40,6 +41,11 @@ pub type Refusal =
   | nothing_added
   | no_such_costume
   | not_in_costume(Ribbon)
+
+pub type Ending =
+  | ran_out(winner: Text, points: Int)
+  | blocked   // The pile is empty, and everyone has passed.
+  | deserted  // Too few players are left.
 
 // Deals from the end of `deck`. The first name has the first turn.
 pub fn deal(festival: Festival, names: [Text], deck: [Ribbon]) -> Round {
@@ -65,6 +71,10 @@ fn Round.play(edit self, name: Str, arrangement: [Costume]) fails Refusal {
   claim succeeds == (old self).is_fair_turn(name, arrangement)
   claim if fails { identical(self, old self) }
   claim if succeeds { @costumes == arrangement and @draft == arrangement }
+  claim @pile == old @pile and @players.size == (old @players).size
+  claim every seat in 0..@players.size {
+    seat == old @turn or @players[seat] == (old @players)[seat]
+  }
 
   @check_turn(name)
   before = ribbons_in(@costumes)
@@ -82,7 +92,58 @@ fn Round.play(edit self, name: Str, arrangement: [Costume]) fails Refusal {
   @players[@turn].hand = ribbon.except(@current().hand, added)
   @costumes = copy arrangement
   @draft = @costumes
+  @passes = 0
   @turn = (@turn + 1) % @players.size
+}
+
+// Ends the turn without playing, and abandons any rearrangement. With an empty pile, it's a pass.
+pub fn Round.draw(edit self, name: Str) -> Ribbon? fails Refusal {
+  claim succeeds == (name == (old self).current().name)
+  claim if fails { identical(self, old self) }
+  claim if succeeds { @costumes == old @costumes and @draft == @costumes }
+  claim if succeeds {
+    hand = (old self).current().hand
+    @players[old @turn].hand == if result is some(drawn) { hand + [drawn] } else { hand }
+  }
+
+  @check_turn(name)
+  @draft = @costumes
+  drawn = @pile.pop()
+  if drawn is some(card) { @players[@turn].hand.push(card) } else { @passes += 1 }
+  @turn = (@turn + 1) % @players.size
+  drawn
+}
+
+// The player's hand goes under the pile. Does nothing for someone who wasn't dealt in.
+pub fn Round.leave(edit self, name: Str) {
+  require @players.size >= min_players
+  claim @costumes == old @costumes
+  claim if name == (old self).current().name { @draft == @costumes }
+
+  seat = @players.find_where(player => player.name == name) else return
+  if name == @current().name { @draft = @costumes }
+  @pile = @players.remove(seat).hand + @pile
+  @passes = 0
+  if seat < @turn { @turn -= 1 } else if @turn == @players.size { @turn = 0 }
+}
+
+// Returns none while play goes on.
+pub fn Round.ending(self) -> Ending? {
+  claim (result is some(:ran_out(_, _))) == @players.any(player => player.hand.is_empty())
+  claim if result is some(:ran_out(winner, points)) {
+    points == @players.sum(player => player.hand.sum(card => Int(card.width)))
+      and @players.any(player => player.name == winner and player.hand.is_empty())
+  }
+
+  if @players.first_where(player => player.hand.is_empty()) is some(winner) {
+    :ran_out(winner.name, @players.sum(player => player.hand.sum(card => Int(card.width))))
+  } else if @players.size < min_players {
+    :deserted
+  } else if @passes >= @players.size {
+    :blocked
+  } else {
+    none
+  }
 }
 
 fn Round.check_turn(self, name: Str) fails Refusal {

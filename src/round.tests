@@ -122,3 +122,52 @@ test "abandoning any rearrangement restores everything" (steps: List<Step>) {
   expect round == sample("r2 b1 y2 r2 b4")
   expect round.hand_left() == ribbons("r2 b1 y2 r2 b4")
 }
+
+test "drawing abandons the rearrangement, and ends the turn" {
+  var round = sample("b1")
+  round.add("ann", 0, ribbons("b1"))
+  expect round.draw("bob") fails :not_your_turn
+  expect round.draw("ann") == ribbon.parse("r4")
+  expect round.players[0].hand == ribbons("b1 r4")
+  expect round.draft == costumes("r2 y2, y1 b2")
+  expect round.current().name == "bob"
+}
+
+test "running out scores the widths in the other hands, once the turn is accepted" {
+  var round = sample("r1 y1")
+  round.dress("ann", ribbons("r1 y1"))
+  expect round.ending() is none
+  round.finish("ann")
+  expect round.ending() == :ran_out("ann", 7)
+}
+
+test "a round is blocked only when everyone passes in a row" {
+  var round = sample("r1 y1 b1", pile: "b4")
+  expect round.draw("ann") is not none
+  expect round.draw("bob") is none
+  round.dress("ann", ribbons("r1 y1"))
+  round.finish("ann")
+  expect round.draw("bob") is none
+  expect round.ending() is none
+  expect round.draw("ann") is none
+  expect round.ending() == :blocked
+}
+
+test "when a player leaves, the turn stays where it was or goes to the next player" {
+  names: List<Text> = ["a", "b", "c"]
+  turn = each(0..3)
+  leaver = each(0..3)
+  var round = deal(:harvest, names, ribbon.deck())
+  for name in names[..turn] { _ = round.draw(name) }
+  round.dress(names[turn], copy round.current().hand[..1])
+  hand = round.players[leaver].hand
+
+  round.leave(names[leaver])
+  expect round.current().name == names[if leaver == turn { (turn + 1) % 3 } else { turn }]
+  expect round.draft.size == if leaver == turn { 0 } else { 1 }
+  expect round.pile[..hand.size] == hand
+  expect round.ending() is none
+
+  round.leave(round.players[0].name)
+  expect round.ending() == :deserted
+}
