@@ -1,5 +1,6 @@
 // These tests run the real main on a simulated network and clock.
-import server/scenarios { checkpoint, send_sigterm, wait, write_bytes }
+import tasks
+import server/scenarios { checkpoint, close, send_sigterm, wait, write_bytes }
 
 fn with_server(scenario: fn()) {
   scenarios.run(main, settings: ["--listen", "127.0.0.1:8090"], scenario)
@@ -49,5 +50,40 @@ test "a shutdown doesn't wait for an idle client" with scenarios {
     expect since.exit_codes() == [0]
     elapsed_ms = checkpoint().at - since.at
     expect elapsed_ms < 1000
+  })
+}
+
+test "people join and leave rooms, and a room goes when its last member does" with scenarios {
+  with_server(() => {
+    connect("ann")
+    connect("bob")
+    expect send("ann", "leave\n").starts_with("No: you aren't in a room")
+    expect send("ann", "join den Ann\n") == "ann joined den: ann\n"
+    expect send("ann", "join attic ann\n").starts_with("No: you're already in a room")
+    expect send("bob", "rooms\n") == "den: ann\n"
+    expect send("bob", "join den ANN\n") == "No: someone in that room has that name.\n"
+    expect send("bob", "join den b\u{1b}[2J\n").starts_with("No: a name is")
+    expect send("bob", "join den {"b".repeat(17)}\n").starts_with("No: a name is")
+    expect send("bob", "join den bob\n") == "bob joined den: ann, bob\n"
+    expect receive("ann") == "bob joined den: ann, bob\n"
+
+    close("bob")
+    expect receive("ann") == "bob left.\n"
+    expect send("ann", "leave\nrooms\n").starts_with("ann left.\nNo room is open.")
+  })
+}
+
+test "a long list of rooms is cut short" with scenarios {
+  with_server(() => {
+    for i in 10..33 { _ = send("p{i}", "join room{i} ann\n") }
+    expect send("p10", "rooms\n").ends_with("room29: ann\nand 3 more\n")
+  })
+}
+
+test "when seven people join at once, five get seats" with scenarios {
+  with_server(() => {
+    replies = simulate(only: [], () => tasks.map_index(7, i => send("p{i}", "join den p{i}\n")))
+    expect replies.count(reply => reply.contains("joined den")) == 5
+    expect replies.count(reply => reply.ends_with("No: that room is full.\n")) == 2
   })
 }

@@ -1,8 +1,13 @@
 // Handles one connection: it reads each line, parses it, and sends the reply.
 import net
+import shared_state
 import tasks
 import server/listener
-import ./command
+import ./command { Request }
+import ./hall { Shared }
+import ./outboxes
+import ./refusals
+import ./room { ClientId }
 import ./view
 
 const max_line_size = 1024  // The whole deck fits in a third of this.
@@ -11,27 +16,61 @@ pub const options: listener.Options = listener.Options {
   idle_timeout: 1h,  // A player may sit silent through four other players' turns.
   shutdown_timeout: 4s,
   files_per_connection: 0,
+  memory_per_connection: 160 << 10,  // a full outbox, and another that's being sent
   limits: tasks.Limits { cpu: :per_slice(10s), memory: 4 << 20 },
 }
 
+// However a connection ends, even in a panic, its Client is dropped, which gives up its seat.
+unique type Client { id: ClientId } cleanup disconnect(id)
+
+fn disconnect(client: ClientId) {
+  shared_state.change(Shared, (state, tx) => state.disconnect(edit tx, client))
+}
+
 pub fn handle_connection(edit connection: listener.Connection) {
+  client = Client { id: shared_state.change(Shared, (state, _) => state.outboxes.open()) }
   connection.send("Welcome to Spinning Ribbon Suits! Type help to learn how to play.\n")
   loop {
-    connection.mark_idle()
-    line = connection.read_line(max_line_size).utf8_lossy()
+    outbox = shared_state.change(Shared, (state, _) => state.outboxes.collect(client.id))
+    connection.send(outbox.text)
+    if outbox.is_last { return }
 
-    // People make typos, so a bad line doesn't cost them their connection.
-    parsed = command.parse(line) catch mistake {
-      connection.send("No: {command.explain(mistake)}\n")
+    connection.mark_idle()
+    line = connection.read_line_or(
+      max_line_size,
+      outboxes.wake_key(client.id),
+      () => shared_state.read(Shared, state => state.outboxes.has_output(client.id)),
+    ) else continue
+
+    // People make typos, so a bad line doesn't cost them their seat.
+    parsed = command.parse(line.utf8_lossy()) catch mistake {
+      refuse(client.id, refusals.of_line(mistake))
       continue
     }
 
     match (parsed else continue) {
-      :help => connection.send("{command.help}\n")
+      :help => reply(client.id, command.help)
       :quit => return connection.send("Goodbye.\n")
-      :spin(ribbons) => connection.send("{view.spun(ribbons)}\n")
+      :spin(ribbons) => reply(client.id, view.spun(ribbons))
+      :request(request) => handle_request(client.id, request)
     }
   }
+}
+
+fn handle_request(client: ClientId, request: Request) {
+  shared_state.change(Shared, (state, tx) => state.handle(edit tx, client, request)) catch e {
+    match e {
+      hall.Refusal(why) => refuse(client, refusals.of_hall(why))
+      room.Refusal(why) => refuse(client, refusals.of_room(why))
+    }
+  }
+}
+
+fn refuse(client: ClientId, why: Str) { reply(client, "No: {why}") }
+
+// A reply goes through the outbox too, so that it can't overtake news from the room.
+fn reply(client: ClientId, message: Str) {
+  shared_state.change(Shared, (state, tx) => state.outboxes.tell(edit tx, client, message))
 }
 
 // The listener calls this whenever a connection ends, unless handle_connection returned normally.
