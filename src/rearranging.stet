@@ -20,11 +20,13 @@ pub fn Round.hand_left(self) -> List<Ribbon> {
 
   claim if @draft == @costumes { result == @current().hand }
 
-  ribbon.except(@current().hand, ribbon.except(ribbons_in(@draft), ribbons_in(@costumes)))
+  ribbon.except(@current().hand, @added())
 }
 
+fn Round.added(self) -> List<Ribbon> { ribbon.except(ribbons_in(@draft), ribbons_in(@costumes)) }
+
 // Starts a new costume, in the place of an empty one if there is one.
-pub fn Round.dress(edit self, name: Str, ribbons: [Ribbon]) fails Refusal {
+fn Round.dress(edit self, name: Str, ribbons: [Ribbon]) fails Refusal {
   claim @is_only_redrafted(old self)
   claim if fails { identical(self, old self) } else { name == @current().name }
 
@@ -37,7 +39,7 @@ pub fn Round.dress(edit self, name: Str, ribbons: [Ribbon]) fails Refusal {
   }
 }
 
-pub fn Round.add(edit self, name: Str, index: Int, ribbons: [Ribbon]) fails Refusal {
+fn Round.add(edit self, name: Str, index: Int, ribbons: [Ribbon]) fails Refusal {
   claim @is_only_redrafted(old self)
   claim if fails { identical(self, old self) } else { name == @current().name }
 
@@ -47,7 +49,7 @@ pub fn Round.add(edit self, name: Str, index: Int, ribbons: [Ribbon]) fails Refu
   @draft[index] = costume + ribbons
 }
 
-pub fn Round.pull(edit self, name: Str, index: Int, ribbons: [Ribbon]) fails Refusal {
+fn Round.pull(edit self, name: Str, index: Int, ribbons: [Ribbon]) fails Refusal {
   claim @is_only_redrafted(old self)
   claim if fails { identical(self, old self) } else { name == @current().name }
 
@@ -57,7 +59,7 @@ pub fn Round.pull(edit self, name: Str, index: Int, ribbons: [Ribbon]) fails Ref
   @draft[index] = ribbon.except(costume, ribbons)
 }
 
-pub fn Round.pull_apart(edit self, name: Str, index: Int) fails Refusal {
+fn Round.pull_apart(edit self, name: Str, index: Int) fails Refusal {
   claim @is_only_redrafted(old self)
   claim if fails { identical(self, old self) } else { name == @current().name }
 
@@ -66,7 +68,7 @@ pub fn Round.pull_apart(edit self, name: Str, index: Int) fails Refusal {
   @draft[index] = []
 }
 
-pub fn Round.abandon(edit self, name: Str) fails Refusal {
+fn Round.abandon(edit self, name: Str) fails Refusal {
   claim @is_only_redrafted(old self)
   claim succeeds == (name == @current().name)
   claim if fails { identical(self, old self) } else { @draft == @costumes }
@@ -76,7 +78,7 @@ pub fn Round.abandon(edit self, name: Str) fails Refusal {
 }
 
 // Offers the draft as the player's turn. If it's refused, they can carry on from where they were.
-pub fn Round.finish(edit self, name: Str) fails Refusal {
+fn Round.finish(edit self, name: Str) fails Refusal {
   spec offered = (old @draft).filter(costume => not costume.is_empty())
   claim succeeds == (old self).is_fair_turn(name, offered)
   claim if fails { identical(self, old self) } else { @costumes == offered and @draft == offered }

@@ -15,6 +15,9 @@ pub table of_hall(refusal: hall.Refusal) -> Str {
 }
 
 pub table of_room(refusal: room.Refusal) -> Str {
-  :full       => "that room is full."
-  :name_taken => "someone in that room has that name."
+  :full            => "that room is full."
+  :name_taken      => "someone in that room has that name."
+  :too_few_players => "a round needs at least two players."
+  :already_playing => "a round is already being played."
+  :not_playing     => "no round is being played. Type start to deal one."
 }

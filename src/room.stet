@@ -1,28 +1,82 @@
-// A room: the people who play together.
-import ./round { max_players }
+// A room: the people who play together, their round and their points.
+import ./festival { Festival }
+import ./ribbon { Ribbon }
+import ./round { Move, Moved, Round, max_players, min_players }
 
 pub type ClientId = Int
-pub data Member { client: ClientId, name: Text }
+pub data Member { client: ClientId, name: Text, points: Int = 0 }
 
-pub type Room { pub readonly members: List<Member> = [] }
+pub type Room {
+  pub readonly members: List<Member> = [],
+  pub readonly round: Round? = none,  // the latest one, which stays on show after it ends
+  rounds_dealt: Size = 0,
+}
   claim @members.size <= max_players
   claim every i in 0..@members.size {
     every j in 0..i { @members[i].name != @members[j].name }
   }
 
-pub type Refusal = full | name_taken
+pub type Refusal = full | name_taken | too_few_players | already_playing | not_playing
 
 pub fn Room.new() -> Room { Room {} }
 
 pub fn Room.has_space(self) -> Bool { @members.size < max_players }
 
+pub fn Room.is_playing(self) -> Bool { @round is some(latest) and latest.ending() is none }
+
+// Someone who joins during a round watches it, and is dealt into the next.
 pub fn Room.join(edit self, client: ClientId, name: Str) fails Refusal {
+  claim if succeeds {
+    @members == old @members + [Member { client, name, points: 0 }]
+  }
+
   if not @has_space() { fail Refusal.full }
   if @members.any(member => member.name == name) { fail Refusal.name_taken }
   @members.push(Member { client, name })
 }
 
 pub fn Room.leave(edit self, name: Str) {
+  claim every member in @members { (old @members).has(member) }
+
   seat = @members.find_where(member => member.name == name) else panic("only a member leaves")
   _ = @members.remove(seat)
+  if @is_playing() and edit @round is some(latest) { latest.leave(name) }
+}
+
+// The members take turns to go first.
+pub fn Room.start(edit self, festival: Festival, deck: [Ribbon]) fails Refusal {
+  claim @members == old @members
+
+  if @is_playing() { fail Refusal.already_playing }
+  if @members.size < min_players { fail Refusal.too_few_players }
+
+  names = @members.map(member => member.name)
+  first = @rounds_dealt % names.size
+  @round = round.deal(festival, names[first..] + names[..first], deck)
+  @rounds_dealt += 1
+}
+
+pub fn Room.move(edit self, name: Str, move: Move) -> Moved {
+  // Nothing can be played once someone has run out, so nobody is second, or scores twice.
+  claim if not (old self).is_playing() { fails }
+  claim if fails { identical(self, old self) }
+  claim @members.size == (old @members).size
+  claim if succeeds {
+    every seat, was in old @members { @members[seat].points == was.points + @winnings(was.name) }
+  }
+
+  if not @is_playing() { fail Refusal.not_playing }
+  edit latest = @round else panic("a room that's playing has a round")
+  moved = latest.move(name, move)
+  if latest.ending() is some(:ran_out(winner, points)) {
+    seat = @members.find_where(member => member.name == winner)
+      else panic("a player who leaves the room leaves the round")
+    @members[seat].points += points
+  }
+
+  moved
+}
+
+spec fn Room.winnings(self, name: Str) -> Int {
+  if @round?.ending() is some(:ran_out(winner, points)) and winner == name { points } else { 0 }
 }

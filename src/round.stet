@@ -33,6 +33,18 @@ pub type Round {
     every kind: Ribbon { @copies(kind) == (old self).copies(kind) }
   }
 
+pub type Move =
+  | dress(List<Ribbon>)
+  | add(index: Int, ribbons: List<Ribbon>)
+  | pull(index: Int, ribbons: List<Ribbon>)
+  | pull_apart(index: Int)
+  | abandon
+  | finish
+  | draw
+
+// What came of a move. The last three end the turn.
+pub type Moved = redrafted | abandoned | played(List<Ribbon>) | drew(Ribbon) | passed
+
 pub type Refusal =
   | not_your_turn
   | not_held(Ribbon)
@@ -66,6 +78,31 @@ pub fn deal(festival: Festival, names: [Text], deck: [Ribbon]) -> Round {
 
 pub fn Round.current(self) -> read Player { @players[@turn] }
 
+pub fn Round.move(edit self, name: Str, move: Move) -> Moved fails Refusal {
+  claim if name != (old self).current().name { fails }
+  claim if fails { identical(self, old self) }
+  claim if move is not :finish { @costumes == old @costumes }
+
+  match move {
+    :dress(ribbons) => @dress(name, ribbons)
+    :add(index, ribbons) => @add(name, index, ribbons)
+    :pull(index, ribbons) => @pull(name, index, ribbons)
+    :pull_apart(index) => @pull_apart(name, index)
+    :abandon => {
+      @abandon(name)
+      return :abandoned
+    }
+    :finish => {
+      added = @added()
+      @finish(name)
+      return :played(added)
+    }
+    :draw => return :drew(@draw(name) else return :passed)
+  }
+
+  :redrafted
+}
+
 // Replaces the table with `arrangement`, and takes the ribbons that it adds from the player's hand.
 fn Round.play(edit self, name: Str, arrangement: [Costume]) fails Refusal {
   claim succeeds == (old self).is_fair_turn(name, arrangement)
@@ -97,7 +134,7 @@ fn Round.play(edit self, name: Str, arrangement: [Costume]) fails Refusal {
 }
 
 // Ends the turn without playing, and abandons any rearrangement. With an empty pile, it's a pass.
-pub fn Round.draw(edit self, name: Str) -> Ribbon? fails Refusal {
+fn Round.draw(edit self, name: Str) -> Ribbon? fails Refusal {
   claim succeeds == (name == (old self).current().name)
   claim if fails { identical(self, old self) }
   claim if succeeds { @costumes == old @costumes and @draft == @costumes }

@@ -1,0 +1,65 @@
+import ./ribbon { ribbons }
+
+fn room_of(names: [Str]) -> Room {
+  var room = Room()
+  for client, name in names { room.join(client, name) }
+  room
+}
+
+// The first player's hand is one orange costume, and every other ribbon is 2 wide.
+fn stacked_deck() -> List<Ribbon> { ribbons("b2 ".repeat(60) + "r1 y1 ".repeat(6)) }
+
+fn Room.run_out(edit self, name: Str) {
+  _ = @move(name, :dress(ribbons("r1 y1 ".repeat(6))))
+  _ = @move(name, :finish)
+}
+
+fn Room.points(self) -> List<Int> { @members.map(member => member.points) }
+
+test "a round needs two players, and can't be dealt over another" {
+  var room = room_of(["ann"])
+  expect room.start(:lantern, stacked_deck()) fails :too_few_players
+  room.join(1, "bob")
+  expect room.move("ann", :draw) fails Refusal.not_playing
+  room.start(:lantern, stacked_deck())
+  expect room.start(:lantern, stacked_deck()) fails :already_playing
+}
+
+test "whoever runs out scores once, and points add up as the first turn goes round" {
+  var room = room_of(["ann", "bob", "cy"])
+  room.start(:lantern, stacked_deck())
+  room.run_out("ann")
+  expect room.points() == [48, 0, 0]
+  expect room.move(each("ann", "bob"), :draw) fails Refusal.not_playing
+
+  for name in ["bob", "cy", "ann"] {
+    room.start(:lantern, stacked_deck())
+    room.run_out(name)
+  }
+
+  expect room.points() == [96, 48, 48]
+}
+
+test "a latecomer only watches, even under the name of a player who left" {
+  var room = room_of(["ann", "bob", "cy"])
+  room.start(:lantern, stacked_deck())
+  room.leave("bob")
+  room.join(3, "bob")
+  _ = room.move("ann", :draw)
+  expect room.move("bob", :draw) fails round.Refusal.not_your_turn
+  room.leave("bob")
+  expect room.is_playing()
+}
+
+test "nobody scores in a round that's deserted or blocked" {
+  var room = room_of(["ann", "bob"])
+  room.start(:lantern, stacked_deck()[..24])
+  expect room.move("ann", :draw) == :passed
+  expect room.move("bob", :draw) == :passed
+  expect not room.is_playing()
+
+  room.start(:lantern, stacked_deck())
+  room.leave("ann")
+  expect not room.is_playing()
+  expect room.points() == [0]
+}
