@@ -6,7 +6,7 @@ const max_name_size = 16
 pub type Command = help | quit | spin(List<Ribbon>) | request(Request)
 
 // A command that needs the shared state.
-pub type Request = rooms | join(room: Text, name: Text) | leave
+pub type Request = rooms | join(room: Text, name: Text) | leave | start | look
 
 pub type Mistake = unknown_command | not_a_ribbon | not_a_name
 
@@ -15,6 +15,8 @@ pub const help = """
   They blend by width, so r4 y1 y1 is 2 parts red to 1 part yellow.
     rooms              list the rooms that have space
     join ROOM NAME     sit down in a room, which is made if it's new
+    start              deal a round to the 2 to 5 people in your room
+    look               show the festival, the table and your hand
     leave              give up your seat
     spin RIBBONS       see what any ribbons would blend into
     help, quit
@@ -38,6 +40,8 @@ fn parse_request(words: [Str]) -> Request {
     ["rooms"] => :rooms
     ["join", room, name] => :join(parse_name(room), parse_name(name))
     ["leave"] => :leave
+    ["start"] => :start
+    ["look"] => :look
     else => fail Mistake.unknown_command
   }
 }

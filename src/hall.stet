@@ -2,7 +2,9 @@
 // A change runs on a copy, so if it fails or panics, the state stays as it was.
 import shared_state { SharedState, Table, Tx, Visitor }
 import ./command { Request }
+import ./festival { Festival }
 import ./outboxes { Outboxes }
+import ./ribbon
 import ./room { ClientId, Room }
 import ./view
 
@@ -34,6 +36,8 @@ pub fn Hall.handle(edit self, edit tx: Tx, client: ClientId, request: Request) {
     :rooms => @outboxes.tell(edit tx, client, @list_rooms())
     :join(room_name, name) => @join(edit tx, client, Seat { room: room_name, name })
     :leave => @leave(edit tx, client, @seat_of(client))
+    :start => @start(edit tx, @seat_of(client))
+    :look => @look(edit tx, client, @seat_of(client))
   }
 }
 
@@ -64,13 +68,46 @@ fn Hall.join(edit self, edit tx: Tx, client: ClientId, seat: Seat) {
     seat.room,
     "{seat.name} joined {view.listing(seat.room, @rooms.at(seat.room))}",
   )
+
+  if @rooms.at(seat.room).is_playing() { @look(edit tx, client, seat) }
 }
 
 fn Hall.leave(edit self, edit tx: Tx, client: ClientId, seat: Seat) {
   @announce(edit tx, seat.room, "{seat.name} left.")
   @seats.remove(client)
+  was_playing = @rooms.at(seat.room).is_playing()
   @rooms.at_to_edit(seat.room).leave(seat.name)
+  if was_playing { @show_status(edit tx, seat.room) }
   if @rooms.at(seat.room).members.is_empty() { @rooms.remove(seat.room) }
+}
+
+fn Hall.start(edit self, edit tx: Tx, seat: Seat) {
+  festival = Festival.all[Random.below(Festival.all.size)]
+  @rooms.at_to_edit(seat.room).start(festival, ribbon.shuffled_deck())
+  @announce(edit tx, seat.room, "{seat.name} dealt a round.")
+  @show_board(edit tx, seat.room)
+}
+
+fn Hall.look(edit self, edit tx: Tx, client: ClientId, seat: Seat) {
+  @outboxes.tell(edit tx, client, view.board(@rooms.at(seat.room), seat.name))
+}
+
+fn Hall.show_board(edit self, edit tx: Tx, room_name: Str) {
+  here = @rooms.at(room_name)
+  for member in here.members {
+    @outboxes.tell(edit tx, member.client, view.board(here, member.name))
+  }
+}
+
+// The current player gets the whole board, and the others get just one line.
+fn Hall.show_status(edit self, edit tx: Tx, room_name: Str) {
+  here = @rooms.at(room_name)
+  latest = here.round else panic("only a room with a round has a status")
+  for member in here.members {
+    is_up = here.is_playing() and member.name == latest.current().name
+    message = if is_up { view.board(here, member.name) } else { view.status(latest, member.name) }
+    @outboxes.tell(edit tx, member.client, message)
+  }
 }
 
 fn Hall.announce(edit self, edit tx: Tx, room_name: Str, message: Str) {

@@ -87,3 +87,52 @@ test "when seven people join at once, five get seats" with scenarios {
     expect replies.count(reply => reply.ends_with("No: that room is full.\n")) == 2
   })
 }
+
+// Seats the names in one room, and has the first, who then has the turn, deal a round.
+fn deal(names: [Str]) {
+  for name in names { _ = send(name, "join den {name}\n") }
+  _ = send(names[0], "start\n")
+  for name in names { _ = receive(name) }
+}
+
+fn hand_in(board: Str) -> List<Text> {
+  hand = board.lines().filter_map(line => line.strip_prefix("Hand: ")).last() else panic("no hand")
+  hand.words().map(word => Text(word))
+}
+
+test "a deal shows each player a hand, and a latecomer none" with scenarios {
+  with_server(() => {
+    expect send("ann", "join den ann\nstart\n")
+      .ends_with("No: a round needs at least two players.\n")
+    expect send("ann", "look\n").starts_with("No round has been dealt")
+    _ = send("bob", "join den bob\n")
+    for_ann = send("ann", "start\n")
+    for_bob = receive("bob")
+    expect for_ann.ends_with("Your turn.\n") and for_bob.ends_with("It's ann's turn.\n")
+    expect hand_in(for_ann).size == 12 and hand_in(for_bob).size == 12
+    expect hand_in(for_ann) != hand_in(for_bob)
+
+    for_cy = send("cy", "join den cy\n")
+    expect for_cy.contains("You're watching") and not for_cy.contains("Hand:")
+  })
+}
+
+test "a lost connection passes the turn on, or ends a round of two" with scenarios {
+  with_server(() => {
+    deal(["ann", "bob", "cy"])
+    close("ann")
+    expect receive("cy") == "ann left.\nIt's bob's turn.\n"
+    expect receive("bob").contains("Ribbons left: bob 12, cy 12, the pile 72\n")
+    expect send("bob", "quit\n") == "Goodbye.\n"
+    expect receive("cy").starts_with("bob left.\nToo few players are left, so nobody scores.")
+  })
+}
+
+test "when everyone starts at once, one round is dealt" with scenarios {
+  with_server(() => {
+    for i in 0..3 { _ = send("p{i}", "join den p{i}\n") }
+    replies = simulate(only: [], () => tasks.map_index(3, i => send("p{i}", "start\n")))
+    expect replies.all(reply => reply.count("dealt a round") == 1)
+    expect replies.count(reply => reply.contains("No: a round is already being played.")) == 2
+  })
+}

@@ -35,6 +35,13 @@ pub fn deck() -> List<Ribbon> {
   ribbons
 }
 
+// This draws on the system's randomness, since a seeded generator's order could be worked out.
+pub fn shuffled_deck() -> List<Ribbon> {
+  var ribbons = deck()
+  for last in reverse 1..ribbons.size { ribbons.swap(last, Random.below(last + 1)) }
+  ribbons
+}
+
 // Returns what's left of `ribbons` once one copy is removed for each item of `taken`.
 pub fn except(ribbons: [Ribbon], taken: [Ribbon]) -> List<Ribbon> {
   claim every kind: Ribbon {

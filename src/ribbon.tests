@@ -17,5 +17,7 @@ expect first_lacking(ribbons("r1 y2"), ribbons("y2 r1")) is none
 expect first_lacking(ribbons("r1 y2"), ribbons("r1 r1")) == parse("r1")
 
 test "the deck has eight of each ribbon" (kind: Ribbon) {
-  expect deck().count(each => each == kind) == 8
+  expect shuffled_deck().count(each => each == kind) == 8
 }
+
+expect shuffled_deck() != shuffled_deck()

@@ -1,7 +1,10 @@
 // The text that shows ribbons and games to a player.
 import ./blend
+import ./festival { Festival }
 import ./ribbon { Color, Ribbon }
 import ./room { Room }
+import ./round { Costume, Ending, Round }
+import ./sight { Sight }
 
 // As in "r1 r3 y2 = 4 red : 2 yellow = vermilion".
 pub fn spun(ribbons: [Ribbon]) -> Text {
@@ -11,6 +14,65 @@ pub fn spun(ribbons: [Ribbon]) -> Text {
 
 pub fn listing(room_name: Str, room: Room) -> Text {
   "{room_name}: {room.members.map(member => member.name).join(", ")}"
+}
+
+// All that `name` may see of a room.
+pub fn board(room: Room, name: Str) -> Text {
+  latest =
+    room.round else return "No round has been dealt yet. With two players or more, type start."
+  seen = sight.of(latest, name)
+  hand_sizes = seen.hand_sizes.map(((player, size)) => "{player} {size}").join(", ")
+  [
+    "\n{requests(seen.festival)}",
+    workspace(seen),
+    "Ribbons left: {hand_sizes}, the pile {seen.pile_size}",
+    "Points: {room.members.map(member => "{member.name} {member.points}").join(", ")}",
+    status(latest, name),
+  ].join("\n")
+}
+
+// The part of the board that a rearrangement changes.
+pub fn workspace(seen: Sight) -> Text {
+  var lines: List<Text> = [if seen.costumes.is_empty() { "Table: empty" } else { "Table:" }]
+  for index, costume in seen.costumes {
+    lines.push("{"{index + 1}".pad_start(4)}. {judged(costume, seen.festival)}")
+  }
+
+  if not seen.loose.is_empty() {
+    lines.push("Loose: {ribbon.codes(seen.loose)}  <- must go back")
+  }
+
+  lines.push(match seen.hand {
+    none => "You're watching this round."
+    some([]) => "Hand: empty"
+    some(hand) => "Hand: {ribbon.codes(hand)}"
+  })
+
+  lines.join("\n")
+}
+
+pub fn status(latest: Round, name: Str) -> Text {
+  if latest.ending() is some(how) { return "{ending(how)} Type start for another round." }
+  if latest.current().name == name { "Your turn." } else { "It's {latest.current().name}'s turn." }
+}
+
+fn ending(how: Ending) -> Text {
+  match how {
+    :ran_out(winner, points) => "{winner} ran out first, and scores {points}!"
+    :blocked => "Everyone passed, so nobody scores."
+    :deserted => "Too few players are left, so nobody scores."
+  }
+}
+
+fn requests(festival: Festival) -> Text {
+  lines =
+    festival.requests().map(hue => "  {hue.name.pad_end(11)}{ratio(color => hue.parts(color))}")
+  "== The {festival.name} festival requests ==\n{lines.join("\n")}"
+}
+
+fn judged(costume: Costume, festival: Festival) -> Text {
+  if costume.is_empty() { return "(pulled apart)" }
+  if festival.accepts(costume) { spun(costume) } else { "{spun(costume)}  <- not requested" }
 }
 
 fn ratio(amount: fn(Color) -> Int) -> Text {
