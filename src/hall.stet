@@ -6,6 +6,7 @@ import ./festival { Festival }
 import ./outboxes { Outboxes }
 import ./ribbon
 import ./room { ClientId, Room }
+import ./round { Move }
 import ./view
 
 const max_rooms_listed = 20
@@ -38,6 +39,7 @@ pub fn Hall.handle(edit self, edit tx: Tx, client: ClientId, request: Request) {
     :leave => @leave(edit tx, client, @seat_of(client))
     :start => @start(edit tx, @seat_of(client))
     :look => @look(edit tx, client, @seat_of(client))
+    :move(move) => @move(edit tx, client, @seat_of(client), move)
   }
 }
 
@@ -86,6 +88,28 @@ fn Hall.start(edit self, edit tx: Tx, seat: Seat) {
   @rooms.at_to_edit(seat.room).start(festival, ribbon.shuffled_deck())
   @announce(edit tx, seat.room, "{seat.name} dealt a round.")
   @show_board(edit tx, seat.room)
+}
+
+fn Hall.move(edit self, edit tx: Tx, client: ClientId, seat: Seat, move: Move) {
+  moved = @rooms.at_to_edit(seat.room).move(seat.name, move)
+  match moved {
+    :redrafted => {
+      @outboxes.tell(edit tx, client, view.workspace(@rooms.at(seat.room), seat.name))
+    }
+    :played(added) => {
+      @announce(edit tx, seat.room, "{seat.name} played {ribbon.codes(added)}.")
+      @show_board(edit tx, seat.room)
+    }
+    :drew(drawn) => {
+      @announce(edit tx, seat.room, "{seat.name} drew a ribbon.")
+      @outboxes.tell(edit tx, client, "You got {drawn.code()}.")
+      @show_status(edit tx, seat.room)
+    }
+    :passed => {
+      @announce(edit tx, seat.room, "{seat.name} passed, since the pile is empty.")
+      @show_status(edit tx, seat.room)
+    }
+  }
 }
 
 fn Hall.look(edit self, edit tx: Tx, client: ClientId, seat: Seat) {

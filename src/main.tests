@@ -136,3 +136,48 @@ test "when everyone starts at once, one round is dealt" with scenarios {
     expect replies.count(reply => reply.contains("No: a round is already being played.")) == 2
   })
 }
+
+test "a rearrangement is private, survives a refusal, and is undone exactly" with scenarios {
+  with_server(() => {
+    deal(["ann", "bob"])
+    for_ann = send("ann", "look\n")
+    for_bob = send("bob", "look\n")
+    hand = hand_in(for_ann)
+    expect send("ann", "done\n").starts_with("No: add at least one ribbon")
+    expect hand_in(send("ann", "dress {hand[0]}\nadd 1 {hand[1]} {hand[2]}\n")) == hand[3..]
+    expect hand_in(send("ann", "pull 1 {hand[1]} {hand[2]}\n")) == hand[1..]
+    expect send("ann", "done\n").starts_with("No: the festival didn't request {hand[0]} = ")
+    expect send("ann", "dress {"r1 ".repeat(9)}\n").starts_with("No: that takes more r1 than you")
+    expect send("ann", "pull 2\n") == "No: no costume has that number.\n"
+    expect send("ann", "pull 0\n").starts_with("No: give the costume's number")
+    expect hand_in(send("ann", "look\n")) == hand[1..]
+
+    expect send("bob", "undo\ndraw\n") == "No: it isn't your turn.\n".repeat(2)
+    expect send("bob", "look\n") == for_bob
+    expect send("ann", "undo\n") == "Table: empty\nHand: {hand.join(" ")}\n"
+    expect send("ann", "look\n") == for_ann
+  })
+}
+
+test "only the player who draws learns the ribbon" with scenarios {
+  with_server(() => {
+    deal(["ann", "bob", "cy"])
+    expect send("ann", "draw\n").starts_with("ann drew a ribbon.\nYou got ")
+    expect receive("cy") == "ann drew a ribbon.\nIt's bob's turn.\n"
+    for_bob = receive("bob")
+    expect for_bob.ends_with("Your turn.\n") and not for_bob.contains("You got")
+    expect hand_in(send("ann", "look\n")).size == 13
+  })
+}
+
+test "when everyone draws at once, the turns still go in order" with scenarios {
+  with_server(() => {
+    names = ["ann", "bob", "cy"]
+    deal(names)
+    replies = simulate(only: [], () => tasks.map_index(3, i => send(names[i], "draw\n")))
+    draws = replies.count(reply => reply.contains("You got"))
+    sizes = List.filled_by(3, i => "{names[i]} {if i < draws { 13 } else { 12 }}").join(", ")
+    expect draws >= 1
+    expect send("ann", "look\n").contains("Ribbons left: {sizes}, the pile {60 - draws}\n")
+  })
+}

@@ -2,11 +2,14 @@
 import ./command { Mistake }
 import ./hall
 import ./room
+import ./round
+import ./view
 
 pub table of_line(mistake: Mistake) -> Str {
   :unknown_command => "that isn't a command. Type help to see them."
   :not_a_ribbon    => "a ribbon is r, y or b and a width from 1 to 4, as in r3."
   :not_a_name      => "a name is 1 to 16 letters or digits."
+  :not_a_number    => "give the costume's number first, as in: add 2 r3"
 }
 
 pub table of_hall(refusal: hall.Refusal) -> Str {
@@ -20,4 +23,16 @@ pub table of_room(refusal: room.Refusal) -> Str {
   :too_few_players => "a round needs at least two players."
   :already_playing => "a round is already being played."
   :not_playing     => "no round is being played. Type start to deal one."
+}
+
+pub fn of_round(refusal: round.Refusal) -> Text {
+  match refusal {
+    :not_your_turn => "it isn't your turn."
+    :not_held(extra) => "that takes more {extra.code()} than you have, loose or in your hand."
+    :left_off_table(lost) => "{lost.code()} was on the table, so it has to be in a costume."
+    :not_requested(costume) => "the festival didn't request {view.spun(costume)}."
+    :nothing_added => "add at least one ribbon from your hand, or else draw."
+    :no_such_costume => "no costume has that number."
+    :not_in_costume(absent) => "that takes more {absent.code()} than the costume has."
+  }
 }

@@ -43,7 +43,7 @@ pub type Move =
   | draw
 
 // What came of a move. The last three end the turn.
-pub type Moved = redrafted | abandoned | played(List<Ribbon>) | drew(Ribbon) | passed
+pub type Moved = redrafted | played(List<Ribbon>) | drew(Ribbon) | passed
 
 pub type Refusal =
   | not_your_turn
@@ -82,16 +82,22 @@ pub fn Round.move(edit self, name: Str, move: Move) -> Moved fails Refusal {
   claim if name != (old self).current().name { fails }
   claim if fails { identical(self, old self) }
   claim if move is not :finish { @costumes == old @costumes }
+  claim if move is not (:finish | :draw) { @is_only_redrafted(old self) }
+  claim if move is :abandon and name == (old self).current().name {
+    succeeds and @draft == @costumes
+  }
+
+  claim if move is :finish {
+    offered = (old @draft).filter(costume => not costume.is_empty())
+    succeeds == (old self).is_fair_turn(name, offered) and (fails or @costumes == offered)
+  }
 
   match move {
     :dress(ribbons) => @dress(name, ribbons)
     :add(index, ribbons) => @add(name, index, ribbons)
     :pull(index, ribbons) => @pull(name, index, ribbons)
     :pull_apart(index) => @pull_apart(name, index)
-    :abandon => {
-      @abandon(name)
-      return :abandoned
-    }
+    :abandon => @abandon(name)
     :finish => {
       added = @added()
       @finish(name)

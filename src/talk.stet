@@ -8,6 +8,7 @@ import ./hall { Shared }
 import ./outboxes
 import ./refusals
 import ./room { ClientId }
+import ./round
 import ./view
 
 const max_line_size = 1024  // The whole deck fits in a third of this.
@@ -62,6 +63,7 @@ fn handle_request(client: ClientId, request: Request) {
     match e {
       hall.Refusal(why) => refuse(client, refusals.of_hall(why))
       room.Refusal(why) => refuse(client, refusals.of_room(why))
+      round.Refusal(why) => refuse(client, refusals.of_round(why))
     }
   }
 }

@@ -24,7 +24,7 @@ pub fn board(room: Room, name: Str) -> Text {
   hand_sizes = seen.hand_sizes.map(((player, size)) => "{player} {size}").join(", ")
   [
     "\n{requests(seen.festival)}",
-    workspace(seen),
+    table_and_hand(seen),
     "Ribbons left: {hand_sizes}, the pile {seen.pile_size}",
     "Points: {room.members.map(member => "{member.name} {member.points}").join(", ")}",
     status(latest, name),
@@ -32,7 +32,11 @@ pub fn board(room: Room, name: Str) -> Text {
 }
 
 // The part of the board that a rearrangement changes.
-pub fn workspace(seen: Sight) -> Text {
+pub fn workspace(room: Room, name: Str) -> Text {
+  table_and_hand(sight.of(room.round else panic("only a round can be rearranged"), name))
+}
+
+fn table_and_hand(seen: Sight) -> Text {
   var lines: List<Text> = [if seen.costumes.is_empty() { "Table: empty" } else { "Table:" }]
   for index, costume in seen.costumes {
     lines.push("{"{index + 1}".pad_start(4)}. {judged(costume, seen.festival)}")
