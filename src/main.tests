@@ -181,3 +181,20 @@ test "when everyone draws at once, the turns still go in order" with scenarios {
     expect send("ann", "look\n").contains("Ribbons left: {sizes}, the pile {60 - draws}\n")
   })
 }
+
+test "someone who stops reading holds nobody up, and loses their seat" with scenarios {
+  set_time_limit(120s)
+  with_server(() => {
+    deal(["ann", "bob", "cy"])
+
+    // Each of these sends ann a whole board, and she reads none of them.
+    for _ in 0..10 {
+      expect send("dee", "join den dee\nleave\n".repeat(30)).count("dee left.") == 30
+      _ = receive("bob") + receive("cy")
+    }
+
+    wait(61s)
+    expect receive("bob").contains("ann left.\n")
+    expect send("bob", "draw\n").starts_with("bob drew a ribbon.")
+  })
+}

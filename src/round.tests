@@ -171,3 +171,17 @@ test "when a player leaves, the turn stays where it was or goes to the next play
   round.leave(round.players[0].name)
   expect round.ending() == :deserted
 }
+
+test "the whole deck can be on the table, and be rebuilt in one turn" {
+  brown = ribbons("r1 y1 b1")
+  rest = ribbon.except(ribbon.deck(), brown)
+  players: List<Player> = [Player { name: "ann", hand: brown }, Player { name: "bob", hand: [] }]
+  var round = Round { festival: :woodland, players, pile: [], costumes: [rest], draft: [rest] }
+  round.pull_apart("ann", 0)
+  for width in 1..=4 {
+    for _ in 0..8 { round.dress("ann", ribbons("r{width} y{width} b{width}")) }
+  }
+
+  round.finish("ann")
+  expect round.costumes.size == 32 and round.players[0].hand.is_empty()
+}

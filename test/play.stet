@@ -31,7 +31,7 @@ fn ask(edit player: Connection, commands: Str) -> List<Text> {
   player.send("{commands}\nspin b1\n")
   var lines = List<Text>()
   loop {
-    line = player.read_line(1000).utf8_lossy()
+    line = player.read_line(2000).utf8_lossy()
     if line.starts_with("b1 = ") { return lines }
     if line.starts_with("No:") { panic("{commands} was refused: {line}") }
     lines.push(line)
@@ -144,6 +144,13 @@ fn play_round(port: net.Port, room: Int, player_count: Int) -> Bool {
   panic("the round didn't end")
 }
 
+fn send_longest_line(port: net.Port) {
+  socket = net.connect("127.0.0.1", port)
+  var player = listener.wrap_outgoing(socket.id(), 60s)
+  reply = ask(edit player, "spin" + " r4 y2".repeat(170)).join("\n")
+  if not reply.ends_with("= 680 red : 340 yellow = vermilion") { panic("wrong blend: {reply}") }
+}
+
 fn main() {
   program = Env.get("PROGRAM") else panic("PROGRAM isn't set")
   port = settings.port("PORT") else panic("PORT isn't set")
@@ -152,6 +159,7 @@ fn main() {
     else panic("the server didn't start")
   if Exec.stream(server, :output)?.next() is none { panic("the server didn't start") }
 
+  send_longest_line(port)
   wins = tasks.map_index(room_count, room => play_round(port, room, 2 + room % 4)).count(won => won)
   Console.print("{wins} of {room_count} rounds were won")
   if wins == 0 { panic("nobody ever ran out") }
