@@ -24,3 +24,20 @@ SPEC.md is a brief, so these were decided here. The owner may want them otherwis
 4. No ribbon ever appears from nowhere or vanishes, so nobody plays one that they don't hold.
 5. Nobody else can move on my turn, or see my hand.
 6. Only the player who runs out first scores, and only once for the round.
+
+## Other rules
+
+- Each round's festival is picked at random from the six in src/festival.stet.
+- Whoever joined first starts a room's first round, and the start moves on a seat each round.
+- Someone who joins during a round watches it, takes one of the five seats, and plays in the next.
+- A player who leaves a round puts their hand under the pile, and any rearrangement of theirs is
+  abandoned. If only one player is left, the round ends and nobody scores.
+- A room, with its points, lasts until its last member leaves. `rooms` lists at most 20.
+- Others see a turn only once it's accepted. A refused `done` keeps the rearrangement to work on.
+- Like ribbons are interchangeable, so loose ones are used before those in the hand, and a ribbon
+  that's pulled off returns to the hand unless the table would be short of it.
+- Costumes keep their numbers through a turn. `dress` reuses the number of one that's pulled apart.
+- Commands and names ignore case. A player's or a room's name is 1 to 16 ASCII letters or digits.
+- A refusal is one line that begins with `No:`, and the connection stays open.
+- Turns have no clock. A connection is closed after an hour of silence (a blank line resets that), a
+  line over 1,024 bytes, or falling 64 KB behind or a minute without reading what it's sent.

@@ -185,3 +185,11 @@ test "the whole deck can be on the table, and be rebuilt in one turn" {
   round.finish("ann")
   expect round.costumes.size == 32 and round.players[0].hand.is_empty()
 }
+
+test "the README's example sheds both ribbons" {
+  orange = costumes("r2 y2")
+  var round = Round { ..sample("b1 b4"), costumes: orange, draft: orange }
+  _ = round.move("ann", :pull_apart(0))
+  for costume in costumes("r2 b1, y2 b4") { _ = round.move("ann", :dress(costume)) }
+  expect round.move("ann", :finish) == :played(ribbons("b1 b4"))
+}

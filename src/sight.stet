@@ -1,4 +1,4 @@
-// What one person may see of a round. A board is drawn from this alone.
+// What one person may see of a round. Every ribbon on their board comes from this.
 import ./festival { Festival }
 import ./ribbon { Ribbon }
 import ./round { Costume, Round }
