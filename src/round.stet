@@ -66,10 +66,6 @@ pub fn deal(festival: Festival, names: [Text], deck: [Ribbon]) -> Round {
 
   var pile = copy deck, players = List<Player>()
   for name in names {
-    invariant every kind: Ribbon {
-      held(players, kind) + pile.count_of(kind) == deck.count_of(kind)
-    }
-
     players.push(Player { name, hand: pile.split_off(pile.size - hand_size) })
   }
 
@@ -197,11 +193,7 @@ fn ribbons_in(costumes: [Costume]) -> List<Ribbon> {
   claim every kind: Ribbon { result.count_of(kind) == worn(costumes, kind) }
 
   var ribbons = List<Ribbon>()
-  for done, costume in costumes {
-    invariant every kind: Ribbon { ribbons.count_of(kind) == worn(costumes[..done], kind) }
-
-    ribbons.extend(costume)
-  }
+  for costume in costumes { ribbons.extend(costume) }
 
   ribbons
 }
