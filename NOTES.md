@@ -30,6 +30,8 @@ SPEC.md is a brief, so these were decided here. The owner may want them otherwis
 - Each round's festival is picked at random from the six in src/festival.stet.
 - Whoever joined first starts a room's first round, and the start moves on a seat each round.
 - Someone who joins during a round watches it, takes one of the five seats, and plays in the next.
+- A round that has ended stays on show until the next deal. Whoever joined after its deal sees it as
+  a watcher, even under the name of one of its players.
 - A player who leaves a round puts their hand under the pile, and any rearrangement of theirs is
   abandoned. If only one player is left, the round ends and nobody scores.
 - A room, with its points, lasts until its last member leaves. `rooms` lists at most 20.

@@ -129,7 +129,7 @@ fn Hall.show_status(edit self, edit tx: Tx, room_name: Str) {
   latest = here.round else panic("only a room with a round has a status")
   for member in here.members {
     is_up = here.is_playing() and member.name == latest.current().name
-    message = if is_up { view.board(here, member.name) } else { view.status(latest, member.name) }
+    message = if is_up { view.board(here, member.name) } else { view.status(here, member.name) }
     @outboxes.tell(edit tx, member.client, message)
   }
 }

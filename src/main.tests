@@ -117,6 +117,24 @@ test "a deal shows each player a hand, and a latecomer none" with scenarios {
   })
 }
 
+test "a newcomer who takes a departed player's name isn't shown their hand" with scenarios {
+  with_server(() => {
+    deal(["ann", "bob"])
+    hand = hand_in(send("ann", "look\n"))
+    _ = send("ann", "dress {hand[0]}\n")
+    _ = send("cy", "join den cy\n")
+    _ = send("bob", "leave\n")
+    _ = send("ann", "leave\n")
+    _ = send("dee", "join den ann\n")
+    _ = receive("cy")
+
+    for_dee = send("dee", "look\n")
+    expect for_dee.contains("\nTable: empty\nYou're watching this round.\n")
+    expect for_dee == send("cy", "look\n")
+    expect hand_in(send("dee", "start\n")).size == 12
+  })
+}
+
 test "a lost connection passes the turn on, or ends a round of two" with scenarios {
   with_server(() => {
     deal(["ann", "bob", "cy"])

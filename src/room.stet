@@ -4,7 +4,16 @@ import ./ribbon { Ribbon }
 import ./round { Move, Moved, Round, max_players, min_players }
 
 pub type ClientId = Int
-pub data Member { client: ClientId, name: Text, points: Int = 0 }
+
+pub data Member {
+  client: ClientId,
+  name: Text,
+  points: Int = 0,
+
+  // Whether they were here for the latest deal. A name can't tell, since a round that has ended
+  // keeps its players, and a newcomer may take the name of one who has left since.
+  is_dealt_in: Bool = false,
+}
 
 pub type Room {
   pub readonly members: List<Member> = [],
@@ -24,11 +33,17 @@ pub fn Room.has_space(self) -> Bool { @members.size < max_players }
 
 pub fn Room.is_playing(self) -> Bool { @round is some(latest) and latest.ending() is none }
 
+pub fn Room.is_dealt_in(self, name: Str) -> Bool {
+  @members.any(member => member.name == name and member.is_dealt_in)
+}
+
 // Someone who joins during a round watches it, and is dealt into the next.
 pub fn Room.join(edit self, client: ClientId, name: Str) fails Refusal {
   claim if succeeds {
-    @members == old @members + [Member { client, name, points: 0 }]
+    @members == old @members + [Member { client, name, points: 0, is_dealt_in: false }]
   }
+
+  claim if succeeds { not @is_dealt_in(name) }
 
   if not @has_space() { fail Refusal.full }
   if @members.any(member => member.name == name) { fail Refusal.name_taken }
@@ -45,7 +60,10 @@ pub fn Room.leave(edit self, name: Str) {
 
 // The members take turns to go first.
 pub fn Room.start(edit self, festival: Festival, deck: [Ribbon]) fails Refusal {
-  claim @members == old @members
+  claim if fails { identical(self, old self) }
+  claim if succeeds {
+    @members == (old @members).map(was => Member { ..was, is_dealt_in: true })
+  }
 
   if @is_playing() { fail Refusal.already_playing }
   if @members.size < min_players { fail Refusal.too_few_players }
@@ -54,6 +72,7 @@ pub fn Room.start(edit self, festival: Festival, deck: [Ribbon]) fails Refusal {
   first = @rounds_dealt % names.size
   @round = round.deal(festival, names[first..] + names[..first], deck)
   @rounds_dealt += 1
+  for edit member in @members { member.is_dealt_in = true }
 }
 
 pub fn Room.move(edit self, name: Str, move: Move) -> Moved {
@@ -61,6 +80,10 @@ pub fn Room.move(edit self, name: Str, move: Move) -> Moved {
   claim if not (old self).is_playing() { fails }
   claim if fails { identical(self, old self) }
   claim @members.size == (old @members).size
+  claim every seat, was in old @members {
+    @members[seat] == Member { ..was, points: @members[seat].points }
+  }
+
   claim if succeeds {
     every seat, was in old @members { @members[seat].points == was.points + @winnings(was.name) }
   }

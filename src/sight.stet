@@ -1,6 +1,7 @@
 // What one person may see of a round. Every ribbon on their board comes from this.
 import ./festival { Festival }
 import ./ribbon { Ribbon }
+import ./room { Room }
 import ./round { Costume, Round }
 
 pub data Sight {
@@ -12,8 +13,24 @@ pub data Sight {
   pile_size: Int,
 }
 
+// Returns none before the room's first deal.
+pub fn of(room: Room, name: Str) -> Sight? {
+  claim (result is none) == (room.round is none)
+  claim if room.round is some(latest) and room.is_dealt_in(name) {
+    result == of_player(latest, name)
+  }
+
+  // Whatever their name, someone who came after the deal sees no hand and no rearrangement.
+  claim if room.round is some(latest) and result is some(seen) and not room.is_dealt_in(name) {
+    seen.hand is none and seen.costumes == latest.costumes and seen.loose.is_empty()
+  }
+
+  latest = try room.round
+  if room.is_dealt_in(name) { of_player(latest, name) } else { of_watcher(latest) }
+}
+
 // The current player sees their draft, and everyone else sees the table as it was last accepted.
-pub fn of(round: Round, name: Str) -> Sight {
+fn of_player(round: Round, name: Str) -> Sight {
   claim if name == round.current().name {
     result.costumes == round.draft and result.hand == round.hand_left()
   } else {
@@ -31,16 +48,24 @@ pub fn of(round: Round, name: Str) -> Sight {
       and result.loose.is_empty()
   }
 
-  onlooker = Sight {
+  onlooker = of_watcher(round)
+  if name != round.current().name {
+    return Sight {
+      ..onlooker,
+      hand: round.players.first_where(player => player.name == name)?.hand,
+    }
+  }
+
+  Sight { ..onlooker, costumes: round.draft, loose: round.loose(), hand: round.hand_left() }
+}
+
+fn of_watcher(round: Round) -> Sight {
+  Sight {
     festival: round.festival,
     costumes: round.costumes,
     loose: [],
-    hand: round.players.first_where(player => player.name == name)?.hand,
+    hand: none,
     hand_sizes: round.players.map(player => (player.name, Int(player.hand.size))),
     pile_size: round.pile.size,
   }
-
-  if name != round.current().name { return onlooker }
-
-  Sight { ..onlooker, costumes: round.draft, loose: round.loose(), hand: round.hand_left() }
 }

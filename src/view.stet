@@ -3,7 +3,7 @@ import ./blend
 import ./festival { Festival }
 import ./ribbon { Color, Ribbon }
 import ./room { Room }
-import ./round { Costume, Ending, Round }
+import ./round { Costume, Ending }
 import ./sight { Sight }
 
 // As in "r1 r3 y2 = 4 red : 2 yellow = vermilion".
@@ -18,22 +18,21 @@ pub fn listing(room_name: Str, room: Room) -> Text {
 
 // All that `name` may see of a room.
 pub fn board(room: Room, name: Str) -> Text {
-  latest =
-    room.round else return "No round has been dealt yet. With two players or more, type start."
-  seen = sight.of(latest, name)
+  seen = sight.of(room, name)
+    else return "No round has been dealt yet. With two players or more, type start."
   hand_sizes = seen.hand_sizes.map(((player, size)) => "{player} {size}").join(", ")
   [
     "\n{requests(seen.festival)}",
     table_and_hand(seen),
     "Ribbons left: {hand_sizes}, the pile {seen.pile_size}",
     "Points: {room.members.map(member => "{member.name} {member.points}").join(", ")}",
-    status(latest, name),
+    status(room, name),
   ].join("\n")
 }
 
 // The part of the board that a rearrangement changes.
 pub fn workspace(room: Room, name: Str) -> Text {
-  table_and_hand(sight.of(room.round else panic("only a round can be rearranged"), name))
+  table_and_hand(sight.of(room, name) else panic("only a round can be rearranged"))
 }
 
 fn table_and_hand(seen: Sight) -> Text {
@@ -55,7 +54,8 @@ fn table_and_hand(seen: Sight) -> Text {
   lines.join("\n")
 }
 
-pub fn status(latest: Round, name: Str) -> Text {
+pub fn status(room: Room, name: Str) -> Text {
+  latest = room.round else panic("only a room with a round has a status")
   if latest.ending() is some(how) { return "{ending(how)} Type start for another round." }
   if latest.current().name == name { "Your turn." } else { "It's {latest.current().name}'s turn." }
 }

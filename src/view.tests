@@ -39,3 +39,23 @@ test "a board doesn't depend on other hands, the pile or another player's draft"
   name = each("ann", "cy")
   expect board(sample("b2"), name) == board(sample("y3"), name)
 }
+
+test "however a round ended, a newcomer under a player's name sees what a watcher does" {
+  var room = Room()
+  for client, name in ["ann", "bob"] { room.join(client, name) }
+  room.start(:lantern, ribbons("b2 ".repeat(12) + "r1 y1 ".repeat(6)))
+  room.join(2, "cy")
+  if each(true, false) {
+    _ = room.move("ann", :dress(ribbons("r1 y1 ".repeat(6))))
+    _ = room.move("ann", :finish)
+  } else {
+    for name in ["ann", "bob"] { _ = room.move(name, :draw) }
+  }
+
+  ended = board(room, "cy").lines().last()
+  name = each("ann", "bob")
+  room.leave(name)
+  room.join(3, name)
+  expect board(room, name) == board(room, "cy")
+  expect board(room, name).lines().last() == ended
+}
