@@ -24,6 +24,8 @@ SPEC.md is a brief, so these were decided here. The owner may want them otherwis
 4. No ribbon ever appears from nowhere or vanishes, so nobody plays one that they don't hold.
 5. Nobody else can move on my turn, or see my hand.
 6. Only the player who runs out first scores, and only once for the round.
+7. A round ends as blocked only when the pile is empty and everyone who is still in it has passed,
+   with no play and no player's leaving since.
 
 ## Other rules
 

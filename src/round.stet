@@ -28,6 +28,7 @@ pub type Round {
   claim every kind: Ribbon {
     worn(@draft, kind) <= worn(@costumes, kind) + @players[@turn].hand.count_of(kind)
   }
+  claim @passes == 0 or @pile.is_empty()
   // No ribbon appears or vanishes.
   claim every method {
     every kind: Ribbon { @copies(kind) == (old self).copies(kind) }
@@ -63,6 +64,7 @@ pub type Ending =
 pub fn deal(festival: Festival, names: [Text], deck: [Ribbon]) -> Round {
   require min_players <= names.size <= max_players, deck.size >= names.size * hand_size
   claim every kind: Ribbon { result.copies(kind) == deck.count_of(kind) }
+  claim result.nobody_has_passed()
 
   var pile = copy deck, players = List<Player>()
   for name in names {
@@ -86,6 +88,18 @@ pub fn Round.move(edit self, name: Str, move: Move) -> Moved fails Refusal {
   claim if move is :finish {
     offered = (old @draft).filter(costume => not costume.is_empty())
     succeeds == (old self).is_fair_turn(name, offered) and (fails or @costumes == offered)
+  }
+
+  // A player counts as having passed only by a pass of their own, and until the next play.
+  claim if succeeds {
+    (result is :passed) == (move is :draw and (old @pile).is_empty())
+  }
+
+  claim if succeeds and result is (:played(_) | :drew(_)) { @nobody_has_passed() }
+  claim if succeeds and result is :passed {
+    every seat in 0..@players.size {
+      @has_passed(seat) == (seat == old @turn or (old self).has_passed(seat))
+    }
   }
 
   match move {
@@ -159,6 +173,9 @@ pub fn Round.leave(edit self, name: Str) {
   claim @costumes == old @costumes
   claim if name == (old self).current().name { @draft == @costumes }
 
+  // There's something to draw again, so the passes so far no longer count.
+  claim if (old self).has_player(name) { @nobody_has_passed() } else { identical(self, old self) }
+
   seat = @players.find_where(player => player.name == name) else return
   if name == @current().name { @draft = @costumes }
   @pile = @players.remove(seat).hand + @pile
@@ -173,6 +190,13 @@ pub fn Round.ending(self) -> Ending? {
     points == @players.sum(player => player.hand.sum(card => Int(card.width)))
       and @players.any(player => player.name == winner and player.hand.is_empty())
   }
+
+  claim if result is some(:blocked) { @pile.is_empty() and @everyone_has_passed() }
+  claim if result is some(:deserted) { @players.size < min_players }
+  claim if result is none { @players.size >= min_players and not @everyone_has_passed() }
+
+  // The current player is the last to pass.
+  prove @has_passed(@turn) == (@passes >= @players.size)
 
   if @players.first_where(player => player.hand.is_empty()) is some(winner) {
     :ran_out(winner.name, @players.sum(player => player.hand.sum(card => Int(card.width))))
@@ -207,6 +231,24 @@ spec fn Round.is_fair_turn(self, name: Str, arrangement: [Costume]) -> Bool {
       0 <= worn(arrangement, kind) - worn(@costumes, kind) <= @current().hand.count_of(kind)
     })
     and any kind: Ribbon { worn(arrangement, kind) > worn(@costumes, kind) }
+}
+
+spec fn Round.has_player(self, name: Str) -> Bool {
+  any player in @players { player.name == name }
+}
+
+// The passes were made by the players just before the current one.
+spec fn Round.has_passed(self, seat: Int) -> Bool {
+  turns_ago = if seat < @turn { @turn - seat } else { @turn - seat + @players.size }
+  turns_ago <= @passes
+}
+
+spec fn Round.everyone_has_passed(self) -> Bool {
+  every seat in 0..@players.size { @has_passed(seat) }
+}
+
+spec fn Round.nobody_has_passed(self) -> Bool {
+  every seat in 0..@players.size { not @has_passed(seat) }
 }
 
 spec fn Round.copies(self, kind: Ribbon) -> Int {

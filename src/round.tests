@@ -153,6 +153,33 @@ test "a round is blocked only when everyone passes in a row" {
   expect round.ending() == :blocked
 }
 
+test "after a player leaves, everyone who is left has to pass again" {
+  names: List<Text> = ["a", "b", "c"]
+  var round = deal(:harvest, names, ribbon.deck()[..36])
+  for name in names[..each(1, 2)] { expect round.draw(name) is none }
+
+  round.leave(each("a", "b", "c"))
+  for _ in 0..12 {
+    expect round.ending() is none
+    expect round.draw(round.current().name) is not none
+  }
+
+  for _ in 0..2 {
+    expect round.ending() is none
+    expect round.draw(round.current().name) is none
+  }
+
+  expect round.ending() == :blocked
+}
+
+test "a watcher's leaving doesn't undo a pass" {
+  var round = sample("b1", pile: "")
+  expect round.draw("ann") is none
+  round.leave("cy")
+  expect round.draw("bob") is none
+  expect round.ending() == :blocked
+}
+
 test "when a player leaves, the turn stays where it was or goes to the next player" {
   names: List<Text> = ["a", "b", "c"]
   turn = each(0..3)
