@@ -255,7 +255,7 @@ spec fn Round.copies(self, kind: Ribbon) -> Int {
   worn(@costumes, kind) + held(@players, kind) + @pile.count_of(kind)
 }
 
-spec fn worn(costumes: [Costume], kind: Ribbon) -> Int {
+pub spec fn worn(costumes: [Costume], kind: Ribbon) -> Int {
   costumes.sum(costume => costume.count_of(kind))
 }
 

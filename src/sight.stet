@@ -2,7 +2,7 @@
 import ./festival { Festival }
 import ./ribbon { Ribbon }
 import ./room { Room }
-import ./round { Costume, Round }
+import ./round { Costume, Round, worn }
 
 pub data Sight {
   festival: Festival,
@@ -32,13 +32,23 @@ pub fn of(room: Room, name: Str) -> Sight? {
 // The current player sees their draft, and everyone else sees the table as it was last accepted.
 fn of_player(round: Round, name: Str) -> Sight {
   claim if name == round.current().name {
-    result.costumes == round.draft and result.hand == round.hand_left()
+    result.costumes == round.draft
+      and result.loose == round.loose()
+      and result.hand == round.hand_left()
   } else {
     result.costumes == round.costumes and result.loose.is_empty()
   }
 
   claim if name != round.current().name and result.hand is some(hand) {
     any player in round.players { player.name == name and player.hand == hand }
+  }
+
+  // However the player rearranges, each ribbon of the table and of their hand stays in sight, once.
+  claim if name == round.current().name and result.hand is some(hand) {
+    every kind: Ribbon {
+      worn(result.costumes, kind) + result.loose.count_of(kind) + hand.count_of(kind)
+        == worn(round.costumes, kind) + round.current().hand.count_of(kind)
+    }
   }
 
   // With nothing rearranged, as after an abandon, a player sees just what they started with.

@@ -1,4 +1,4 @@
-import ./ribbon { ribbons }
+import ./ribbon { Ribbon, ribbons }
 
 // Ann is dealt r1 r2 r3 r4 and eight y1. The rest of the deck is all `other`.
 fn sample(other: Str) -> Room {
@@ -29,6 +29,60 @@ test "the board shows a player their own rearrangement" {
     Points: ann 0, bob 0, cy 0
     Your turn.
     """
+}
+
+test "every ribbon that's pulled off the table is shown as loose, until it's put back" {
+  var room = sample("b2")
+  for costume in ["r2 y1 y1", "r1 y1"] { _ = room.move("ann", :dress(ribbons(costume))) }
+  _ = room.move("ann", :finish)
+
+  _ = room.move("bob", :pull_apart(0))
+  _ = room.move("bob", :pull(1, ribbons("r1")))
+  expect workspace(room, "bob") == """
+    Table:
+       1. (pulled apart)
+       2. y1 = 1 yellow = no named color  <- not requested
+    Loose: r1 r2 y1 y1  <- must go back
+    Hand: b2 b2 b2 b2 b2 b2 b2 b2 b2 b2 b2 b2
+    """
+  expect board(room, "bob").contains("\n{workspace(room, "bob")}\n")
+  expect not board(room, each("ann", "cy")).contains("Loose")
+
+  _ = room.move("bob", :add(1, ribbons("r1 r2 y1")))
+  expect workspace(room, "bob").contains("\nLoose: y1  <- must go back\n")
+  _ = room.move("bob", :add(1, ribbons("y1")))
+  expect not workspace(room, "bob").contains("Loose")
+}
+
+// The ribbons on the line that begins with `label`, in a fixed order.
+fn read_line(text: Str, label: Str) -> List<Ribbon> {
+  line = text.lines().filter_map(each => each.trim().strip_prefix(label)).first() else return []
+  in_order(line.words().filter_map(word => ribbon.parse(word)))
+}
+
+fn in_order(cards: [Ribbon]) -> List<Ribbon> {
+  cards.sorted_by(card => (Int(card.width), Int(card.color)))
+}
+
+test "the text has just the ribbons that are in sight, each on the right line" (
+  costumes: List<Costume>,
+  loose: List<Ribbon>,
+  hand: List<Ribbon>,
+) {
+  text = table_and_hand(Sight {
+    festival: :lantern,
+    costumes,
+    loose,
+    hand,
+    hand_sizes: [],
+    pile_size: 0,
+  })
+
+  for index, costume in costumes { expect read_line(text, "{index + 1}. ") == in_order(costume) }
+  expect read_line(text, "Loose: ") == in_order(loose)
+  expect read_line(text, "Hand: ") == in_order(hand)
+  expect text.words().filter_map(word => ribbon.parse(word)).size
+    == costumes.sum(costume => costume.size) + loose.size + hand.size
 }
 
 test "a board doesn't depend on other hands, the pile or another player's draft" {
