@@ -1,6 +1,8 @@
 // These tests run the real main on a simulated network and clock.
+import random
 import tasks
 import server/scenarios { checkpoint, close, send_sigterm, wait, write_bytes }
+import ./model { Mail, Model }
 
 fn with_server(scenario: fn()) {
   scenarios.run(main, settings: ["--listen", "127.0.0.1:8090"], scenario)
@@ -214,5 +216,91 @@ test "someone who stops reading holds nobody up, and loses their seat" with scen
     wait(61s)
     expect receive("bob").contains("ann left.\n")
     expect send("bob", "draw\n").starts_with("bob drew a ribbon.")
+  })
+}
+
+const connections = ["c1", "c2", "c3", "c4", "c5", "c6"]
+
+// Drives the server and the model together. After each step, every connection has to have been sent
+// exactly what the model says, so a ribbon that's shown to the wrong person fails the test.
+type Crowd { model: Model = Model {}, transcript: Text = "" }
+
+fn Crowd.new() -> Crowd {
+  for connection in connections { connect(connection) }
+  Crowd {}
+}
+
+fn Crowd.say(edit self, sender: Str, line: Str) {
+  heard = exchange(sender, line)
+  expect heard == @model.hear(sender, line, heard)
+  for _, text in heard { @transcript.add(text) }
+}
+
+fn Crowd.reconnect(edit self, connection: Str) {
+  close(connection)
+  connect(connection)
+  expect exchange(connection, "") == @model.lose(connection)
+}
+
+// The others send a blank line, so that they're never silent for too long.
+fn exchange(sender: Str, line: Str) -> Mail {
+  var heard = Mail.of_pairs([(sender, send(sender, "{line}\n"))])
+  for other in connections {
+    if other != sender { heard[other] = send(other, "\n") }
+  }
+
+  heard.retain((_, text) => text != "")
+  heard
+}
+
+// There are few names, so a newcomer often takes that of someone who has left.
+fn Crowd.act_at_random(edit self, edit rng: random.Rng) {
+  anyone = connections[rng.below(connections.size)]
+  room = if rng.chance(0.8) { "den" } else { "attic" }
+  name = ["ann", "bob", "cy", "dee", "eve", "fay"][rng.below(6)]
+  match rng.below(20) {
+    0..=4 => @say(anyone, "join {room} {name}")
+    5 => @say(anyone, "leave")
+    6 => @reconnect(anyone)
+    7 => @say(anyone, "rooms")
+    8..=9 => @say(anyone, "start")
+    10..=13 => @say(anyone, "look")
+    14 => @say(anyone, "draw")
+    else => @say(@model.mover(room) else anyone, "draw")
+  }
+}
+
+fn Crowd.deal(edit self, names: [Str]) {
+  for seat, name in names { @say(connections[seat], "join den {name}") }
+  @say(connections[0], "start")
+}
+
+test "whatever a crowd types, everyone is sent just what the model says" (seed: u64)
+    with scenarios {
+  set_time_limit(120s)
+  with_server(() => {
+    var crowd = Crowd(), rng = random.new(seed)
+    for _ in 0..100 { crowd.act_at_random(edit rng) }
+  })
+}
+
+test "a round in which a player leaves between passes is blocked as the model says" with scenarios {
+  set_time_limit(120s)
+  with_server(() => {
+    var crowd = Crowd()
+    crowd.deal(["ann", "bob", "cy", "dee", "eve"])
+    for turn in 0..36 + 3 { crowd.say(connections[turn % 5], "draw") }
+    expect crowd.transcript.count("passed, since the pile is empty") == 3 * 5
+
+    crowd.say("c1", "leave")
+    while crowd.model.mover("den") is some(mover) { crowd.say(mover, "draw") }
+    expect crowd.transcript.count("passed, since the pile is empty") == 3 * 5 + 4 * 4
+    expect crowd.transcript.ends_with(
+      "Everyone passed, so nobody scores. Type start for another round.\n"
+    )
+
+    crowd.reconnect("c2")
+    crowd.say("c1", "join den bob")
+    for connection in connections { crowd.say(connection, "look") }
   })
 }
