@@ -2,7 +2,7 @@
 import random
 import tasks
 import server/scenarios { checkpoint, close, send_sigterm, wait, write_bytes }
-import ./model { Mail, Model }
+import ./model { Mail, Model, is_requested }
 
 fn with_server(scenario: fn()) {
   scenarios.run(main, settings: ["--listen", "127.0.0.1:8090"], scenario)
@@ -258,16 +258,59 @@ fn Crowd.act_at_random(edit self, edit rng: random.Rng) {
   anyone = connections[rng.below(connections.size)]
   room = if rng.chance(0.8) { "den" } else { "attic" }
   name = ["ann", "bob", "cy", "dee", "eve", "fay"][rng.below(6)]
-  match rng.below(20) {
+  match rng.below(40) {
     0..=4 => @say(anyone, "join {room} {name}")
     5 => @say(anyone, "leave")
     6 => @reconnect(anyone)
     7 => @say(anyone, "rooms")
     8..=9 => @say(anyone, "start")
     10..=13 => @say(anyone, "look")
-    14 => @say(anyone, "draw")
-    else => @say(@model.mover(room) else anyone, "draw")
+    14..=15 =>
+      @say(anyone, ["draw", "done", "undo", "dress r1", "add 1 r1", "pull 1"][rng.below(6)])
+    16..=21 => @play_turn(room, edit rng)
+    else => @move_at_random(room, edit rng)
   }
+}
+
+// Mostly names ribbons that are at hand, so that most steps are allowed.
+fn Crowd.move_at_random(edit self, room: Str, edit rng: random.Rng) {
+  mover = @model.mover(room) else return
+  (_, work) = @model.workspace(room)
+  index = rng.below(work.costumes.size + 1)
+  free = rng.sample(work.loose + work.hand + ["r1", "b4"], 1 + rng.below(2)).join(" ")
+  worn = rng.choice((work.costumes.get(index) else []) + ["y2"]) else panic("no ribbon")
+  line: Text = match rng.below(12) {
+    0..=1 => "dress {free}"
+    2..=3 => "add {index + 1} {free}"
+    4..=6 => "pull {index + 1} {worn}"
+    7 => "pull {index + 1}"
+    8..=9 => "done"
+    10 => "undo"
+    else => "draw"
+  }
+
+  @say(mover, line)
+}
+
+// Tries a few ribbons at a time, alone or mixed with a costume's and split in two, or else draws.
+fn Crowd.play_turn(edit self, room: Str, edit rng: random.Rng) {
+  mover = @model.mover(room) else return
+  @say(mover, "undo")
+  (festival, work) = @model.workspace(room)
+  for _ in 0..300 {
+    index = rng.below(work.costumes.size + 1)
+    var pool = rng.sample(work.hand, 1 + rng.below(4)) + (work.costumes.get(index) else [])
+    rng.shuffle(edit pool)
+    rest = pool.split_off(1 + rng.below(pool.size))
+    costumes = [pool, rest].filter(costume => not costume.is_empty())
+    if not costumes.all(costume => is_requested(festival, costume)) { continue }
+
+    if index < work.costumes.size { @say(mover, "pull {index + 1}") }
+    for costume in costumes { @say(mover, "dress {costume.join(" ")}") }
+    return @say(mover, "done")
+  }
+
+  @say(mover, "draw")
 }
 
 fn Crowd.deal(edit self, names: [Str]) {
@@ -280,7 +323,52 @@ test "whatever a crowd types, everyone is sent just what the model says" (seed: 
   set_time_limit(120s)
   with_server(() => {
     var crowd = Crowd(), rng = random.new(seed)
-    for _ in 0..100 { crowd.act_at_random(edit rng) }
+    for _ in 0..200 { crowd.act_at_random(edit rng) }
+  })
+}
+
+// If this fails, the comparison above has stopped reaching part of the game.
+test "a crowd that types at random is sent every kind of reply" with scenarios {
+  set_time_limit(120s)
+  with_server(() => {
+    var crowd = Crowd(), rng = random.new(1)
+    for _ in 0..2000 { crowd.act_at_random(edit rng) }
+    for reply in [
+      " played ",
+      "You got ",
+      "Loose: ",
+      "(pulled apart)",
+      "<- not requested",
+      "You're watching",
+      "Too few players",
+      "isn't your turn",
+      "has that name",
+      "no round is being played",
+      "no costume has that number",
+      "than you have",
+      "than the costume has",
+      "has to be in a costume",
+      "didn't request",
+      "add at least one ribbon",
+    ] {
+      expect crowd.transcript.contains(reply)
+    }
+  })
+}
+
+test "whole rounds are won, and their points add up, as the model says" with scenarios {
+  set_time_limit(120s)
+  with_server(() => {
+    var crowd = Crowd(), rng = random.new(1), wins = 0
+    crowd.deal(["ann", "bob", "cy", "dee"][..each(2, 4)])
+    crowd.say("c6", "join den fay")
+    for _ in 0..8 {
+      while crowd.model.mover("den") is not none { crowd.play_turn("den", edit rng) }
+      if crowd.transcript.last_bytes(100).contains("ran out first") { wins += 1 }
+      crowd.say("c2", "start")
+    }
+
+    expect wins >= 2
   })
 }
 

@@ -3,6 +3,7 @@
 // It takes the lists of hues and festivals from the server, and none of its code. It doesn't know
 // the shuffle, so it learns a ribbon from the one player who is shown it, and then checks that the
 // pile had that ribbon.
+import ./blend { Hue }
 import ./festival { Festival }
 
 type Ribbons = List<Text>
@@ -15,11 +16,21 @@ type Refused { why: Text }
 data Person { connection: Text, name: Text, points: Int = 0 }
 data Hand { owner: Text?, name: Text, ribbons: Ribbons }  // The owner is a connection.
 
+// Unlike the server, this moves each ribbon by hand from one place to another.
+pub data Workspace {
+  costumes: List<Ribbons>,
+  hand: Ribbons,
+  loose: Ribbons = [],
+  added: Ribbons = [],
+}
+
 data Game {
   festival: Festival,
   hands: List<Hand>,
   queue: List<Text>,    // the players' names, beginning with the one whose turn it is
   pile: List<Ribbons>,  // in layers from the top down, each in an unknown order
+  costumes: List<Ribbons> = [],
+  work: Workspace? = none,  // none until the player rearranges something
   passed: Set<Text> = Set(),
   ending: Text? = none,
 }
@@ -46,6 +57,12 @@ pub fn Model.lose(edit self, connection: Str) -> Mail {
 pub fn Model.mover(self, room_name: Str) -> Text? {
   game = try @rooms.get(room_name)?.game
   if game.ending is none { game.current().owner } else { none }
+}
+
+// Returns what the player whose turn it is has to work with.
+pub fn Model.workspace(self, room_name: Str) -> (Festival, Workspace) {
+  game = @rooms[room_name].game else panic("no game")
+  (game.festival, game.workspace())
 }
 
 fn Model.obey(edit self, edit exchange: Exchange, typed: [Text]) {
@@ -142,7 +159,23 @@ fn Room.move(edit self, edit exchange: Exchange, typed: [Text]) {
       exchange.reply("You got {code}.")
       @show_status(edit exchange)
     }
-    else => panic("not a move")
+    ["done"] => {
+      added = game.finish(exchange)
+      if game.hands.any(hand => hand.ribbons.is_empty()) {
+        prize = game.hands.sum(hand => widths(hand.ribbons).sum())
+        game.ending = "{name} ran out first, and scores {prize}!"
+        for edit person in @people {
+          if person.connection == exchange.sender { person.points += prize }
+        }
+      }
+
+      @announce(edit exchange, "{name} played {listed(added)}.")
+      @show_board(edit exchange)
+    }
+    else => {
+      game.work = if typed is ["undo"] { none } else { game.workspace().after(typed, exchange) }
+      exchange.reply(game.table_and_hand(exchange.sender))
+    }
   }
 }
 
@@ -174,7 +207,7 @@ fn Room.board(self, viewer: Str) -> Text {
   [
     "\n== The {game.festival.name} festival requests ==",
     requests.join("\n"),
-    game.workspace(viewer),
+    game.table_and_hand(viewer),
     "Ribbons left: {sizes.join(", ")}, the pile {game.pile_size()}",
     "Points: {@people.map(person => "{person.name} {person.points}").join(", ")}",
     game.status(viewer),
@@ -187,7 +220,33 @@ fn Game.current(self) -> edit Hand {
 
 fn Game.pile_size(self) -> Int { @pile.sum(layer => layer.size) }
 
-fn Game.end_turn(edit self) { @queue.push(@queue.remove(0)) }
+fn Game.workspace(self) -> Workspace {
+  @work else Workspace { costumes: @costumes, hand: @current().ribbons }
+}
+
+fn Game.end_turn(edit self) {
+  @work = none
+  @queue.push(@queue.remove(0))
+}
+
+// Returns the ribbons that the turn added.
+fn Game.finish(edit self, exchange: Exchange) -> Ribbons {
+  work = @workspace()
+  costumes = work.costumes.filter(costume => not costume.is_empty())
+  exchange.refuse_one_of(
+    work.loose.map(code => "{code} was on the table, so it has to be in a costume.")
+  )
+
+  unwanted = costumes.filter(costume => not is_requested(@festival, costume))
+  exchange.refuse_one_of(unwanted.map(costume => "the festival didn't request {spun(costume)}."))
+  refuse_if(work.added.is_empty(), "add at least one ribbon from your hand, or else draw.")
+
+  @costumes = costumes
+  @current().ribbons = work.hand
+  @passed = Set()
+  @end_turn()
+  work.added
+}
 
 fn Game.draw(edit self, code: Str) {
   @pile.retain(layer => not layer.is_empty())
@@ -210,6 +269,7 @@ fn Game.leave(edit self, connection: Str) {
   }
 
   hand = @hands.remove(seat)
+  if hand.name == @queue[0] { @work = none }
   @queue.retain(name => name != hand.name)
   @pile.push(hand.ribbons)
   @passed = Set()
@@ -221,10 +281,77 @@ fn Game.status(self, viewer: Str) -> Text {
   if @current().owner == viewer { "Your turn." } else { "It's {@queue[0]}'s turn." }
 }
 
-fn Game.workspace(self, viewer: Str) -> Text {
-  hand = @hands.first_where(each => each.owner == viewer)
-    else return "Table: empty\nYou're watching this round."
-  "Table: empty\nHand: {listed(hand.ribbons)}"
+fn Game.table_and_hand(self, viewer: Str) -> Text {
+  own = @hands.first_where(hand => hand.owner == viewer)?.ribbons
+  work = if @current().owner == viewer {
+    @workspace()
+  } else {
+    Workspace { costumes: @costumes, hand: own else [] }
+  }
+
+  var text: Text = if work.costumes.is_empty() { "Table: empty\n" } else { "Table:\n" }
+  for index, costume in work.costumes {
+    text += "{index + 1}. ".pad_start(6)
+    text += if costume.is_empty() { "(pulled apart)" } else { spun(costume) }
+    text += if costume.is_empty() or is_requested(@festival, costume) {
+      "\n"
+    } else {
+      "  <- not requested\n"
+    }
+  }
+
+  if not work.loose.is_empty() { text += "Loose: {listed(work.loose)}  <- must go back\n" }
+  if own is none { return text + "You're watching this round." }
+  text + if work.hand.is_empty() { "Hand: empty" } else { "Hand: {listed(work.hand)}" }
+}
+
+fn Workspace.after(self, typed: [Text], exchange: Exchange) -> Workspace {
+  var next = copy self
+  if typed[0] == "dress" {
+    if not @costumes.has([]) { next.costumes.push([]) }
+    next.add(next.costumes.find([]) else panic("no space"), typed[1..], exchange)
+    return next
+  }
+
+  index = (typed[1].to_int() else panic("not a number")) - 1
+  refuse_if(index >= @costumes.size, "no costume has that number.")
+  match typed {
+    ["add", ..] => next.add(index, typed[2..], exchange)
+    ["pull", _] => next.pull(index, @costumes[index], exchange)
+    else => next.pull(index, typed[2..], exchange)
+  }
+
+  next
+}
+
+fn Workspace.add(edit self, index: Int, ribbons: [Text], exchange: Exchange) {
+  var reasons = List<Text>()
+  for code in ribbons {
+    @costumes[index].push(code)
+    if take_out(edit @loose, code) { continue }
+    if take_out(edit @hand, code) {
+      @added.push(code)
+    } else {
+      reasons.push("that takes more {code} than you have, loose or in your hand.")
+    }
+  }
+
+  exchange.refuse_one_of(reasons)
+}
+
+fn Workspace.pull(edit self, index: Int, ribbons: [Text], exchange: Exchange) {
+  var reasons = List<Text>()
+  for code in ribbons {
+    if not take_out(edit @costumes[index], code) {
+      reasons.push("that takes more {code} than the costume has.")
+    } else if take_out(edit @added, code) {
+      @hand.push(code)
+    } else {
+      @loose.push(code)
+    }
+  }
+
+  exchange.refuse_one_of(reasons)
 }
 
 fn Exchange.tell(edit self, connection: Str, message: Str) {
@@ -241,6 +368,12 @@ fn Exchange.words_after(self, connection: Str, label: Str) -> List<Text> {
   words(rest)
 }
 
+// Refuses the line if there's any reason to. The server may give whichever of them it likes.
+fn Exchange.refuse_one_of(self, reasons: [Text]) {
+  first = reasons.first() else return
+  fail Refused { why: reasons.first_where(why => @heard.get(@sender) == "No: {why}\n") else first }
+}
+
 fn refuse_if(is_refused: Bool, why: Str) {
   if is_refused { fail Refused { why } }
 }
@@ -253,14 +386,40 @@ fn take_out(edit ribbons: Ribbons, code: Str) -> Bool {
   true
 }
 
+fn color_of(code: Str) -> Int { "ryb".find(code[0]) else panic("no color") }
+
 fn listed(ribbons: [Text]) -> Text {
-  ribbons.sorted_by(code => ("ryb".find(code[0]) else panic("no color"), code[1])).join(" ")
+  ribbons.sorted_by(code => (color_of(code), code[1])).join(" ")
 }
 
-fn ratio(widths: [Int; 3]) -> Text {
+fn widths(ribbons: [Text]) -> [Int; 3] {
+  var totals = [0; 3]
+  for code in ribbons { totals[color_of(code)] += Int(code[1] - '0') }
+  totals
+}
+
+// Reduces the widths to their lowest terms.
+fn hue_of(ribbons: [Text]) -> Hue? {
+  [red, yellow, blue] = widths(ribbons)
+  unit = red.gcd(yellow).gcd(blue)
+  if unit == 0 { return none }
+  Hue.all.first_where(
+    hue => [hue.red, hue.yellow, hue.blue] == [red / unit, yellow / unit, blue / unit]
+  )
+}
+
+pub fn is_requested(festival: Festival, ribbons: [Text]) -> Bool {
+  hue_of(ribbons) is some(hue) and festival.requests().has(hue)
+}
+
+fn spun(ribbons: [Text]) -> Text {
+  "{listed(ribbons)} = {ratio(widths(ribbons))} = {hue_of(ribbons)?.name else "no named color"}"
+}
+
+fn ratio(amounts: [Int; 3]) -> Text {
   var parts = List<Text>()
   for index, color in ["red", "yellow", "blue"] {
-    if widths[index] > 0 { parts.push("{widths[index]} {color}") }
+    if amounts[index] > 0 { parts.push("{amounts[index]} {color}") }
   }
 
   parts.join(" : ")
