@@ -29,6 +29,14 @@ fn Round.added(self) -> List<Ribbon> { ribbon.except(ribbons_in(@draft), ribbons
 fn Round.dress(edit self, name: Str, ribbons: [Ribbon]) fails Refusal {
   claim @is_only_redrafted(old self)
   claim if fails { identical(self, old self) } else { name == @current().name }
+  claim if succeeds {
+    before = old @draft
+    if before.find_where(costume => costume.is_empty()) is some(index) {
+      @draft[index] == ribbons and @differs_only_at(index, before)
+    } else {
+      @draft == before + [ribbons]
+    }
+  }
 
   @check_turn(name)
   @check_free(ribbons)
@@ -42,6 +50,9 @@ fn Round.dress(edit self, name: Str, ribbons: [Ribbon]) fails Refusal {
 fn Round.add(edit self, name: Str, index: Int, ribbons: [Ribbon]) fails Refusal {
   claim @is_only_redrafted(old self)
   claim if fails { identical(self, old self) } else { name == @current().name }
+  claim if succeeds {
+    @draft[index] == (old @draft)[index] + ribbons and @differs_only_at(index, old @draft)
+  }
 
   @check_turn(name)
   costume = @draft.get(index) else fail Refusal.no_such_costume
@@ -52,6 +63,11 @@ fn Round.add(edit self, name: Str, index: Int, ribbons: [Ribbon]) fails Refusal 
 fn Round.pull(edit self, name: Str, index: Int, ribbons: [Ribbon]) fails Refusal {
   claim @is_only_redrafted(old self)
   claim if fails { identical(self, old self) } else { name == @current().name }
+  claim if succeeds {
+    @differs_only_at(index, old @draft) and every kind: Ribbon {
+      @draft[index].count_of(kind) == (old @draft)[index].count_of(kind) - ribbons.count_of(kind)
+    }
+  }
 
   @check_turn(name)
   costume = @draft.get(index) else fail Refusal.no_such_costume
@@ -62,6 +78,9 @@ fn Round.pull(edit self, name: Str, index: Int, ribbons: [Ribbon]) fails Refusal
 fn Round.pull_apart(edit self, name: Str, index: Int) fails Refusal {
   claim @is_only_redrafted(old self)
   claim if fails { identical(self, old self) } else { name == @current().name }
+  claim if succeeds {
+    @draft[index].is_empty() and @differs_only_at(index, old @draft)
+  }
 
   @check_turn(name)
   if @draft.get(index) is none { fail Refusal.no_such_costume }
@@ -87,10 +106,7 @@ fn Round.finish(edit self, name: Str) fails Refusal {
 }
 
 fn Round.check_free(self, ribbons: [Ribbon]) fails Refusal {
-  claim succeeds == every kind: Ribbon {
-    worn(@draft, kind) + ribbons.count_of(kind)
-      <= worn(@costumes, kind) + @current().hand.count_of(kind)
-  }
+  claim succeeds == @has_free(ribbons)
 
   free = @loose() + @hand_left()
   if ribbon.first_lacking(free, ribbons) is some(extra) { fail Refusal.not_held(extra) }
@@ -98,4 +114,8 @@ fn Round.check_free(self, ribbons: [Ribbon]) fails Refusal {
 
 spec fn Round.is_only_redrafted(self, before: Round) -> Bool {
   identical(self, Round { ..before, draft: @draft })
+}
+
+spec fn Round.differs_only_at(self, index: Int, before: [Costume]) -> Bool {
+  @draft.size == before.size and every i in 0..before.size { i == index or @draft[i] == before[i] }
 }

@@ -90,6 +90,37 @@ pub fn Round.move(edit self, name: Str, move: Move) -> Moved fails Refusal {
     succeeds == (old self).is_fair_turn(name, offered) and (fails or @costumes == offered)
   }
 
+  // The player whose turn it is can take any step for which the ribbons are there.
+  claim if move is not :finish {
+    succeeds == (name == (old self).current().name and (old self).allows(move))
+  }
+
+  claim if succeeds { (result is :redrafted) == (move is not (:finish | :draw)) }
+  claim if succeeds { (result is :played(_)) == (move is :finish) }
+
+  // The turn goes to the next seat, with nothing rearranged, and only the mover's hand changes.
+  claim if succeeds and move is (:finish | :draw) {
+    @turn == (old @turn + 1) % @players.size and @draft == @costumes
+  }
+
+  claim @festival == old @festival and @players.size == (old @players).size
+  claim every seat, was in old @players {
+    @players[seat].name == was.name and (seat == old @turn or @players[seat] == was)
+  }
+
+  // What's reported as played or drawn is what really moved.
+  claim if succeeds and result is :played(added) {
+    @pile == old @pile and every kind: Ribbon {
+      added.count_of(kind) == worn(@costumes, kind) - worn(old @costumes, kind)
+        and added.count_of(kind)
+          == (old self).current().hand.count_of(kind) - @players[old @turn].hand.count_of(kind)
+    }
+  }
+
+  claim if succeeds and result is :drew(drawn) {
+    old @pile == @pile + [drawn] and @players[old @turn].hand == (old self).current().hand + [drawn]
+  }
+
   // A player counts as having passed only by a pass of their own, and until the next play.
   claim if succeeds {
     (result is :passed) == (move is :draw and (old @pile).is_empty())
@@ -231,6 +262,25 @@ spec fn Round.is_fair_turn(self, name: Str, arrangement: [Costume]) -> Bool {
       0 <= worn(arrangement, kind) - worn(@costumes, kind) <= @current().hand.count_of(kind)
     })
     and any kind: Ribbon { worn(arrangement, kind) > worn(@costumes, kind) }
+}
+
+// Whether the draft and the current player's hand have what a step needs.
+spec fn Round.allows(self, move: Move) -> Bool {
+  match move {
+    :dress(ribbons) => @has_free(ribbons)
+    :add(index, ribbons) => 0 <= index < @draft.size and @has_free(ribbons)
+    :pull(index, ribbons) => 0 <= index < @draft.size
+      and every kind: Ribbon { ribbons.count_of(kind) <= @draft[index].count_of(kind) }
+    :pull_apart(index) => 0 <= index < @draft.size
+    :abandon | :finish | :draw => true
+  }
+}
+
+spec fn Round.has_free(self, ribbons: [Ribbon]) -> Bool {
+  every kind: Ribbon {
+    worn(@draft, kind) + ribbons.count_of(kind)
+      <= worn(@costumes, kind) + @current().hand.count_of(kind)
+  }
 }
 
 spec fn Round.has_player(self, name: Str) -> Bool {
