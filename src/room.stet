@@ -24,6 +24,13 @@ pub type Room {
   claim every i in 0..@members.size {
     every j in 0..i { @members[i].name != @members[j].name }
   }
+  // Until a round ends, its players are just the members who were dealt in.
+  claim if @round is some(latest) and latest.goes_on() {
+    (every member in @members { member.is_dealt_in == latest.has_player(member.name) })
+      and every player in latest.players {
+        any member in @members { member.name == player.name }
+      }
+  }
 
 pub type Refusal = full | name_taken | too_few_players | already_playing | not_playing
 
@@ -43,7 +50,10 @@ pub fn Room.join(edit self, client: ClientId, name: Str) fails Refusal {
     @members == old @members + [Member { client, name, points: 0, is_dealt_in: false }]
   }
 
-  claim if succeeds { not @is_dealt_in(name) }
+  claim if succeeds { not @is_dealt_in(name) } else { identical(self, old self) }
+  claim succeeds
+    == ((old @members).size < 5 and every member in old @members { member.name != name })
+  claim @round == old @round
 
   if not @has_space() { fail Refusal.full }
   if @members.any(member => member.name == name) { fail Refusal.name_taken }
@@ -51,11 +61,16 @@ pub fn Room.join(edit self, client: ClientId, name: Str) fails Refusal {
 }
 
 pub fn Room.leave(edit self, name: Str) {
-  claim every member in @members { (old @members).has(member) }
+  claim every member in @members { (old @members).has(member) and member.name != name }
+  claim every member in old @members { member.name == name or @members.has(member) }
+  claim if not (old self).is_playing() { @round == old @round }
+  claim if old @round is some(before) {
+    @round is some(latest) and every kind: Ribbon { latest.copies(kind) == before.copies(kind) }
+  }
 
   seat = @members.find_where(member => member.name == name) else panic("only a member leaves")
-  _ = @members.remove(seat)
   if @is_playing() and edit @round is some(latest) { latest.leave(name) }
+  _ = @members.remove(seat)
 }
 
 // The members take turns to go first.
@@ -63,6 +78,13 @@ pub fn Room.start(edit self, festival: Festival, deck: [Ribbon]) fails Refusal {
   claim if fails { identical(self, old self) }
   claim if succeeds {
     @members == (old @members).map(was => Member { ..was, is_dealt_in: true })
+  }
+
+  claim succeeds == (not (old self).is_playing() and (old @members).size >= 2)
+  claim if succeeds {
+    @round is some(latest)
+      and latest.goes_on()
+      and every kind: Ribbon { latest.copies(kind) == deck.count_of(kind) }
   }
 
   if @is_playing() { fail Refusal.already_playing }
@@ -79,6 +101,12 @@ pub fn Room.move(edit self, name: Str, move: Move) -> Moved {
   // Nothing can be played once someone has run out, so nobody is second, or scores twice.
   claim if not (old self).is_playing() { fails }
   claim if fails { identical(self, old self) }
+  claim succeeds == (old @round is some(before) and before.goes_on() and before.allows(name, move))
+  claim if succeeds { (old self).is_dealt_in(name) }
+  claim if old @round is some(before) {
+    @round is some(latest) and every kind: Ribbon { latest.copies(kind) == before.copies(kind) }
+  }
+
   claim @members.size == (old @members).size
   claim every seat, was in old @members {
     @members[seat] == Member { ..was, points: @members[seat].points }
@@ -86,6 +114,12 @@ pub fn Room.move(edit self, name: Str, move: Move) -> Moved {
 
   claim if succeeds {
     every seat, was in old @members { @members[seat].points == was.points + @winnings(was.name) }
+  }
+
+  // Nobody's points change by another player's move, and none are ever lost.
+  claim every seat, was in old @members {
+    @members[seat].points >= was.points
+      and (was.name == name or @members[seat].points == was.points)
   }
 
   if not @is_playing() { fail Refusal.not_playing }

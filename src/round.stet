@@ -24,6 +24,9 @@ pub type Round {
   pub readonly draft: List<Costume> = [],
 }
   claim @turn < @players.size
+  claim every i in 0..@players.size {
+    every j in 0..i { @players[i].name != @players[j].name }
+  }
   claim every costume in @costumes { @festival.is_valid(costume) }
   claim every kind: Ribbon {
     worn(@draft, kind) <= worn(@costumes, kind) + @players[@turn].hand.count_of(kind)
@@ -63,11 +66,25 @@ pub type Ending =
 // Deals from the end of `deck`. The first name has the first turn.
 pub fn deal(festival: Festival, names: [Text], deck: [Ribbon]) -> Round {
   require min_players <= names.size <= max_players, deck.size >= names.size * hand_size
+  proved require every i in 0..names.size {
+    every j in 0..i { names[i] != names[j] }
+  }
+
+  claim result.players.size == names.size and result.turn == 0 and result.costumes.is_empty()
+  claim every seat, player in result.players {
+    player.name == names[seat] and player.hand.size == 12
+  }
+
   claim every kind: Ribbon { result.copies(kind) == deck.count_of(kind) }
   claim result.nobody_has_passed()
 
   var pile = copy deck, players = List<Player>()
-  for name in names {
+  for seat, name in names {
+    invariant players.size == seat
+    invariant every i in 0..seat {
+      players[i].name == names[i] and players[i].hand.size == hand_size
+    }
+
     players.push(Player { name, hand: pile.split_off(pile.size - hand_size) })
   }
 
@@ -91,9 +108,7 @@ pub fn Round.move(edit self, name: Str, move: Move) -> Moved fails Refusal {
   }
 
   // The player whose turn it is can take any step for which the ribbons are there.
-  claim if move is not :finish {
-    succeeds == (name == (old self).current().name and (old self).allows(move))
-  }
+  claim succeeds == (old self).allows(name, move)
 
   claim if succeeds { (result is :redrafted) == (move is not (:finish | :draw)) }
   claim if succeeds { (result is :played(_)) == (move is :finish) }
@@ -203,6 +218,14 @@ pub fn Round.leave(edit self, name: Str) {
   require @players.size >= min_players
   claim @costumes == old @costumes
   claim if name == (old self).current().name { @draft == @costumes }
+  claim not @has_player(name)
+  claim every player in @players { (old @players).has(player) }
+  claim every player in old @players { player.name == name or @players.has(player) }
+
+  // Nobody takes another player's turn or rearrangement away by leaving.
+  claim if name != (old self).current().name {
+    @current() == (old self).current() and @draft == old @draft
+  }
 
   // There's something to draw again, so the passes so far no longer count.
   claim if (old self).has_player(name) { @nobody_has_passed() } else { identical(self, old self) }
@@ -216,6 +239,7 @@ pub fn Round.leave(edit self, name: Str) {
 
 // Returns none while play goes on.
 pub fn Round.ending(self) -> Ending? {
+  claim (result is none) == @goes_on()
   claim (result is some(:ran_out(_, _))) == @players.any(player => player.hand.is_empty())
   claim if result is some(:ran_out(winner, points)) {
     points == @players.sum(player => player.hand.sum(card => Int(card.width)))
@@ -264,15 +288,16 @@ spec fn Round.is_fair_turn(self, name: Str, arrangement: [Costume]) -> Bool {
     and any kind: Ribbon { worn(arrangement, kind) > worn(@costumes, kind) }
 }
 
-// Whether the draft and the current player's hand have what a step needs.
-spec fn Round.allows(self, move: Move) -> Bool {
-  match move {
+// It's that player's turn, and the draft and their hand have what the move needs.
+pub spec fn Round.allows(self, name: Str, move: Move) -> Bool {
+  name == @current().name and match move {
     :dress(ribbons) => @has_free(ribbons)
     :add(index, ribbons) => 0 <= index < @draft.size and @has_free(ribbons)
     :pull(index, ribbons) => 0 <= index < @draft.size
       and every kind: Ribbon { ribbons.count_of(kind) <= @draft[index].count_of(kind) }
     :pull_apart(index) => 0 <= index < @draft.size
-    :abandon | :finish | :draw => true
+    :finish => @is_fair_turn(name, @draft.filter(costume => not costume.is_empty()))
+    :abandon | :draw => true
   }
 }
 
@@ -283,7 +308,13 @@ spec fn Round.has_free(self, ribbons: [Ribbon]) -> Bool {
   }
 }
 
-spec fn Round.has_player(self, name: Str) -> Bool {
+pub spec fn Round.goes_on(self) -> Bool {
+  @players.size >= min_players
+    and @passes < @players.size
+    and every player in @players { not player.hand.is_empty() }
+}
+
+pub spec fn Round.has_player(self, name: Str) -> Bool {
   any player in @players { player.name == name }
 }
 
@@ -301,7 +332,7 @@ spec fn Round.nobody_has_passed(self) -> Bool {
   every seat in 0..@players.size { not @has_passed(seat) }
 }
 
-spec fn Round.copies(self, kind: Ribbon) -> Int {
+pub spec fn Round.copies(self, kind: Ribbon) -> Int {
   worn(@costumes, kind) + held(@players, kind) + @pile.count_of(kind)
 }
 
