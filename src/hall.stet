@@ -3,6 +3,7 @@
 import shared_state { SharedState, Table, Tx, Visitor }
 import ./command { Request }
 import ./festival { Festival }
+import ./news { Event }
 import ./outboxes { Outboxes }
 import ./ribbon
 import ./room { ClientId, Room }
@@ -33,23 +34,31 @@ fn Hall.visit_tables(edit self, edit visitor: Visitor) {
 pub fn new() -> SharedState<Hall> { shared_state.new(Hall {}, Hall.visit_tables) }
 
 pub fn Hall.handle(edit self, edit tx: Tx, client: ClientId, request: Request) {
+  claim never uses Outboxes.tell except [deliver, Hall.send_rooms]
+
   match request {
-    :rooms => @outboxes.tell(edit tx, client, @list_rooms())
+    :rooms => @send_rooms(edit tx, client)
     :join(room_name, name) => @join(edit tx, client, Seat { room: room_name, name })
     :leave => @leave(edit tx, client, @seat_of(client))
     :start => @start(edit tx, @seat_of(client))
-    :look => @look(edit tx, client, @seat_of(client))
-    :move(move) => @move(edit tx, client, @seat_of(client), move)
+    :look => @report(edit tx, @seat_of(client), :looked)
+    :move(move) => @move(edit tx, @seat_of(client), move)
   }
 }
 
 pub fn Hall.disconnect(edit self, edit tx: Tx, client: ClientId) {
+  claim never uses Outboxes.tell except [deliver]
+
   if @seats.get(client) is some(seat) { @leave(edit tx, client, copy seat) }
   @outboxes.close(client)
 }
 
 fn Hall.seat_of(self, client: ClientId) -> Seat {
   @seats.get(client) else fail Refusal.not_in_a_room
+}
+
+fn Hall.send_rooms(edit self, edit tx: Tx, client: ClientId) {
+  @outboxes.tell(edit tx, client, @list_rooms())
 }
 
 fn Hall.list_rooms(self) -> Text {
@@ -65,75 +74,44 @@ fn Hall.join(edit self, edit tx: Tx, client: ClientId, seat: Seat) {
   if @seats.has(client) { fail Refusal.already_in_a_room }
   @rooms.get_or_insert(seat.room, Room()).join(client, seat.name)
   @seats.put(client, seat)
-  @announce(
-    edit tx,
-    seat.room,
-    "{seat.name} joined {view.listing(seat.room, @rooms.at(seat.room))}",
-  )
-
-  if @rooms.at(seat.room).is_playing() { @look(edit tx, client, seat) }
+  @report(edit tx, seat, :joined(seat.room))
 }
 
 fn Hall.leave(edit self, edit tx: Tx, client: ClientId, seat: Seat) {
-  @announce(edit tx, seat.room, "{seat.name} left.")
+  @report(edit tx, seat, :leaving)
   @seats.remove(client)
   was_playing = @rooms.at(seat.room).is_playing()
   @rooms.at_to_edit(seat.room).leave(seat.name)
-  if was_playing { @show_status(edit tx, seat.room) }
+  if was_playing { @report(edit tx, seat, :left_round) }
   if @rooms.at(seat.room).members.is_empty() { @rooms.remove(seat.room) }
 }
 
 fn Hall.start(edit self, edit tx: Tx, seat: Seat) {
   festival = Festival.all[Random.below(Festival.all.size)]
   @rooms.at_to_edit(seat.room).start(festival, ribbon.shuffled_deck())
-  @announce(edit tx, seat.room, "{seat.name} dealt a round.")
-  @show_board(edit tx, seat.room)
+  @report(edit tx, seat, :dealt)
 }
 
-fn Hall.move(edit self, edit tx: Tx, client: ClientId, seat: Seat, move: Move) {
+fn Hall.move(edit self, edit tx: Tx, seat: Seat, move: Move) {
   moved = @rooms.at_to_edit(seat.room).move(seat.name, move)
-  match moved {
-    :redrafted => {
-      @outboxes.tell(edit tx, client, view.workspace(@rooms.at(seat.room), seat.name))
-    }
-    :played(added) => {
-      @announce(edit tx, seat.room, "{seat.name} played {ribbon.codes(added)}.")
-      @show_board(edit tx, seat.room)
-    }
-    :drew(drawn) => {
-      @announce(edit tx, seat.room, "{seat.name} drew a ribbon.")
-      @outboxes.tell(edit tx, client, "You got {drawn.code()}.")
-      @show_status(edit tx, seat.room)
-    }
-    :passed => {
-      @announce(edit tx, seat.room, "{seat.name} passed, since the pile is empty.")
-      @show_status(edit tx, seat.room)
+  @report(edit tx, seat, :moved(moved))
+}
+
+// Tells the room what the person in `seat` did.
+fn Hall.report(edit self, edit tx: Tx, seat: Seat, event: Event) {
+  deliver(edit @outboxes, edit tx, @rooms.at(seat.room), seat.name, event)
+}
+
+fn deliver(edit outboxes: Outboxes, edit tx: Tx, room: Room, actor: Str, event: Event) {
+  // A connection gets only what was worded for its own member.
+  claim before Outboxes.tell(_, _, client, message) {
+    any member in room.members {
+      member.client == client and news.of(room, actor, event, member.name) == message
     }
   }
-}
 
-fn Hall.look(edit self, edit tx: Tx, client: ClientId, seat: Seat) {
-  @outboxes.tell(edit tx, client, view.board(@rooms.at(seat.room), seat.name))
-}
-
-fn Hall.show_board(edit self, edit tx: Tx, room_name: Str) {
-  here = @rooms.at(room_name)
-  for member in here.members {
-    @outboxes.tell(edit tx, member.client, view.board(here, member.name))
+  for member in room.members {
+    message = news.of(room, actor, event, member.name) else continue
+    outboxes.tell(edit tx, member.client, message)
   }
-}
-
-// The current player gets the whole board, and the others get just one line.
-fn Hall.show_status(edit self, edit tx: Tx, room_name: Str) {
-  here = @rooms.at(room_name)
-  latest = here.round else panic("only a room with a round has a status")
-  for member in here.members {
-    is_up = here.is_playing() and member.name == latest.current().name
-    message = if is_up { view.board(here, member.name) } else { view.status(here, member.name) }
-    @outboxes.tell(edit tx, member.client, message)
-  }
-}
-
-fn Hall.announce(edit self, edit tx: Tx, room_name: Str, message: Str) {
-  for member in @rooms.at(room_name).members { @outboxes.tell(edit tx, member.client, message) }
 }

@@ -54,7 +54,13 @@ fn table_and_hand(seen: Sight) -> Text {
   lines.join("\n")
 }
 
-pub fn status(room: Room, name: Str) -> Text {
+// The current player gets the whole board, and the others get just one line.
+pub fn prompt(room: Room, name: Str) -> Text {
+  is_up = room.is_playing() and room.round is some(latest) and latest.current().name == name
+  if is_up { board(room, name) } else { status(room, name) }
+}
+
+fn status(room: Room, name: Str) -> Text {
   latest = room.round else panic("only a room with a round has a status")
   if latest.ending() is some(how) { return "{ending(how)} Type start for another round." }
   if latest.current().name == name { "Your turn." } else { "It's {latest.current().name}'s turn." }

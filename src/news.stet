@@ -1,0 +1,34 @@
+// What each member is told when one of them does something. All that a room sends is worded here.
+import ./ribbon
+import ./room { Room }
+import ./round { Moved }
+import ./view
+
+pub type Event =
+  | joined(room_name: Text)
+  | leaving     // They're still a member.
+  | left_round  // They've gone, while a round was being played.
+  | dealt
+  | looked
+  | moved(Moved)
+
+// Returns none if `reader` isn't told that `actor` did this.
+pub fn of(room: Room, actor: Str, event: Event, reader: Str) -> Text? {
+  is_actor = reader == actor
+  match event {
+    :joined(room_name) => {
+      arrival = "{actor} joined {view.listing(room_name, room)}"
+      if is_actor and room.is_playing() { "{arrival}\n{view.board(room, reader)}" } else { arrival }
+    }
+    :leaving => "{actor} left."
+    :left_round => view.prompt(room, reader)
+    :dealt => "{actor} dealt a round.\n{view.board(room, reader)}"
+    :looked => if is_actor { view.board(room, reader) } else { none }
+    :moved(:redrafted) => if is_actor { view.workspace(room, reader) } else { none }
+    :moved(:played(added)) => "{actor} played {ribbon.codes(added)}.\n{view.board(room, reader)}"
+    :moved(:drew(drawn)) if is_actor =>
+      "{actor} drew a ribbon.\nYou got {drawn.code()}.\n{view.prompt(room, reader)}"
+    :moved(:drew(_)) => "{actor} drew a ribbon.\n{view.prompt(room, reader)}"
+    :moved(:passed) => "{actor} passed, since the pile is empty.\n{view.prompt(room, reader)}"
+  }
+}
