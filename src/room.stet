@@ -38,7 +38,12 @@ pub fn Room.new() -> Room { Room {} }
 
 pub fn Room.has_space(self) -> Bool { @members.size < max_players }
 
-pub fn Room.is_playing(self) -> Bool { @round is some(latest) and latest.ending() is none }
+pub fn Room.is_playing(self) -> Bool {
+  claim never panics
+  claim result == (@round is some(latest) and latest.goes_on())
+
+  @round is some(latest) and latest.ending() is none
+}
 
 pub fn Room.is_dealt_in(self, name: Str) -> Bool {
   @members.any(member => member.name == name and member.is_dealt_in)

@@ -23,7 +23,7 @@ pub type Round {
   // changes. A costume that's pulled apart stays as an empty one, so the others keep their numbers.
   pub readonly draft: List<Costume> = [],
 }
-  claim @turn < @players.size
+  claim @turn < @players.size <= max_players
   claim every i in 0..@players.size {
     every j in 0..i { @players[i].name != @players[j].name }
   }
@@ -239,6 +239,7 @@ pub fn Round.leave(edit self, name: Str) {
 
 // Returns none while play goes on.
 pub fn Round.ending(self) -> Ending? {
+  claim never panics
   claim (result is none) == @goes_on()
   claim (result is some(:ran_out(_, _))) == @players.any(player => player.hand.is_empty())
   claim if result is some(:ran_out(winner, points)) {

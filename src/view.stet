@@ -60,7 +60,7 @@ pub fn prompt(room: Room, name: Str) -> Text {
   if is_up { board(room, name) } else { status(room, name) }
 }
 
-fn status(room: Room, name: Str) -> Text {
+pub fn status(room: Room, name: Str) -> Text {
   latest = room.round else panic("only a room with a round has a status")
   if latest.ending() is some(how) { return "{ending(how)} Type start for another round." }
   if latest.current().name == name { "Your turn." } else { "It's {latest.current().name}'s turn." }
