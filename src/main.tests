@@ -148,6 +148,21 @@ test "a lost connection passes the turn on, or ends a round of two" with scenari
   })
 }
 
+test "every festival comes up, and every deal is different" with scenarios {
+  with_server(() => {
+    var titles = Set<Text>(), hands = Set<List<Text>>()
+    _ = send("ann", "join den ann\n")
+    for _ in 0..100 {
+      board = send("bob", "join den bob\nstart\nleave\n")
+      titles.extend(board.lines().filter(line => line.starts_with("==")).map(line => Text(line)))
+      hands.add(hand_in(board))
+      _ = receive("ann")
+    }
+
+    expect titles.size == 6 and hands.size == 100
+  })
+}
+
 test "when everyone starts at once, one round is dealt" with scenarios {
   with_server(() => {
     for i in 0..3 { _ = send("p{i}", "join den p{i}\n") }

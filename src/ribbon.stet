@@ -27,6 +27,8 @@ pub fn codes(ribbons: [Ribbon]) -> Text {
 }
 
 pub fn deck() -> List<Ribbon> {
+  claim every kind: Ribbon { result.count_of(kind) == 8 }
+
   var ribbons = List<Ribbon>()
   for color in Color.all {
     for width in 1..=max_width { ribbons.grow_by(copies_in_deck, Ribbon { color, width }) }
@@ -37,6 +39,8 @@ pub fn deck() -> List<Ribbon> {
 
 // This draws on the system's randomness, since a seeded generator's order could be worked out.
 pub fn shuffled_deck() -> List<Ribbon> {
+  claim every kind: Ribbon { result.count_of(kind) == 8 }
+
   var ribbons = deck()
   for last in reverse 1..ribbons.size { ribbons.swap(last, Random.below(last + 1)) }
   ribbons

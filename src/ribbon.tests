@@ -21,3 +21,19 @@ test "the deck has eight of each ribbon" (kind: Ribbon) {
 }
 
 expect shuffled_deck() != shuffled_deck()
+
+// A fair shuffle puts each kind in each place 100 times in 1,200, and leaves 9,600 places in all
+// with the kind that they began with. The margins are about five standard deviations.
+test "a shuffle favors no ribbon in any place" {
+  sorted = deck()
+  var counts = Map<(Int, Text), Int>(), unmoved = 0
+  for _ in 0..1200 {
+    for place, card in shuffled_deck() {
+      counts.increment((place, card.code()))
+      if card == sorted[place] { unmoved += 1 }
+    }
+  }
+
+  expect counts.size == 96 * 12 and counts.all((_, count) => 50 <= count <= 150)
+  expect 9100 <= unmoved <= 10_100
+}
