@@ -2,6 +2,7 @@
 import random
 import tasks
 import server/scenarios { checkpoint, close, send_sigterm, wait, write_bytes }
+import ./command
 import ./model { Mail, Model, is_requested }
 
 fn with_server(scenario: fn()) {
@@ -29,6 +30,15 @@ test "spin shows a blend, and a typo doesn't end the connection" with scenarios 
     reply = write_bytes("ann", "quit\nhelp\n", 1s)
     expect reply.bytes() == "Goodbye.\n"
     expect reply.is_closed()
+  })
+}
+
+test "help, a blend and a typo are answered to whoever typed them alone" with scenarios {
+  with_server(() => {
+    deal(["ann", "bob"])
+    expect send("ann", "help\n") == "{command.help}\n"
+    expect send("ann", "spin r1\nspun\n").lines().size == 2
+    expect receive("bob") == ""
   })
 }
 
@@ -214,6 +224,42 @@ test "when everyone draws at once, the turns still go in order" with scenarios {
     sizes = List.filled_by(3, i => "{names[i]} {if i < draws { 13 } else { 12 }}").join(", ")
     expect draws >= 1
     expect send("ann", "look\n").contains("Ribbons left: {sizes}, the pile {60 - draws}\n")
+  })
+}
+
+test "when players leave as newcomers take their names, no newcomer sees a hand" with scenarios {
+  with_server(() => {
+    deal(["ann", "bob"])
+    _ = send("cy", "join den cy\n")
+    lines = [
+      ("ann", "draw\nleave\n"),
+      ("bob", "draw\nleave\n"),
+      ("dee", "join den ann\nlook\ndraw\n"),
+      ("eve", "join den bob\nlook\ndraw\n"),
+    ]
+
+    replies = simulate(only: [], () => tasks.map(lines, ((who, text)) => send(who, text)))
+    later = [send("dee", "join den ann\nlook\n"), send("eve", "join den bob\nlook\n")]
+    expect later.all(reply => reply.contains("You're watching"))
+    for reply in replies[2..] + later {
+      expect not reply.contains("Hand:") and not reply.contains("You got")
+    }
+  })
+}
+
+test "someone who falls too far behind is told so, and loses their seat" with scenarios {
+  set_time_limit(120s)
+  with_server(() => {
+    deal(["ann", "bob", "cy"])
+    for _ in 0..20 {
+      _ = send("dee", "join den dee\nleave\n".repeat(30))
+      _ = receive("bob") + receive("cy")
+    }
+
+    backlog = write_bytes("ann", "", 5s)
+    expect backlog.bytes().ends_with("\nGoodbye: you fell too far behind.\n")
+    expect backlog.is_closed()
+    expect receive("cy") == "ann left.\nIt's bob's turn.\n"
   })
 }
 
