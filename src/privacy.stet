@@ -110,7 +110,8 @@ pub fn refusals_hide_secrets(edit a: Room, edit b: Room, name: Str, move: Move) 
   proved require look_alike(a, b, name)
   claim result
 
-  proof views_hide_secrets(a, b, name)
+  // The proof passes without these two steps, but only just.
+  prove if a.round is some(x) and b.round is some(y) { x.goes_on() == y.goes_on() }
   prove if a.round is some(x) and b.round is some(y) and x.goes_on() and x.current().name == name {
     x.draft == y.draft and x.current() == y.current()
   }
