@@ -23,3 +23,23 @@ test "any multiple of a hue's parts makes that hue" {
   parts = "r1 ".repeat(hue.red) + "y1 ".repeat(hue.yellow) + "b1 ".repeat(hue.blue)
   expect spin(ribbons(parts.repeat(each(1..5)))) == hue
 }
+
+// The claims and the model read the table of hues, so neither would notice a slip in it.
+test "each hue has the recipe that players know" {
+  recipes = [
+    ("vermilion", "r2 y1"),
+    ("orange", "r1 y1"),
+    ("amber", "r1 y2"),
+    ("lime", "y2 b1"),
+    ("green", "y1 b1"),
+    ("teal", "y1 b2"),
+    ("indigo", "r1 b2"),
+    ("violet", "r1 b1"),
+    ("magenta", "r2 b1"),
+    ("brown", "r1 y1 b1"),
+    ("olive", "r1 y2 b1"),
+  ]
+
+  expect recipes.size == Hue.all.size
+  for (name, recipe) in recipes { expect spin(ribbons(recipe))?.name == name }
+}
