@@ -13,3 +13,25 @@ test "no line makes the parser panic" (rest: Text) {
   verb = each("", "join den ", "dress ", "add ", "pull 1 ", "spin r")
   _ = parse(verb + rest) catch _ {}
 }
+
+test "a name may be 1 to 16 long" {
+  name = "n".repeat(each(1, 16))
+  expect parse("join {name} {name}") == :request(:join(name, name))
+
+  too_long = "n".repeat(17)
+  expect parse("join den {too_long}") fails :not_a_name
+  expect parse("join {too_long} ann") fails :not_a_name
+}
+
+test "a name may hold ASCII letters and digits, and nothing else" {
+  for code in 0..=255 {
+    byte = u8(code)
+    name = "a{Char(byte)}z"
+    if byte.is_letter() or byte.is_digit() {
+      expect parse("join {name} {name}") == :request(:join(name.lower_ascii(), name.lower_ascii()))
+    } else if not byte.is_space() {
+      expect parse("join den {name}") fails :not_a_name
+      expect parse("join {name} ann") fails :not_a_name
+    }
+  }
+}

@@ -54,6 +54,14 @@ test "an endless line ends the connection, and so does an hour of silence" with 
   })
 }
 
+test "a line may be 1,024 bytes, and no more" with scenarios {
+  with_server(() => {
+    connect("ann")
+    expect send("ann", "{"spin r1".pad_end(1024)}\n") == "r1 = 1 red = no named color\n"
+    expect send("ann", "{"spin r1".pad_end(1025)}\n") == "Goodbye: that line was too long.\n"
+  })
+}
+
 test "a shutdown doesn't wait for an idle client" with scenarios {
   with_server(() => {
     connect("ann")
@@ -62,6 +70,7 @@ test "a shutdown doesn't wait for an idle client" with scenarios {
     expect since.exit_codes() == [0]
     elapsed_ms = checkpoint().at - since.at
     expect elapsed_ms < 1000
+    expect receive("ann") == "Goodbye: the server is shutting down.\n"
   })
 }
 
