@@ -1,0 +1,20 @@
+import ./outboxes { count_open }
+
+// No client could see such a leak, so the scenes in main.tests wouldn't.
+test "nothing is kept once everyone has disconnected, whatever they were doing" {
+  var hall = Hall {}, tx = Tx.for_test(), clients = List<ClientId>()
+  for _ in 0..5 { clients.push(hall.outboxes.open()) }
+
+  // Two play, one watches, one has left a room, and one never joined any.
+  hall.handle(edit tx, clients[0], :join("den", "ann"))
+  hall.handle(edit tx, clients[1], :join("den", "bob"))
+  hall.handle(edit tx, clients[0], :start)
+  hall.handle(edit tx, clients[2], :join("den", "cy"))
+  hall.handle(edit tx, clients[3], :join("attic", "dee"))
+  hall.handle(edit tx, clients[3], :leave)
+  expect (count_open(hall.outboxes), hall.seats.size(), hall.rooms.size()) == (5, 3, 1)
+
+  first = each(0..5)
+  for client in clients[first..] + clients[..first] { hall.disconnect(edit tx, client) }
+  expect (count_open(hall.outboxes), hall.seats.size(), hall.rooms.size()) == (0, 0, 0)
+}

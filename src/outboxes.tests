@@ -1,0 +1,1 @@
+pub fn count_open(outboxes: Outboxes) -> Int { outboxes.by_client.size() }
