@@ -48,10 +48,12 @@ pub proof fn news_hides_secrets(a: Room, b: Room, actor: Str, event: Event, read
       and news.of(b, actor, event, reader) returns y {
     x == y
   } by {
-    cases event
+    cases event  // Each event is worded in its own way.
   }
 
   views_hide_secrets(a, b, reader)
+
+  // Only an arrival shows anything besides those views: the members' names.
   if event is :joined(room_name) {
     prove view.listing(room_name, a) == view.listing(room_name, b)
   }
