@@ -38,23 +38,62 @@ stands. `pull 1`, `dress r2 b1`, `dress y2 b4` and `done` shed them both.
 
 ## What's proved
 
-These hold for every input to the game's rules:
+These hold for every input to the game's rules, whenever the call doesn't panic.
+
+**Blends and turns**
 
 - Ribbons count as a color exactly when their widths are in that color's proportions.
-- A turn is accepted exactly when it's that player's turn, every costume is a requested color, every
-  ribbon that was on the table is still there, and it adds at least one ribbon, all from their hand.
-- A move that's refused changes nothing, and a move out of turn is always refused.
+- While a round goes on, a turn is accepted exactly when it's that player's turn, every costume is a
+  requested color, every ribbon that was on the table is still there, and it adds at least one
+  ribbon, all from their hand.
+- The player whose turn it is can always `undo` or `draw`, and can `dress`, `add` or `pull` whenever
+  the costume and the ribbons are there. Each of those three changes just one costume.
+- A move that's refused changes nothing. A move out of turn, or by a watcher, is always refused.
 - Rearranging doesn't touch the accepted table, any hand or the pile, and `undo` gives the player
   exactly the table and hand that they started with.
-- From the deal on, the table, the hands and the pile together hold exactly the deck.
-- The view that's built for a player has no hand but their own, and nobody else's rearrangement.
+- A play, a draw or a pass gives the turn to the next player, and changes nobody else's hand.
+
+**Ribbons, endings and rooms**
+
+- A shuffled deck has eight of each ribbon. From the deal on, the table, the hands and the pile
+  together hold exactly the deck that was dealt.
 - A move scores only for the player who has run out, by the widths left in the other hands, and no
   move is accepted after that.
-- A room never has more than five people, or two with the same name.
+- A round ends as blocked only when the pile is empty and everyone who is still in it has passed,
+  with no play and no player's leaving since.
+- A room never has more than five people, or two with the same name, and it refuses a newcomer for
+  no other reason.
+
+**Who sees what**
+
+- Someone who joined after the deal sees no hand and no rearrangement, whatever name they take.
+- The boards and news that are worded for a member, and the refusals of their moves, are the same
+  whichever ribbons are in the other hands, the pile or another player's rearrangement. They do show
+  how many ribbons each hand and the pile have, and a winner's score is the other hands' total
+  width. Only the player who draws a ribbon is told which it is. See src/privacy.stet.
+- When a room sends news, a member's connection gets only what was worded for that member.
+- What a player is to be shown as they rearrange has each ribbon of the table and of their hand
+  exactly once: in a costume, loose or in hand. Turning that into text is only tested.
 
 ## What's only tested
 
-Reading commands, tying a connection to its seat, and all the text that's sent, including that it
-gives away no hand. Also the shuffle, the order of turns, which costume a step changes, rounds that
-end with no winner, and clients that race, drop out or stop reading. test/play.stet plays 24 whole
-rounds at once against the built server.
+- **Getting a line to the rules:** reading commands, tying a connection to its seat, and handing the
+  round the move that was typed and the deck that was shuffled.
+- **The text:** that it's complete and right, and that it arrives. Also that `rooms`, `help`, `spin`
+  and the refusals of anything but a move give no hand away.
+- **The tables that the proofs take as given:** each color's proportions and each festival's
+  requests.
+- That shuffles are fair and every festival comes up, who starts a round, who is next when the
+  current player leaves, and that a leaver's hand goes under the pile.
+- Clients that race, drop out or stop reading, and the limits on names, lines and silence.
+
+src/model.tests is a plain model of the server. Crowds type at random and play whole rounds, and
+after each line, every connection has to have been sent exactly what the model says. test/play.stet
+plays 24 whole rounds at once against the built server. Nothing checks whether the time that a reply
+takes gives anything away.
+
+## What's checked at run time
+
+The server isn't proved never to panic. Indexes and sums that the compiler can't prove safe are
+checked as it runs, and so is that a seat's room, member and outbox exist, and that a deck is large
+enough to deal. If such a check fails, the command changes nothing and its connection ends.
