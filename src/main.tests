@@ -213,6 +213,17 @@ test "a rearrangement is private, survives a refusal, and is undone exactly" wit
   })
 }
 
+test "a rearrangement is put back when the last opponent leaves" with scenarios {
+  with_server(() => {
+    deal(["ann", "bob"])
+    hand = hand_in(send("ann", "look\n"))
+    _ = send("ann", "dress {hand[0]}\n")
+    close("bob")
+    expect receive("ann").contains("Too few players are left")
+    expect send("ann", "look\n").contains("\nTable: empty\nHand: {hand.join(" ")}\n")
+  })
+}
+
 test "only the player who draws learns the ribbon" with scenarios {
   with_server(() => {
     deal(["ann", "bob", "cy"])
