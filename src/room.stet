@@ -31,6 +31,8 @@ pub type Room {
         any member in @members { member.name == player.name }
       }
   }
+  // Nobody can undo once a round has ended, so however it ends, nothing is left rearranged.
+  claim if @round is some(latest) { latest.goes_on() or latest.draft == latest.costumes }
 
 pub type Refusal = full | name_taken | too_few_players | already_playing | not_playing
 
