@@ -20,7 +20,8 @@ SPEC.md is a brief, so these were decided here. The owner may want them otherwis
    is never enough, and exact is always enough.
 2. A turn is accepted only if every costume is a requested color and every ribbon that was on the
    table is still there. A turn that does that, and adds a ribbon from my hand, is never refused.
-3. If I abandon a rearrangement, the table and my hand are exactly as they were.
+3. If I abandon a rearrangement, or the round ends during one, the table and my hand are exactly as
+   they were.
 4. No ribbon ever appears from nowhere or vanishes, so nobody plays one that they don't hold.
 5. Nobody else can move on my turn, or see my hand.
 6. Only the player who runs out first scores, and only once for the round.

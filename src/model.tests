@@ -273,7 +273,10 @@ fn Game.leave(edit self, connection: Str) {
   @queue.retain(name => name != hand.name)
   @pile.push(hand.ribbons)
   @passed = Set()
-  if @hands.size == 1 { @ending = "Too few players are left, so nobody scores." }
+  if @hands.size == 1 {
+    @ending = "Too few players are left, so nobody scores."
+    @work = none
+  }
 }
 
 fn Game.status(self, viewer: Str) -> Text {

@@ -222,16 +222,17 @@ pub fn Round.leave(edit self, name: Str) {
   claim every player in @players { (old @players).has(player) }
   claim every player in old @players { player.name == name or @players.has(player) }
 
-  // Nobody takes another player's turn or rearrangement away by leaving.
+  // Nobody takes another player's turn away by leaving, or their rearrangement if play goes on.
   claim if name != (old self).current().name {
-    @current() == (old self).current() and @draft == old @draft
+    @current() == (old self).current()
+      and @draft == if @players.size >= min_players { old @draft } else { @costumes }
   }
 
   // There's something to draw again, so the passes so far no longer count.
   claim if (old self).has_player(name) { @nobody_has_passed() } else { identical(self, old self) }
 
   seat = @players.find_where(player => player.name == name) else return
-  if name == @current().name { @draft = @costumes }
+  if name == @current().name or @players.size == min_players { @draft = @costumes }
   @pile = @players.remove(seat).hand + @pile
   @passes = 0
   if seat < @turn { @turn -= 1 } else if @turn == @players.size { @turn = 0 }
