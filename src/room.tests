@@ -63,3 +63,25 @@ test "nobody scores in a round that's deserted or blocked" {
   expect not room.is_playing()
   expect room.points() == [0]
 }
+
+// Deals a round with no pile, has everyone pass, and returns who went first.
+fn Room.pass_round(edit self) -> Text {
+  @start(:lantern, stacked_deck()[..12 * @members.size])
+  names = (@round else panic("no round")).players.map(player => player.name)
+  for name in names { _ = @move(name, :draw) }
+  names[0]
+}
+
+test "nobody goes first twice running because someone joined" {
+  var room = room_of(["ann", "bob"])
+  for name in ["ann", "bob", "ann"] { expect room.pass_round() == name }
+  room.join(2, "cy")
+  for name in ["bob", "cy", "ann"] { expect room.pass_round() == name }
+}
+
+test "nobody misses going first because someone left" {
+  var room = room_of(["ann", "bob", "cy"])
+  expect room.pass_round() == "ann"
+  room.leave("ann")
+  expect room.pass_round() == "bob"
+}
