@@ -85,3 +85,24 @@ test "nobody misses going first because someone left" {
   room.leave("ann")
   expect room.pass_round() == "bob"
 }
+
+type Seat = Int where 0 <= it < 5
+type Change = arrive | depart(Seat) | play
+
+test "whoever comes and goes, the first turn goes round in order of arrival" (
+  changes: List<Change>,
+) {
+  var room = room_of(["p0", "p1"]), went_first = -1
+  for step, change in changes {
+    match change {
+      :arrive => room.join(step + 2, "p{step + 2}") catch :full {}
+      :depart(seat) => room.leave(room.members.get(seat)?.name else continue)
+      :play if room.members.size < 2 => {}
+      :play => {
+        arrivals = room.members.map(member => member.client).sorted()
+        went_first = arrivals.first_where(client => client > went_first) else arrivals[0]
+        expect room.pass_round() == "p{went_first}"
+      }
+    }
+  }
+}
