@@ -31,7 +31,8 @@ SPEC.md is a brief, so these were decided here. The owner may want them otherwis
 ## Other rules
 
 - Each round's festival is picked at random from the six in src/festival.stet.
-- Whoever joined first starts a room's first round, and the start moves on a seat each round.
+- Whoever joined first starts a room's first round. Each later one is started by the next member in
+  order of joining, whoever has come or gone since.
 - Someone who joins during a round watches it, takes one of the five seats, and plays in the next.
 - A round that has ended stays on show until the next deal. Whoever joined after its deal sees it as
   a watcher, even under the name of one of its players.

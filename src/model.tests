@@ -13,7 +13,7 @@ pub type Mail = Map<Text, Text>  // by connection
 data Exchange { sender: Text, heard: Mail, expected: Mail = Map() }
 type Refused { why: Text }
 
-data Person { connection: Text, name: Text, points: Int = 0 }
+data Person { connection: Text, name: Text, points: Int = 0, has_gone_first: Bool = false }
 data Hand { owner: Text?, name: Text, ribbons: Ribbons }  // The owner is a connection.
 
 // Unlike the server, this moves each ribbon by hand from one place to another.
@@ -35,7 +35,7 @@ data Game {
   ending: Text? = none,
 }
 
-data Room { people: List<Person> = [], game: Game? = none, deals: Int = 0 }
+data Room { people: List<Person> = [], game: Game? = none }
 pub data Model { rooms: Map<Text, Room> = Map() }
 
 // Returns what each connection should be sent when `sender` types `line`.
@@ -124,9 +124,16 @@ fn Room.start(edit self, edit exchange: Exchange) {
   refuse_if(@is_playing(), "a round is already being played.")
   refuse_if(@people.size < 2, "a round needs at least two players.")
 
+  if @people.all(person => person.has_gone_first) {
+    for edit person in @people { person.has_gone_first = false }
+  }
+
+  first = @people.find_where(person => not person.has_gone_first) else panic("nobody is due")
+  @people[first].has_gone_first = true
+
   var deck = words("r1 r2 r3 r4 y1 y2 y3 y4 b1 b2 b3 b4 ".repeat(8)), hands = List<Hand>()
   for seat in 0..@people.size {
-    person = @people[(@deals + seat) % @people.size]
+    person = @people[(first + seat) % @people.size]
     ribbons = exchange.words_after(person.connection, "Hand: ")
     expect ribbons.size == 12
     for code in ribbons { expect take_out(edit deck, code) }
@@ -136,7 +143,6 @@ fn Room.start(edit self, edit exchange: Exchange) {
   title = exchange.words_after(exchange.sender, "== The ")
   festival = Festival.from_name(title[0]) else panic("no such festival")
   @game = Game { festival, hands, queue: hands.map(hand => hand.name), pile: [deck] }
-  @deals += 1
   @announce(edit exchange, "{@name_of(exchange.sender)} dealt a round.")
   @show_board(edit exchange)
 }

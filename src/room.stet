@@ -18,7 +18,7 @@ pub data Member {
 pub type Room {
   pub readonly members: List<Member> = [],
   pub readonly round: Round? = none,  // the latest one, which stays on show after it ends
-  rounds_dealt: Size = 0,
+  next_first: Size = 0,               // the seat after the one that last went first
 }
   claim @members.size <= max_players
   claim every i in 0..@members.size {
@@ -78,6 +78,7 @@ pub fn Room.leave(edit self, name: Str) {
   seat = @members.find_where(member => member.name == name) else panic("only a member leaves")
   if @is_playing() and edit @round is some(latest) { latest.leave(name) }
   _ = @members.remove(seat)
+  if seat < @next_first { @next_first -= 1 }
 }
 
 // The members take turns to go first.
@@ -98,9 +99,9 @@ pub fn Room.start(edit self, festival: Festival, deck: [Ribbon]) fails Refusal {
   if @members.size < min_players { fail Refusal.too_few_players }
 
   names = @members.map(member => member.name)
-  first = @rounds_dealt % names.size
+  first = @next_first % names.size
   @round = round.deal(festival, names[first..] + names[..first], deck)
-  @rounds_dealt += 1
+  @next_first = first + 1
   for edit member in @members { member.is_dealt_in = true }
 }
 
