@@ -267,6 +267,15 @@ test "when players leave as newcomers take their names, no newcomer sees a hand"
   })
 }
 
+test "a stranger who keeps joining and leaving can't cost a player their seat" with scenarios {
+  with_server(() => {
+    deal(["ann", "bob"])
+    _ = send("dee", "join den dee\nleave\n".repeat(500))
+    expect not write_bytes("ann", "", 5s).is_closed()
+    expect send("ann", "draw\n").starts_with("ann drew a ribbon.")
+  })
+}
+
 test "someone who falls too far behind is told so, and loses their seat" with scenarios {
   set_time_limit(120s)
   with_server(() => {
