@@ -276,6 +276,38 @@ test "a stranger who keeps joining and leaving can't cost a player their seat" w
   })
 }
 
+// Has four strangers at once repeat a few random commands, and then some of them drop out.
+fn pester(edit rng: random.Rng) {
+  names = List.filled_by(4, i => "stranger{i}".pad_end(16, 'x'))
+  scripts = names.map(name => {
+    lines = rng.sample(["start", "draw", "dress r1", "undo", "done", "look", "rooms"], rng.below(4))
+    "join den {name}\n{lines.join("\n")}\n{if rng.chance(0.7) { "leave\n" } else { "" }}"
+  })
+
+  _ = tasks.map_index(4, i => send(names[i], scripts[i].repeat(40)))
+  for name in names {
+    if rng.chance(0.5) { close(name) }
+  }
+}
+
+test "whatever others do, a player who waits is sent at most 32 KB, and 2 KB a second" (seed: u64)
+    with scenarios {
+  set_time_limit(120s)
+  with_server(() => {
+    var rng = random.new(seed), bytes_sent = 0
+    deal(["ann", "bob"][..1 + rng.below(2)])
+    since = checkpoint()
+    for _ in 0..8 {
+      pester(edit rng)
+      bytes_sent += receive("ann").size
+      elapsed_ms = checkpoint().at - since.at
+      expect bytes_sent <= 32_000 + 2 * elapsed_ms
+    }
+
+    expect send("ann", "leave\n").contains("ann left.\n")
+  })
+}
+
 test "someone who falls too far behind is told so, and loses their seat" with scenarios {
   set_time_limit(120s)
   with_server(() => {
