@@ -27,6 +27,7 @@ SPEC.md is a brief, so these were decided here. The owner may want them otherwis
 6. Only the player who runs out first scores, and only once for the round.
 7. A round ends as blocked only when the pile is empty and everyone who is still in it has passed,
    with no play and no player's leaving since.
+8. Nothing that other people type in my room can cost me my seat, as long as I keep reading.
 
 ## Other rules
 
@@ -39,6 +40,7 @@ SPEC.md is a brief, so these were decided here. The owner may want them otherwis
 - A player who leaves a round puts their hand under the pile, and any rearrangement of theirs is
   abandoned. If only one player is left, the round ends and nobody scores.
 - A room, with its points, lasts until its last member leaves. `rooms` lists at most 20.
+- A room takes 20 joins at once, and then one a second. A join that's refused doesn't count.
 - Others see a turn only once it's accepted. A refused `done` keeps the rearrangement to work on.
 - Like ribbons are interchangeable, so loose ones are used before those in the hand, and a ribbon
   that's pulled off returns to the hand unless the table would be short of it.

@@ -62,7 +62,7 @@ These hold for every input to the game's rules, whenever the call doesn't panic.
 - A round ends as blocked only when the pile is empty and everyone who is still in it has passed,
   with no play and no player's leaving since.
 - A room never has more than five people, or two with the same name, and it refuses a newcomer for
-  no other reason.
+  no other reason, apart from the limit on how fast people may join, which is only tested.
 
 **Who sees what**
 
@@ -85,7 +85,8 @@ These hold for every input to the game's rules, whenever the call doesn't panic.
   requests.
 - That shuffles are fair and every festival comes up, who starts a round, who is next when the
   current player leaves, and that a leaver's hand goes under the pile.
-- Clients that race, drop out or stop reading, and the limits on names, lines and silence.
+- Clients that race, drop out or stop reading, and the limits on names, lines, joins and silence.
+- That strangers who come and go can't flood a player until they fall behind and lose their seat.
 
 src/model.tests is a plain model of the server. Crowds type at random and play whole rounds, and
 after each line, every connection has to have been sent exactly what the model says. test/play.stet

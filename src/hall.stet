@@ -1,5 +1,6 @@
 // The state that all connections share: the rooms, who is in them, and what each client is told.
 // A change runs on a copy, so if it fails or panics, the state stays as it was.
+import rate_limit { Bucket, BucketLimit }
 import shared_state { SharedState, Table, Tx, Visitor }
 import ./command { Request }
 import ./festival { Festival }
@@ -12,6 +13,11 @@ import ./view
 
 const max_rooms_listed = 20
 
+// Play stops at a member's turn, so only joins can bring them news without end. Unchecked, those
+// would overflow their outbox and cost them their seat. Each room has its own allowance, since one
+// for each connection could be renewed by reconnecting.
+pub const join_limit: BucketLimit = BucketLimit { n: 1, per: 1s, burst: 20 }
+
 pub shared port Shared = SharedState<Hall>
 
 data Seat { room: Text, name: Text }
@@ -21,17 +27,22 @@ pub type Hall {
   pub outboxes: Outboxes = Outboxes(),
   seats: Table<ClientId, Seat> = Table(),
   rooms: Table<Text, Room> = Table(),
+  joins_left: Table<Text, Bucket> = Table(),  // by room
+  join_limit: BucketLimit = join_limit,
 }
 
-pub type Refusal = not_in_a_room | already_in_a_room
+pub type Refusal = not_in_a_room | already_in_a_room | too_many_joins
 
 fn Hall.visit_tables(edit self, edit visitor: Visitor) {
   @outboxes.visit(edit visitor)
   @seats.visit(edit visitor)
   @rooms.visit(edit visitor)
+  @joins_left.visit(edit visitor)
 }
 
-pub fn new() -> SharedState<Hall> { shared_state.new(Hall {}, Hall.visit_tables) }
+pub fn new(limit: BucketLimit) -> SharedState<Hall> {
+  shared_state.new(Hall { join_limit: limit }, Hall.visit_tables)
+}
 
 pub fn Hall.handle(edit self, edit tx: Tx, client: ClientId, request: Request) {
   claim never uses Outboxes.tell except [deliver, Hall.send_rooms]
@@ -73,8 +84,15 @@ fn Hall.list_rooms(self) -> Text {
 fn Hall.join(edit self, edit tx: Tx, client: ClientId, seat: Seat) {
   if @seats.has(client) { fail Refusal.already_in_a_room }
   @rooms.get_or_insert(seat.room, Room()).join(client, seat.name)
+  @count_join(seat.room)
   @seats.put(client, seat)
   @report(edit tx, seat, :joined(seat.room))
+}
+
+fn Hall.count_join(edit self, room_name: Str) {
+  now = Clock.monotonic()
+  edit allowance = @joins_left.get_or_insert(room_name, Bucket.full(@join_limit, now))
+  if allowance.try_take(@join_limit, now) is :wait(_) { fail Refusal.too_many_joins }
 }
 
 fn Hall.leave(edit self, edit tx: Tx, client: ClientId, seat: Seat) {
@@ -83,7 +101,10 @@ fn Hall.leave(edit self, edit tx: Tx, client: ClientId, seat: Seat) {
   was_playing = @rooms.at(seat.room).is_playing()
   @rooms.at_to_edit(seat.room).leave(seat.name)
   if was_playing { @report(edit tx, seat, :left_round) }
-  if @rooms.at(seat.room).members.is_empty() { @rooms.remove(seat.room) }
+  if @rooms.at(seat.room).members.is_empty() {
+    @rooms.remove(seat.room)
+    @joins_left.remove(seat.room)
+  }
 }
 
 fn Hall.start(edit self, edit tx: Tx, seat: Seat) {

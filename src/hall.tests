@@ -17,4 +17,5 @@ test "nothing is kept once everyone has disconnected, whatever they were doing" 
   first = each(0..5)
   for client in clients[first..] + clients[..first] { hall.disconnect(edit tx, client) }
   expect (count_open(hall.outboxes), hall.seats.size(), hall.rooms.size()) == (0, 0, 0)
+  expect hall.joins_left.is_empty()
 }

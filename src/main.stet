@@ -4,6 +4,7 @@
 
 import cli
 import net
+import rate_limit { BucketLimit }
 import tasks
 import server/listener
 import ./hall { Shared }
@@ -15,9 +16,11 @@ data Options is cli.Cli {
 }
 
 // The exit code is 2 for a bad option, and 1 for any other failure.
-fn main() {
+fn main() { serve(hall.join_limit) }
+
+fn serve(join_limit: BucketLimit) {
   Options { listen: address } = cli.read<Options>("ribbons")
-  with Shared = hall.new() {
+  with Shared = hall.new(join_limit) {
     has_listened = listener.serve(
       address.host,
       address.port,

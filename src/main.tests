@@ -5,8 +5,17 @@ import server/scenarios { checkpoint, close, send_sigterm, wait, write_bytes }
 import ./command
 import ./model { Mail, Model, is_requested }
 
-fn with_server(scenario: fn()) {
-  scenarios.run(main, settings: ["--listen", "127.0.0.1:8090"], scenario)
+const arguments = ["--listen", "127.0.0.1:8090"]
+
+fn with_server(scenario: fn()) { scenarios.run(main, settings: arguments, scenario) }
+
+// Lets a test fill a member's outbox quickly, which the real limit on joins is there to prevent.
+fn with_unlimited_joins(scenario: fn()) {
+  limit = BucketLimit { n: 1, per: 1s, burst: 1_000_000 }
+  scenarios.run(() => {
+    serve(limit)
+    0
+  }, settings: arguments, scenario)
 }
 
 // Sends text on the named connection, which stays open, and returns what arrives within a second.
@@ -176,6 +185,7 @@ test "every festival comes up, and every deal is different" with scenarios {
       titles.extend(board.lines().filter(line => line.starts_with("==")).map(line => Text(line)))
       hands.add(hand_in(board))
       _ = receive("ann")
+      wait(1s)
     }
 
     expect titles.size == 6 and hands.size == 100
@@ -276,6 +286,22 @@ test "a stranger who keeps joining and leaving can't cost a player their seat" w
   })
 }
 
+test "a room takes 20 joins at once, and then one a second" with scenarios {
+  with_server(() => {
+    _ = send("ann", "join den ann\n")
+    wait(1m)
+    expect send("bob", "join den ann\n".repeat(30)).count("has that name") == 30
+    expect send("bob", "join den bob\nleave\n".repeat(21)).count("bob joined") == 20
+
+    connect("cy")
+    expect send("cy", "join den cy\nrooms\n")
+      == "No: too many people have just joined that room. Try again in a second.\nden: ann\n"
+    expect send("cy", "join attic cy\n") == "cy joined attic: cy\n"
+    wait(1s)
+    expect send("bob", "join den bob\nleave\n".repeat(2)).count("bob joined") == 1
+  })
+}
+
 // Has four strangers at once repeat a few random commands, and then some of them drop out.
 fn pester(edit rng: random.Rng) {
   names = List.filled_by(4, i => "stranger{i}".pad_end(16, 'x'))
@@ -310,7 +336,7 @@ test "whatever others do, a player who waits is sent at most 32 KB, and 2 KB a s
 
 test "someone who falls too far behind is told so, and loses their seat" with scenarios {
   set_time_limit(120s)
-  with_server(() => {
+  with_unlimited_joins(() => {
     deal(["ann", "bob", "cy"])
     for _ in 0..20 {
       _ = send("dee", "join den dee\nleave\n".repeat(30))
@@ -326,7 +352,7 @@ test "someone who falls too far behind is told so, and loses their seat" with sc
 
 test "someone who stops reading holds nobody up, and loses their seat" with scenarios {
   set_time_limit(120s)
-  with_server(() => {
+  with_unlimited_joins(() => {
     deal(["ann", "bob", "cy"])
 
     // Each of these sends ann a whole board, and she reads none of them.
