@@ -176,6 +176,16 @@ test "a lost connection passes the turn on, or ends a round of two" with scenari
   })
 }
 
+test "a watcher's leaving doesn't prompt the players again" with scenarios {
+  with_server(() => {
+    deal(["ann", "bob"])
+    _ = send("cy", "join den cy\nleave\n")
+    for name in ["ann", "bob"] {
+      expect receive(name) == "cy joined den: ann, bob, cy\ncy left.\n"
+    }
+  })
+}
+
 test "every festival comes up, and every deal is different" with scenarios {
   with_server(() => {
     var titles = Set<Text>(), hands = Set<List<Text>>()
