@@ -107,8 +107,9 @@ fn Model.leave(edit self, edit exchange: Exchange, room_name: Str) {
   room.announce(edit exchange, "{room.name_of(exchange.sender)} left.")
   room.people.retain(person => person.connection != exchange.sender)
   was_playing = room.is_playing()
+  game_before = room.game
   if edit room.game is some(game) { game.leave(exchange.sender) }
-  if was_playing { room.show_status(edit exchange) }
+  if was_playing and room.game != game_before { room.show_status(edit exchange) }
   @rooms.retain((_, each) => not each.people.is_empty())
 }
 
