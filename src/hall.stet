@@ -98,7 +98,8 @@ fn Hall.count_join(edit self, room_name: Str) {
 fn Hall.leave(edit self, edit tx: Tx, client: ClientId, seat: Seat) {
   @report(edit tx, seat, :leaving)
   @seats.remove(client)
-  was_playing = @rooms.at(seat.room).is_playing()
+  here = @rooms.at(seat.room)
+  was_playing = here.is_playing() and here.is_dealt_in(seat.name)
   @rooms.at_to_edit(seat.room).leave(seat.name)
   if was_playing { @report(edit tx, seat, :left_round) }
   if @rooms.at(seat.room).members.is_empty() {

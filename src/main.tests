@@ -349,7 +349,7 @@ test "someone who falls too far behind is told so, and loses their seat" with sc
   with_unlimited_joins(() => {
     deal(["ann", "bob", "cy"])
     for _ in 0..20 {
-      _ = send("dee", "join den dee\nleave\n".repeat(30))
+      _ = send("dee", "join den dee\nleave\n".repeat(200))
       _ = receive("bob") + receive("cy")
     }
 
@@ -365,9 +365,9 @@ test "someone who stops reading holds nobody up, and loses their seat" with scen
   with_unlimited_joins(() => {
     deal(["ann", "bob", "cy"])
 
-    // Each of these sends ann a whole board, and she reads none of them.
+    // Ann is told of each of these, and she reads none of it.
     for _ in 0..10 {
-      expect send("dee", "join den dee\nleave\n".repeat(30)).count("dee left.") == 30
+      expect send("dee", "join den dee\nleave\n".repeat(200)).count("dee left.") == 200
       _ = receive("bob") + receive("cy")
     }
 

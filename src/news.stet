@@ -7,7 +7,7 @@ import ./view
 pub type Event =
   | joined(room_name: Text)
   | leaving     // They're still a member.
-  | left_round  // They've gone, while a round was being played.
+  | left_round  // They've gone from a round that they were playing.
   | dealt
   | looked
   | moved(Moved)
