@@ -1,3 +1,4 @@
+import tasks
 import ./outboxes { count_open }
 
 // No client could see such a leak, so the scenes in main.tests wouldn't.
@@ -18,4 +19,15 @@ test "nothing is kept once everyone has disconnected, whatever they were doing" 
   for client in clients[first..] + clients[..first] { hall.disconnect(edit tx, client) }
   expect (count_open(hall.outboxes), hall.seats.size(), hall.rooms.size()) == (0, 0, 0)
   expect hall.joins_left.is_empty()
+}
+
+// Work takes no time in a test, so this limits memory, of which sorting every room takes plenty.
+test "listing the rooms is cheap, however many there are" {
+  var hall = Hall {}, tx = Tx.for_test()
+  for i in 0..10_000 {
+    hall.handle(edit tx, hall.outboxes.open(), :join("room{i}", "ann"))
+  }
+
+  listing = tasks.isolated(limits: tasks.Limits { memory: 64 << 10 }, () => hall.list_rooms())
+  expect listing.ends_with("\nand 9980 more")
 }
