@@ -31,3 +31,25 @@ test "listing the rooms is cheap, however many there are" {
   listing = tasks.isolated(limits: tasks.Limits { memory: 64 << 10 }, () => hall.list_rooms())
   expect listing.ends_with("\nand 9980 more")
 }
+
+test "no request takes memory in proportion to the number of rooms" (requests: List<Request>) {
+  var hall = Hall {}, tx = Tx.for_test()
+  for i in 0..2000 {
+    hall.handle(edit tx, hall.outboxes.open(), :join("room{i}", "ann"))
+  }
+
+  client = hall.outboxes.open()
+  hall.handle(edit tx, client, :join("den", "ann"))
+  hall.handle(edit tx, hall.outboxes.open(), :join("den", "bob"))
+
+  with Shared = shared_state.new(hall, Hall.visit_tables) {
+    for request in requests {
+      tasks.isolated(limits: tasks.Limits { memory: 32 << 10 }, () => {
+        shared_state.change(
+          Shared,
+          (state, each) => state.handle(edit each, client, request),
+        ) catch _ {}
+      })
+    }
+  }
+}
