@@ -39,7 +39,8 @@ SPEC.md is a brief, so these were decided here. The owner may want them otherwis
   a watcher, even under the name of one of its players.
 - A player who leaves a round puts their hand under the pile, and any rearrangement of theirs is
   abandoned. If only one player is left, the round ends and nobody scores.
-- A room, with its points, lasts until its last member leaves. `rooms` lists at most 20.
+- A room, with its points, lasts until its last member leaves.
+- `rooms` lists at most 20, by name. They're the ones that have had space for longest.
 - A room takes 20 joins at once, and then one a second. A join that's refused doesn't count.
 - Others see a turn only once it's accepted. A refused `done` keeps the rearrangement to work on.
 - Like ribbons are interchangeable, so loose ones are used before those in the hand, and a ribbon

@@ -1,7 +1,7 @@
 // The state that all connections share: the rooms, who is in them, and what each client is told.
 // A change runs on a copy, so if it fails or panics, the state stays as it was.
 import rate_limit { Bucket, BucketLimit }
-import shared_state { SharedState, Table, Tx, Visitor }
+import shared_state { KeyQueue, SharedState, Table, Tx, Visitor }
 import ./command { Request }
 import ./festival { Festival }
 import ./news { Event }
@@ -27,6 +27,7 @@ pub type Hall {
   pub outboxes: Outboxes = Outboxes(),
   seats: Table<ClientId, Seat> = Table(),
   rooms: Table<Text, Room> = Table(),
+  open_rooms: KeyQueue<Text> = KeyQueue(),    // those with space, longest waiting first
   joins_left: Table<Text, Bucket> = Table(),  // by room
   join_limit: BucketLimit = join_limit,
 }
@@ -37,6 +38,7 @@ fn Hall.visit_tables(edit self, edit visitor: Visitor) {
   @outboxes.visit(edit visitor)
   @seats.visit(edit visitor)
   @rooms.visit(edit visitor)
+  @open_rooms.visit(edit visitor)
   @joins_left.visit(edit visitor)
 }
 
@@ -72,12 +74,15 @@ fn Hall.send_rooms(edit self, edit tx: Tx, client: ClientId) {
   @outboxes.tell(edit tx, client, @list_rooms())
 }
 
+// Every game waits while this runs, so it looks at no more rooms than it lists.
 fn Hall.list_rooms(self) -> Text {
-  open = @rooms.keys_where((_, each) => each.has_space()).sorted()
-  if open.is_empty() { return "No room is open. Make one with: join ROOM NAME" }
+  if @open_rooms.is_empty() { return "No room is open. Make one with: join ROOM NAME" }
 
-  var lines = open.first_items(max_rooms_listed).map(name => view.listing(name, @rooms.at(name)))
-  if open.size > lines.size { lines.push("and {open.size - lines.size} more") }
+  var unlisted = copy @open_rooms, names = List<Text>()
+  while names.size < max_rooms_listed and unlisted.pop_front() is some(name) { names.push(name) }
+
+  var lines = names.sorted().map(name => view.listing(name, @rooms.at(name)))
+  if not unlisted.is_empty() { lines.push("and {unlisted.size()} more") }
   lines.join("\n")
 }
 
@@ -86,6 +91,7 @@ fn Hall.join(edit self, edit tx: Tx, client: ClientId, seat: Seat) {
   @rooms.get_or_insert(seat.room, Room()).join(client, seat.name)
   @count_join(seat.room)
   @seats.put(client, seat)
+  @note_members(seat.room)
   @report(edit tx, seat, :joined(seat.room))
 }
 
@@ -102,9 +108,19 @@ fn Hall.leave(edit self, edit tx: Tx, client: ClientId, seat: Seat) {
   was_playing = here.is_playing() and here.is_dealt_in(seat.name)
   @rooms.at_to_edit(seat.room).leave(seat.name)
   if was_playing { @report(edit tx, seat, :left_round) }
-  if @rooms.at(seat.room).members.is_empty() {
-    @rooms.remove(seat.room)
-    @joins_left.remove(seat.room)
+  @note_members(seat.room)
+}
+
+// Closes, lists or unlists a room whose members have changed.
+fn Hall.note_members(edit self, room_name: Str) {
+  if @rooms.at(room_name).members.is_empty() {
+    @rooms.remove(room_name)
+    @open_rooms.remove(room_name)
+    @joins_left.remove(room_name)
+  } else if @rooms.at(room_name).has_space() {
+    @open_rooms.push_back(room_name)
+  } else {
+    @open_rooms.remove(room_name)
   }
 }
 

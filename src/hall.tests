@@ -1,3 +1,4 @@
+import random
 import tasks
 import ./outboxes { count_open }
 
@@ -18,38 +19,52 @@ test "nothing is kept once everyone has disconnected, whatever they were doing" 
   first = each(0..5)
   for client in clients[first..] + clients[..first] { hall.disconnect(edit tx, client) }
   expect (count_open(hall.outboxes), hall.seats.size(), hall.rooms.size()) == (0, 0, 0)
-  expect hall.joins_left.is_empty()
+  expect hall.joins_left.is_empty() and hall.open_rooms.is_empty()
 }
 
-// Work takes no time in a test, so this limits memory, of which sorting every room takes plenty.
-test "listing the rooms is cheap, however many there are" {
+fn hall_with_rooms(count: Int) -> SharedState<Hall> {
   var hall = Hall {}, tx = Tx.for_test()
-  for i in 0..10_000 {
+  for i in 0..count {
     hall.handle(edit tx, hall.outboxes.open(), :join("room{i}", "ann"))
   }
 
-  listing = tasks.isolated(limits: tasks.Limits { memory: 64 << 10 }, () => hall.list_rooms())
+  shared_state.new(hall, Hall.visit_tables)
+}
+
+// Work takes no time in a test, so this limits memory, of which going through the rooms takes more.
+const cheap: tasks.Limits = tasks.Limits { memory: 32 << 10 }
+
+test "listing the rooms is cheap, however many there are" with Shared = hall_with_rooms(10_000) {
+  listing =
+    tasks.isolated(limits: cheap, () => shared_state.read(Shared, hall => hall.list_rooms()))
   expect listing.ends_with("\nand 9980 more")
 }
 
-test "no request takes memory in proportion to the number of rooms" (requests: List<Request>) {
-  var hall = Hall {}, tx = Tx.for_test()
-  for i in 0..2000 {
-    hall.handle(edit tx, hall.outboxes.open(), :join("room{i}", "ann"))
+test "no request's memory grows with the number of rooms" with Shared = hall_with_rooms(10_000) {
+  lines = [
+    "rooms", "join den", "join room0", "leave", "start", "look", "dress r1", "add 1 y1",
+    "pull 1 r1", "pull 1", "done", "undo", "draw",
+  ]
+
+  clients = List.filled_by(3, _ => shared_state.change(Shared, (hall, _) => hall.outboxes.open()))
+  var rng = random.new(1), transcript = ""
+  for _ in 0..2000 {
+    client = clients[rng.below(clients.size)]
+    line = lines[rng.below(lines.size)]
+    some(:request(request)) = command.parse(
+      if line.starts_with("join") { "{line} p{client}" } else { line }
+    ) else panic("not a request")
+
+    tasks.isolated(limits: cheap, () => {
+      shared_state.change(Shared, (hall, tx) => hall.handle(edit tx, client, request)) catch _ {}
+    })
+
+    for reader in clients {
+      transcript.add(shared_state.change(Shared, (hall, _) => hall.outboxes.collect(reader)).text)
+    }
   }
 
-  client = hall.outboxes.open()
-  hall.handle(edit tx, client, :join("den", "ann"))
-  hall.handle(edit tx, hall.outboxes.open(), :join("den", "bob"))
-
-  with Shared = shared_state.new(hall, Hall.visit_tables) {
-    for request in requests {
-      tasks.isolated(limits: tasks.Limits { memory: 32 << 10 }, () => {
-        shared_state.change(
-          Shared,
-          (state, each) => state.handle(edit each, client, request),
-        ) catch _ {}
-      })
-    }
+  for reply in [" more\n", "dealt a round", "You got ", "<- not requested", " left."] {
+    expect transcript.contains(reply)
   }
 }

@@ -107,6 +107,20 @@ test "a long list of rooms is cut short" with scenarios {
   with_server(() => {
     for i in 10..33 { _ = send("p{i}", "join room{i} ann\n") }
     expect send("p10", "rooms\n").ends_with("room29: ann\nand 3 more\n")
+
+    // A newer room waits its turn, whatever its name.
+    _ = send("p9", "join attic ann\n")
+    expect send("p10", "rooms\n").ends_with("room29: ann\nand 4 more\n")
+  })
+}
+
+test "a room is listed only while it has space" with scenarios {
+  with_server(() => {
+    for i in 0..5 { _ = send("p{i}", "join den p{i}\n") }
+    connect("ann")
+    expect send("ann", "rooms\n").starts_with("No room is open.")
+    _ = send("p2", "quit\n")
+    expect send("ann", "rooms\n") == "den: p0, p1, p3, p4\n"
   })
 }
 
