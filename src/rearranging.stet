@@ -29,14 +29,6 @@ fn Round.added(self) -> List<Ribbon> { ribbon.except(ribbons_in(@draft), ribbons
 fn Round.dress(edit self, name: Str, ribbons: [Ribbon]) fails Refusal {
   claim @is_only_redrafted(old self)
   claim if fails { identical(self, old self) } else { name == @current().name }
-  claim if succeeds {
-    before = old @draft
-    if before.find_where(costume => costume.is_empty()) is some(index) {
-      @draft[index] == ribbons and @differs_only_at(index, before)
-    } else {
-      @draft == before + [ribbons]
-    }
-  }
 
   @check_turn(name)
   @check_free(ribbons)
@@ -50,9 +42,6 @@ fn Round.dress(edit self, name: Str, ribbons: [Ribbon]) fails Refusal {
 fn Round.add(edit self, name: Str, index: Int, ribbons: [Ribbon]) fails Refusal {
   claim @is_only_redrafted(old self)
   claim if fails { identical(self, old self) } else { name == @current().name }
-  claim if succeeds {
-    @draft[index] == (old @draft)[index] + ribbons and @differs_only_at(index, old @draft)
-  }
 
   @check_turn(name)
   costume = @draft.get(index) else fail Refusal.no_such_costume
@@ -63,11 +52,6 @@ fn Round.add(edit self, name: Str, index: Int, ribbons: [Ribbon]) fails Refusal 
 fn Round.pull(edit self, name: Str, index: Int, ribbons: [Ribbon]) fails Refusal {
   claim @is_only_redrafted(old self)
   claim if fails { identical(self, old self) } else { name == @current().name }
-  claim if succeeds {
-    @differs_only_at(index, old @draft) and every kind: Ribbon {
-      @draft[index].count_of(kind) == (old @draft)[index].count_of(kind) - ribbons.count_of(kind)
-    }
-  }
 
   @check_turn(name)
   costume = @draft.get(index) else fail Refusal.no_such_costume
@@ -78,9 +62,6 @@ fn Round.pull(edit self, name: Str, index: Int, ribbons: [Ribbon]) fails Refusal
 fn Round.pull_apart(edit self, name: Str, index: Int) fails Refusal {
   claim @is_only_redrafted(old self)
   claim if fails { identical(self, old self) } else { name == @current().name }
-  claim if succeeds {
-    @draft[index].is_empty() and @differs_only_at(index, old @draft)
-  }
 
   @check_turn(name)
   if @draft.get(index) is none { fail Refusal.no_such_costume }
@@ -114,6 +95,24 @@ fn Round.check_free(self, ribbons: [Ribbon]) fails Refusal {
 
 spec fn Round.is_only_redrafted(self, before: Round) -> Bool {
   identical(self, Round { ..before, draft: @draft })
+}
+
+// The draft is what `move` should make of `before`.
+spec fn Round.is_redrafted_by(self, move: Move, before: [Costume]) -> Bool {
+  match move {
+    :dress(ribbons) => if before.find_where(costume => costume.is_empty()) is some(index) {
+      @draft[index] == ribbons and @differs_only_at(index, before)
+    } else {
+      @draft == before + [ribbons]
+    }
+    :add(index, ribbons) =>
+      @draft[index] == before[index] + ribbons and @differs_only_at(index, before)
+    :pull(index, ribbons) => @differs_only_at(index, before) and every kind: Ribbon {
+      @draft[index].count_of(kind) == before[index].count_of(kind) - ribbons.count_of(kind)
+    }
+    :pull_apart(index) => @draft[index].is_empty() and @differs_only_at(index, before)
+    :abandon | :finish | :draw => @draft == @costumes
+  }
 }
 
 spec fn Round.differs_only_at(self, index: Int, before: [Costume]) -> Bool {

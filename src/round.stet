@@ -109,6 +109,7 @@ pub fn Round.move(edit self, name: Str, move: Move) -> Moved fails Refusal {
 
   // The player whose turn it is can take any step for which the ribbons are there.
   claim succeeds == (old self).allows(name, move)
+  claim if succeeds { @is_redrafted_by(move, old @draft) }
 
   claim if succeeds { (result is :redrafted) == (move is not (:finish | :draw)) }
   claim if succeeds { (result is :played(_)) == (move is :finish) }
