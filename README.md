@@ -46,8 +46,9 @@ These hold for every input to the game's rules, whenever the call doesn't panic.
 - While a round goes on, a turn is accepted exactly when it's that player's turn, every costume is a
   requested color, every ribbon that was on the table is still there, and it adds at least one
   ribbon, all from their hand.
-- The player whose turn it is can always `undo` or `draw`, and can `dress`, `add` or `pull` whenever
-  the costume and the ribbons are there. Each of those three changes just one costume.
+- Until the round ends, the player whose turn it is can always `undo` or `draw`, and can `dress`,
+  `add` or `pull` whenever the costume and the ribbons are there. Each of those three changes just
+  one costume.
 - A move that's refused changes nothing. A move out of turn, or by a watcher, is always refused.
 - Rearranging doesn't touch the accepted table, any hand or the pile, and `undo` gives the player
   exactly the table and hand that they started with.
@@ -61,6 +62,9 @@ These hold for every input to the game's rules, whenever the call doesn't panic.
   move is accepted after that.
 - A round ends as blocked only when the pile is empty and everyone who is still in it has passed,
   with no play and no player's leaving since.
+- A leaver's hand goes under the pile, and the others keep their order. If it was the leaver's turn,
+  it's the next player's.
+- However a round ends, no rearrangement is left standing.
 - A room never has more than five people, or two with the same name, and it refuses a newcomer for
   no other reason, apart from the limit on how fast people may join, which is only tested.
 
@@ -83,8 +87,7 @@ These hold for every input to the game's rules, whenever the call doesn't panic.
   and the refusals of anything but a move give no hand away.
 - **The tables that the proofs take as given:** each color's proportions and each festival's
   requests.
-- That shuffles are fair and every festival comes up, who starts a round, who is next when the
-  current player leaves, and that a leaver's hand goes under the pile.
+- That shuffles are fair and every festival comes up, and who starts a round.
 - Clients that race, drop out or stop reading, and the limits on names, lines, joins and silence.
 - That strangers who come and go can't flood a player until they fall behind and lose their seat.
 

@@ -229,6 +229,15 @@ pub fn Round.leave(edit self, name: Str) {
       and @draft == if @players.size >= min_players { old @draft } else { @costumes }
   }
 
+  // The others keep their order, and if it was the leaver's turn, it's now the next player's.
+  claim every seat, was in old @players {
+    if was.name == name {
+      @players == (old @players)[..seat] + (old @players)[seat + 1..]
+        and @pile == was.hand + old @pile
+        and (seat != old @turn or @current() == (old @players)[(seat + 1) % (old @players).size])
+    }
+  }
+
   // There's something to draw again, so the passes so far no longer count.
   claim if (old self).has_player(name) { @nobody_has_passed() } else { identical(self, old self) }
 
