@@ -71,6 +71,7 @@ pub fn deal(festival: Festival, names: [Text], deck: [Ribbon]) -> Round {
   }
 
   claim result.players.size == names.size and result.turn == 0 and result.costumes.is_empty()
+  claim result.festival == festival and result.draft.is_empty()
   claim every seat, player in result.players {
     player.name == names[seat] and player.hand.size == 12
   }

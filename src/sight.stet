@@ -39,6 +39,7 @@ fn of_player(round: Round, name: Str) -> Sight {
     result.costumes == round.costumes and result.loose.is_empty()
   }
 
+  claim (result.hand is not none) == round.has_player(name)
   claim if name != round.current().name and result.hand is some(hand) {
     any player in round.players { player.name == name and player.hand == hand }
   }
