@@ -98,6 +98,8 @@ takes gives anything away.
 
 ## What's checked at run time
 
-The server isn't proved never to panic. Indexes and sums that the compiler can't prove safe are
-checked as it runs, and so is that a seat's room, member and outbox exist, and that a deck is large
-enough to deal. If such a check fails, the command changes nothing and its connection ends.
+The server isn't proved never to panic. Its own indexes and sums are proved safe, apart from
+counters, and so is that the deck is large enough to deal. It checks as it runs that a seat's room,
+member and outbox exist, that there's a round to report on, and that points don't overflow. If such
+a check fails, the command changes nothing and its connection ends. If one fails as a closed
+connection gives up its seat, the seat stays taken.

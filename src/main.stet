@@ -2,6 +2,8 @@
 //
 // Serves Spinning Ribbon Suits to players who connect with a line-by-line client.
 
+must only panic explicitly
+
 import cli
 import net
 import rate_limit { BucketLimit }

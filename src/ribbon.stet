@@ -27,7 +27,7 @@ pub fn codes(ribbons: [Ribbon]) -> Text {
 }
 
 pub fn deck() -> List<Ribbon> {
-  claim every kind: Ribbon { result.count_of(kind) == 8 }
+  claim result.size == 96 and every kind: Ribbon { result.count_of(kind) == 8 }
 
   var ribbons = List<Ribbon>()
   for color in Color.all {
@@ -39,7 +39,7 @@ pub fn deck() -> List<Ribbon> {
 
 // This draws on the system's randomness, since a seeded generator's order could be worked out.
 pub fn shuffled_deck() -> List<Ribbon> {
-  claim every kind: Ribbon { result.count_of(kind) == 8 }
+  claim result.size == 96 and every kind: Ribbon { result.count_of(kind) == 8 }
 
   var ribbons = deck()
   for last in reverse 1..ribbons.size { ribbons.swap(last, Random.below(last + 1)) }

@@ -1,7 +1,7 @@
 // A room: the people who play together, their round and their points.
 import ./festival { Festival }
 import ./ribbon { Ribbon }
-import ./round { Move, Moved, Round, max_players, min_players }
+import ./round { Move, Moved, Round, hand_size, max_players, min_players }
 
 pub type ClientId = Int
 
@@ -83,6 +83,7 @@ pub fn Room.leave(edit self, name: Str) {
 
 // The members take turns to go first.
 pub fn Room.start(edit self, festival: Festival, deck: [Ribbon]) fails Refusal {
+  require deck.size >= @members.size * hand_size
   claim if fails { identical(self, old self) }
   claim if succeeds {
     @members == (old @members).map(was => Member { ..was, is_dealt_in: true })
@@ -136,7 +137,8 @@ pub fn Room.move(edit self, name: Str, move: Move) -> Moved {
   if latest.ending() is some(:ran_out(winner, points)) {
     seat = @members.find_where(member => member.name == winner)
       else panic("a player who leaves the room leaves the round")
-    @members[seat].points += points
+    @members[seat].points = @members[seat].points.checked_add(points)
+      else panic("nobody wins enough rounds to overflow their points")
   }
 
   moved

@@ -6,7 +6,7 @@ import ./ribbon { Ribbon }
 
 pub const min_players = 2
 pub const max_players = 5
-const hand_size = 12
+pub const hand_size = 12
 
 pub type Costume = List<Ribbon>
 pub data Player { name: Text, hand: List<Ribbon> }
