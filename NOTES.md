@@ -13,6 +13,16 @@ SPEC.md is a brief, so these were decided here. The owner may want them otherwis
 - **Has a costume a least size?** No. Every requested color is a mix, so it takes two ribbons.
 - **Can a player come back after a lost connection?** No. There are no accounts, and nothing is
   saved, so a lost connection gives up the seat and its points.
+- **Should a turn have a clock?** It has none, so a player who sends blank lines can hold their turn
+  for ever, and an opponent who waits silently for an hour is the one who is dropped. The
+  alternative is to draw for a player who takes too long.
+- **Should the last player left score?** They don't, so in a game of two, the loser can deny a win
+  by leaving, at the cost of their own points. The alternative is to score the leaver's hand.
+- **Should a room be private?** None is, so a stranger can take its spare seats or deal its next
+  round, and can't be removed. The alternative is a password, or a host who can remove people.
+- **Does it matter that timing shows how busy a rearrangement is?** Each costume in another player's
+  draft slows a refusal by about 0.03 microseconds, which a program on the server's own machine can
+  measure. The alternative is to send replies on a fixed tick.
 
 ## Rules that must always hold
 

@@ -90,11 +90,12 @@ These hold for every input to the game's rules, whenever the call doesn't panic.
 - That shuffles are fair and every festival comes up, and who starts a round.
 - Clients that race, drop out or stop reading, and the limits on names, lines, joins and silence.
 - That strangers who come and go can't flood a player until they fall behind and lose their seat.
+- That no request's memory grows with the number of rooms.
 
 src/model.tests is a plain model of the server. Crowds type at random and play whole rounds, and
 after each line, every connection has to have been sent exactly what the model says. test/play.stet
 plays 24 whole rounds at once against the built server. Nothing checks whether the time that a reply
-takes gives anything away.
+takes gives anything away, and NOTES.md has one small case in which it does.
 
 ## What's checked at run time
 
