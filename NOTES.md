@@ -2,27 +2,7 @@
 
 ## Open questions
 
-SPEC.md is a brief, so these were decided here. The owner may want them otherwise.
-
-- **What does running out score?** The total width of the ribbons left in the other hands. Points
-  add up over a room's rounds, and there's no target that ends a match.
-- **What if nobody can run out?** Once the pile is empty and every player has passed in a row, the
-  round ends and nobody scores, since the spec scores only a player who runs out.
-- **Must a turn add a ribbon?** Yes. The spec has players rearrange "while adding ribbons", so a
-  player who adds none draws instead, and the table stays as it was.
-- **Has a costume a least size?** No. Every requested color is a mix, so it takes two ribbons.
-- **Can a player come back after a lost connection?** No. There are no accounts, and nothing is
-  saved, so a lost connection gives up the seat and its points.
-- **Should a turn have a clock?** It has none, so a player who sends blank lines can hold their turn
-  for ever, and an opponent who waits silently for an hour is the one who is dropped. The
-  alternative is to draw for a player who takes too long.
-- **Should the last player left score?** They don't, so in a game of two, the loser can deny a win
-  by leaving, at the cost of their own points. The alternative is to score the leaver's hand.
-- **Should a room be private?** None is, so a stranger can take its spare seats or deal its next
-  round, and can't be removed. The alternative is a password, or a host who can remove people.
-- **Does it matter that timing shows how busy a rearrangement is?** Each costume in another player's
-  draft slows a refusal by about 0.03 microseconds, which a program on the server's own machine can
-  measure. The alternative is to send replies on a fixed tick.
+None.
 
 ## Rules that must always hold
 
@@ -38,9 +18,31 @@ SPEC.md is a brief, so these were decided here. The owner may want them otherwis
 7. A round ends as blocked only when the pile is empty and everyone who is still in it has passed,
    with no play and no player's leaving since.
 8. Nothing that other people type in my room can cost me my seat, as long as I keep reading.
+   Letting my own time run out three times running does, whoever dealt the round.
+9. Nothing that anyone types makes my turn's clock longer or shorter, and one turn's clock never
+   ends another turn.
+10. When my time is up, the table and my hand go back exactly to how the turn began before I draw or
+    leave, and nobody else learns what I drew or was trying.
+11. A turn ends only once.
 
 ## Other rules
 
+- Running out scores the widths in the other hands. Points add up over a room's rounds, and no
+  target ends a match.
+- Nobody scores for a blocked round, or for being the last player left.
+- A turn must add a ribbon, and a costume has no least size.
+- A lost connection gives up the seat and its points.
+- Rooms are open to anyone.
+- The time that a reply takes may show how many costumes another player's rearrangement has.
+- A turn's clock starts at the deal, or when the turn passes to that player for any reason. Nothing
+  else restarts or pauses it, and none runs between rounds.
+- With 30 seconds to go, that player alone is warned, once, unless turns last 30 seconds or less.
+- Time is up never early, and at most a second late, even with thousands of rooms in play. The room
+  is told, and the rest is as if the player had typed `draw`, so with an empty pile it's their pass.
+- The third time running, it's as if they had typed `leave`. The count carries over from round to
+  round. Their own `draw` or accepted `done` clears it, and a newcomer starts at nothing.
+- A move that races the clock either counts, and then time isn't up for that turn, or is answered
+  like any other line that comes after it.
 - Each round's festival is picked at random from the six in src/festival.stet.
 - Whoever joined first starts a room's first round. Each later one is started by the next member in
   order of joining, whoever has come or gone since.
@@ -48,7 +50,7 @@ SPEC.md is a brief, so these were decided here. The owner may want them otherwis
 - A round that has ended stays on show until the next deal. Whoever joined after its deal sees it as
   a watcher, even under the name of one of its players.
 - A player who leaves a round puts their hand under the pile, and any rearrangement of theirs is
-  abandoned. If only one player is left, the round ends and nobody scores.
+  abandoned. If only one player is left, the round ends.
 - A room, with its points, lasts until its last member leaves.
 - `rooms` lists at most 20, by name. They're the ones that have had space for longest.
 - A room takes 20 joins at once, and then one a second. A join that's refused doesn't count.
@@ -58,5 +60,5 @@ SPEC.md is a brief, so these were decided here. The owner may want them otherwis
 - Costumes keep their numbers through a turn. `dress` reuses the number of one that's pulled apart.
 - Commands and names ignore case. A player's or a room's name is 1 to 16 ASCII letters or digits.
 - A refusal is one line that begins with `No:`, and the connection stays open.
-- Turns have no clock. A connection is closed after an hour of silence (a blank line resets that), a
-  line over 1,024 bytes, or falling 64 KB behind or a minute without reading what it's sent.
+- A connection is closed after an hour of silence (a blank line resets that), a line over 1,024
+  bytes, or falling 64 KB behind or a minute without reading what it's sent.
