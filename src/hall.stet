@@ -106,7 +106,7 @@ fn Hall.leave(edit self, edit tx: Tx, client: ClientId, seat: Seat) {
   @seats.remove(client)
   here = @rooms.at(seat.room)
   was_playing = here.is_playing() and here.is_dealt_in(seat.name)
-  @rooms.at_to_edit(seat.room).leave(seat.name)
+  @rooms.at_to_edit(seat.room).leave(seat.name, Clock.monotonic())
   if was_playing { @report(edit tx, seat, :left_round) }
   @note_members(seat.room)
 }
@@ -126,12 +126,12 @@ fn Hall.note_members(edit self, room_name: Str) {
 
 fn Hall.start(edit self, edit tx: Tx, seat: Seat) {
   festival = Festival.all[Random.below(Festival.all.size)]
-  @rooms.at_to_edit(seat.room).start(festival, ribbon.shuffled_deck())
+  @rooms.at_to_edit(seat.room).start(festival, ribbon.shuffled_deck(), Clock.monotonic())
   @report(edit tx, seat, :dealt)
 }
 
 fn Hall.move(edit self, edit tx: Tx, seat: Seat, move: Move) {
-  moved = @rooms.at_to_edit(seat.room).move(seat.name, move)
+  moved = @rooms.at_to_edit(seat.room).move(seat.name, move, Clock.monotonic())
   @report(edit tx, seat, :moved(moved))
 }
 

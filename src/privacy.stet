@@ -95,8 +95,8 @@ pub proof fn only_the_drawer_learns_the_ribbon(
 
 type Outcome = accepted | refused(Text)
 
-fn outcome_of(edit here: Room, name: Str, move: Move) -> Outcome {
-  _ = here.move(name, move) catch e {
+fn outcome_of(edit here: Room, name: Str, move: Move, now: MonotonicTime) -> Outcome {
+  _ = here.move(name, move, now) catch e {
     return :refused(match e {
       room.Refusal(why) => refusals.of_room(why)
       round.Refusal(why) => refusals.of_round(why)
@@ -107,8 +107,13 @@ fn outcome_of(edit here: Room, name: Str, move: Move) -> Outcome {
 }
 
 // Whether a move is refused, and why, gives nothing away to the player who tries it.
-pub fn refusals_hide_secrets(edit a: Room, edit b: Room, name: Str, move: Move) -> Bool
-    fails nothing {
+pub fn refusals_hide_secrets(
+  edit a: Room,
+  edit b: Room,
+  name: Str,
+  move: Move,
+  now: MonotonicTime,
+) -> Bool fails nothing {
   proved require look_alike(a, b, name)
   claim result
 
@@ -118,5 +123,5 @@ pub fn refusals_hide_secrets(edit a: Room, edit b: Room, name: Str, move: Move) 
     x.draft == y.draft and x.current() == y.current()
   }
 
-  outcome_of(edit a, name, move) == outcome_of(edit b, name, move)
+  outcome_of(edit a, name, move, now) == outcome_of(edit b, name, move, now)
 }

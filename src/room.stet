@@ -18,7 +18,8 @@ pub data Member {
 pub type Room {
   pub readonly members: List<Member> = [],
   pub readonly round: Round? = none,  // the latest one, which stays on show after it ends
-  next_first: Size = 0,               // the seat after the one that last went first
+  next_first: Size = 0,  // the seat after the one that last went first
+  pub readonly turn_began: MonotonicTime? = none,  // none between rounds
 }
   claim @members.size <= max_players
   claim every i in 0..@members.size {
@@ -51,6 +52,13 @@ pub fn Room.is_dealt_in(self, name: Str) -> Bool {
   @members.any(member => member.name == name and member.is_dealt_in)
 }
 
+// Returns the member whose turn it is, or none between rounds.
+pub fn Room.mover(self) -> read Member? {
+  if not @is_playing() { return none }
+  latest = try @round
+  @members.first_where(member => member.name == latest.current().name)
+}
+
 // Someone who joins during a round watches it, and is dealt into the next.
 pub fn Room.join(edit self, client: ClientId, name: Str) fails Refusal {
   claim if succeeds {
@@ -67,7 +75,7 @@ pub fn Room.join(edit self, client: ClientId, name: Str) fails Refusal {
   @members.push(Member { client, name })
 }
 
-pub fn Room.leave(edit self, name: Str) {
+pub fn Room.leave(edit self, name: Str, now: MonotonicTime) {
   claim every member in @members { (old @members).has(member) and member.name != name }
   claim every member in old @members { member.name == name or @members.has(member) }
   claim if not (old self).is_playing() { @round == old @round }
@@ -76,13 +84,19 @@ pub fn Room.leave(edit self, name: Str) {
   }
 
   seat = @members.find_where(member => member.name == name) else panic("only a member leaves")
-  if @is_playing() and edit @round is some(latest) { latest.leave(name) }
+  if @is_playing() and edit @round is some(latest) {
+    had_turn = latest.current().name == name
+    latest.leave(name)
+    if had_turn { @turn_began = now }
+    if latest.ending() is not none { @turn_began = none }
+  }
+
   _ = @members.remove(seat)
   if seat < @next_first { @next_first -= 1 }
 }
 
 // The members take turns to go first.
-pub fn Room.start(edit self, festival: Festival, deck: [Ribbon]) fails Refusal {
+pub fn Room.start(edit self, festival: Festival, deck: [Ribbon], now: MonotonicTime) fails Refusal {
   require deck.size >= @members.size * hand_size
   claim if fails { identical(self, old self) }
   claim if succeeds {
@@ -103,10 +117,11 @@ pub fn Room.start(edit self, festival: Festival, deck: [Ribbon]) fails Refusal {
   first = @next_first % names.size
   @round = round.deal(festival, names[first..] + names[..first], deck)
   @next_first = first + 1
+  @turn_began = now
   for edit member in @members { member.is_dealt_in = true }
 }
 
-pub fn Room.move(edit self, name: Str, move: Move) -> Moved {
+pub fn Room.move(edit self, name: Str, move: Move, now: MonotonicTime) -> Moved {
   // Nothing can be played once someone has run out, so nobody is second, or scores twice.
   claim if not (old self).is_playing() { fails }
   claim if fails { identical(self, old self) }
@@ -134,7 +149,12 @@ pub fn Room.move(edit self, name: Str, move: Move) -> Moved {
   if not @is_playing() { fail Refusal.not_playing }
   edit latest = @round else panic("a room that's playing has a round")
   moved = latest.move(name, move)
-  if latest.ending() is some(:ran_out(winner, points)) {
+  ending = latest.ending()
+  if moved is not :redrafted {
+    @turn_began = if ending is none { now } else { none }
+  }
+
+  if ending is some(:ran_out(winner, points)) {
     seat = @members.find_where(member => member.name == winner)
       else panic("a player who leaves the room leaves the round")
     @members[seat].points = @members[seat].points.checked_add(points)

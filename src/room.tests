@@ -1,5 +1,7 @@
 import ./ribbon { ribbons }
 
+pub const noon: MonotonicTime = MonotonicTime.distant_past() + 12h
+
 fn room_of(names: [Str]) -> Room {
   var room = Room()
   for client, name in names { room.join(client, name) }
@@ -10,30 +12,30 @@ fn room_of(names: [Str]) -> Room {
 fn stacked_deck() -> List<Ribbon> { ribbons("b2 ".repeat(60) + "r1 y1 ".repeat(6)) }
 
 fn Room.run_out(edit self, name: Str) {
-  _ = @move(name, :dress(ribbons("r1 y1 ".repeat(6))))
-  _ = @move(name, :finish)
+  _ = @move(name, :dress(ribbons("r1 y1 ".repeat(6))), noon)
+  _ = @move(name, :finish, noon)
 }
 
 fn Room.points(self) -> List<Int> { @members.map(member => member.points) }
 
 test "a round needs two players, and can't be dealt over another" {
   var room = room_of(["ann"])
-  expect room.start(:lantern, stacked_deck()) fails :too_few_players
+  expect room.start(:lantern, stacked_deck(), noon) fails :too_few_players
   room.join(1, "bob")
-  expect room.move("ann", :draw) fails Refusal.not_playing
-  room.start(:lantern, stacked_deck())
-  expect room.start(:lantern, stacked_deck()) fails :already_playing
+  expect room.move("ann", :draw, noon) fails Refusal.not_playing
+  room.start(:lantern, stacked_deck(), noon)
+  expect room.start(:lantern, stacked_deck(), noon) fails :already_playing
 }
 
 test "whoever runs out scores once, and points add up as the first turn goes round" {
   var room = room_of(["ann", "bob", "cy"])
-  room.start(:lantern, stacked_deck())
+  room.start(:lantern, stacked_deck(), noon)
   room.run_out("ann")
   expect room.points() == [48, 0, 0]
-  expect room.move(each("ann", "bob"), :draw) fails Refusal.not_playing
+  expect room.move(each("ann", "bob"), :draw, noon) fails Refusal.not_playing
 
   for name in ["bob", "cy", "ann"] {
-    room.start(:lantern, stacked_deck())
+    room.start(:lantern, stacked_deck(), noon)
     room.run_out(name)
   }
 
@@ -42,33 +44,33 @@ test "whoever runs out scores once, and points add up as the first turn goes rou
 
 test "a latecomer only watches, even under the name of a player who left" {
   var room = room_of(["ann", "bob", "cy"])
-  room.start(:lantern, stacked_deck())
-  room.leave("bob")
+  room.start(:lantern, stacked_deck(), noon)
+  room.leave("bob", noon)
   room.join(3, "bob")
-  _ = room.move("ann", :draw)
-  expect room.move("bob", :draw) fails round.Refusal.not_your_turn
-  room.leave("bob")
+  _ = room.move("ann", :draw, noon)
+  expect room.move("bob", :draw, noon) fails round.Refusal.not_your_turn
+  room.leave("bob", noon)
   expect room.is_playing()
 }
 
 test "nobody scores in a round that's deserted or blocked" {
   var room = room_of(["ann", "bob"])
-  room.start(:lantern, stacked_deck()[..24])
-  expect room.move("ann", :draw) == :passed
-  expect room.move("bob", :draw) == :passed
+  room.start(:lantern, stacked_deck()[..24], noon)
+  expect room.move("ann", :draw, noon) == :passed
+  expect room.move("bob", :draw, noon) == :passed
   expect not room.is_playing()
 
-  room.start(:lantern, stacked_deck())
-  room.leave("ann")
+  room.start(:lantern, stacked_deck(), noon)
+  room.leave("ann", noon)
   expect not room.is_playing()
   expect room.points() == [0]
 }
 
 // Deals a round with no pile, has everyone pass, and returns who went first.
 fn Room.pass_round(edit self) -> Text {
-  @start(:lantern, stacked_deck()[..12 * @members.size])
+  @start(:lantern, stacked_deck()[..12 * @members.size], noon)
   names = (@round else panic("no round")).players.map(player => player.name)
-  for name in names { _ = @move(name, :draw) }
+  for name in names { _ = @move(name, :draw, noon) }
   names[0]
 }
 
@@ -82,7 +84,7 @@ test "nobody goes first twice running because someone joined" {
 test "nobody misses going first because someone left" {
   var room = room_of(["ann", "bob", "cy"])
   expect room.pass_round() == "ann"
-  room.leave("ann")
+  room.leave("ann", noon)
   expect room.pass_round() == "bob"
 }
 
@@ -96,7 +98,7 @@ test "whoever comes and goes, the first turn goes round in order of arrival" (
   for step, change in changes {
     match change {
       :arrive => room.join(step + 2, "p{step + 2}") catch :full {}
-      :depart(seat) => room.leave(room.members.get(seat)?.name else continue)
+      :depart(seat) => room.leave(room.members.get(seat)?.name else continue, noon)
       :play if room.members.size < 2 => {}
       :play => {
         arrivals = room.members.map(member => member.client).sorted()
@@ -105,4 +107,37 @@ test "whoever comes and goes, the first turn goes round in order of arrival" (
       }
     }
   }
+}
+
+test "the clock starts at the deal, and again only when the turn passes" {
+  var room = room_of(["ann", "bob", "cy", "dee"])
+  expect room.turn_began is none
+  room.start(:lantern, stacked_deck(), noon)
+
+  _ = room.move("ann", :abandon, noon + 1s)
+  expect room.move("ann", :finish, noon + 2s) fails round.Refusal.nothing_added
+  expect room.move("bob", :draw, noon + 3s) fails round.Refusal.not_your_turn
+  _ = room.move("ann", :dress(ribbons("r1 y1")), noon + 4s)
+  room.join(4, "eve")
+  for name in ["eve", "bob"] { room.leave(name, noon + 5s) }
+  expect room.mover()?.name == "ann" and room.turn_began == noon
+
+  _ = room.move("ann", each(:finish, :draw), noon + 6s)
+  expect room.mover()?.name == "cy" and room.turn_began == noon + 6s
+  room.leave("cy", noon + 7s)
+  expect room.mover()?.name == "dee" and room.turn_began == noon + 7s
+}
+
+test "however a round ends, its clock stops" {
+  var room = room_of(["ann", "bob"])
+  _ = room.pass_round()
+  expect room.turn_began is none
+
+  room.start(:lantern, stacked_deck(), noon)
+  room.run_out("bob")
+  expect room.turn_began is none
+
+  room.start(:lantern, stacked_deck(), noon)
+  room.leave(each("ann", "bob"), noon)
+  expect room.turn_began is none and room.mover() is none
 }

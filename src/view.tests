@@ -1,19 +1,23 @@
 import ./ribbon { Ribbon, ribbons }
+import ./room { noon }
 
 // Ann is dealt r1 r2 r3 r4 and eight y1. The rest of the deck is all `other`.
 fn sample(other: Str) -> Room {
   var room = Room()
   room.join(1, "ann")
   room.join(2, "bob")
-  room.start(:lantern, ribbons("{other} ".repeat(20) + "r4 r3 r2 r1 " + "y1 ".repeat(8)))
+  room.start(:lantern, ribbons("{other} ".repeat(20) + "r4 r3 r2 r1 " + "y1 ".repeat(8)), noon)
   room.join(3, "cy")
   room
 }
 
 test "the board shows a player their own rearrangement" {
   var room = sample("b2")
-  for costume in ["r2 y1 y1", "r3", "r4 y1 y1"] { _ = room.move("ann", :dress(ribbons(costume))) }
-  _ = room.move("ann", :pull_apart(1))
+  for costume in ["r2 y1 y1", "r3", "r4 y1 y1"] {
+    _ = room.move("ann", :dress(ribbons(costume)), noon)
+  }
+
+  _ = room.move("ann", :pull_apart(1), noon)
   expect board(room, "ann") == """
 
     == The lantern festival requests ==
@@ -33,11 +37,11 @@ test "the board shows a player their own rearrangement" {
 
 test "every ribbon that's pulled off the table is shown as loose, until it's put back" {
   var room = sample("b2")
-  for costume in ["r2 y1 y1", "r1 y1"] { _ = room.move("ann", :dress(ribbons(costume))) }
-  _ = room.move("ann", :finish)
+  for costume in ["r2 y1 y1", "r1 y1"] { _ = room.move("ann", :dress(ribbons(costume)), noon) }
+  _ = room.move("ann", :finish, noon)
 
-  _ = room.move("bob", :pull_apart(0))
-  _ = room.move("bob", :pull(1, ribbons("r1")))
+  _ = room.move("bob", :pull_apart(0), noon)
+  _ = room.move("bob", :pull(1, ribbons("r1")), noon)
   expect workspace(room, "bob") == """
     Table:
        1. (pulled apart)
@@ -48,9 +52,9 @@ test "every ribbon that's pulled off the table is shown as loose, until it's put
   expect board(room, "bob").contains("\n{workspace(room, "bob")}\n")
   expect not board(room, each("ann", "cy")).contains("Loose")
 
-  _ = room.move("bob", :add(1, ribbons("r1 r2 y1")))
+  _ = room.move("bob", :add(1, ribbons("r1 r2 y1")), noon)
   expect workspace(room, "bob").contains("\nLoose: y1  <- must go back\n")
-  _ = room.move("bob", :add(1, ribbons("y1")))
+  _ = room.move("bob", :add(1, ribbons("y1")), noon)
   expect not workspace(room, "bob").contains("Loose")
 }
 
@@ -87,7 +91,7 @@ test "the text has just the ribbons that are in sight, each on the right line" (
 
 test "a board doesn't depend on other hands, the pile or another player's draft" {
   var drafted = sample("b2")
-  _ = drafted.move("ann", :dress(ribbons("r1 y1")))
+  _ = drafted.move("ann", :dress(ribbons("r1 y1")), noon)
   expect board(drafted, "bob") == board(sample("b2"), "bob")
 
   name = each("ann", "cy")
@@ -97,18 +101,18 @@ test "a board doesn't depend on other hands, the pile or another player's draft"
 test "however a round ended, a newcomer under a player's name sees what a watcher does" {
   var room = Room()
   for client, name in ["ann", "bob"] { room.join(client, name) }
-  room.start(:lantern, ribbons("b2 ".repeat(12) + "r1 y1 ".repeat(6)))
+  room.start(:lantern, ribbons("b2 ".repeat(12) + "r1 y1 ".repeat(6)), noon)
   room.join(2, "cy")
   if each(true, false) {
-    _ = room.move("ann", :dress(ribbons("r1 y1 ".repeat(6))))
-    _ = room.move("ann", :finish)
+    _ = room.move("ann", :dress(ribbons("r1 y1 ".repeat(6))), noon)
+    _ = room.move("ann", :finish, noon)
   } else {
-    for name in ["ann", "bob"] { _ = room.move(name, :draw) }
+    for name in ["ann", "bob"] { _ = room.move(name, :draw, noon) }
   }
 
   ended = board(room, "cy").lines().last()
   name = each("ann", "bob")
-  room.leave(name)
+  room.leave(name, noon)
   room.join(3, name)
   expect board(room, name) == board(room, "cy")
   expect board(room, name).lines().last() == ended
