@@ -2,6 +2,7 @@
 // A change runs on a copy, so if it fails or panics, the state stays as it was.
 import rate_limit { Bucket, BucketLimit }
 import shared_state { KeyQueue, SharedState, Table, Tx, Visitor }
+import ./alarms { Alarms }
 import ./command { Request }
 import ./festival { Festival }
 import ./news { Event }
@@ -18,6 +19,8 @@ const max_rooms_listed = 20
 // for each connection could be renewed by reconnecting.
 pub const join_limit: BucketLimit = BucketLimit { n: 1, per: 1s, burst: 20 }
 
+pub const default_turn_seconds = 180
+
 pub shared port Shared = SharedState<Hall>
 
 data Seat { room: Text, name: Text }
@@ -30,6 +33,7 @@ pub type Hall {
   open_rooms: KeyQueue<Text> = KeyQueue(),    // those with space, longest waiting first
   joins_left: Table<Text, Bucket> = Table(),  // by room
   join_limit: BucketLimit = join_limit,
+  pub alarms: Alarms = Alarms(default_turn_seconds * 1s),
 }
 
 pub type Refusal = not_in_a_room | already_in_a_room | too_many_joins
@@ -40,6 +44,7 @@ fn Hall.visit_tables(edit self, edit visitor: Visitor) {
   @rooms.visit(edit visitor)
   @open_rooms.visit(edit visitor)
   @joins_left.visit(edit visitor)
+  @alarms.visit(edit visitor)
 }
 
 pub fn new(limit: BucketLimit) -> SharedState<Hall> {
@@ -107,6 +112,7 @@ fn Hall.leave(edit self, edit tx: Tx, client: ClientId, seat: Seat) {
   here = @rooms.at(seat.room)
   was_playing = here.is_playing() and here.is_dealt_in(seat.name)
   @rooms.at_to_edit(seat.room).leave(seat.name, Clock.monotonic())
+  @note_turn(seat.room)
   if was_playing { @report(edit tx, seat, :left_round) }
   @note_members(seat.room)
 }
@@ -124,14 +130,20 @@ fn Hall.note_members(edit self, room_name: Str) {
   }
 }
 
+fn Hall.note_turn(edit self, room_name: Str) {
+  @alarms.follow_turn(room_name, @rooms.at(room_name).turn_began)
+}
+
 fn Hall.start(edit self, edit tx: Tx, seat: Seat) {
   festival = Festival.all[Random.below(Festival.all.size)]
   @rooms.at_to_edit(seat.room).start(festival, ribbon.shuffled_deck(), Clock.monotonic())
+  @note_turn(seat.room)
   @report(edit tx, seat, :dealt)
 }
 
 fn Hall.move(edit self, edit tx: Tx, seat: Seat, move: Move) {
   moved = @rooms.at_to_edit(seat.room).move(seat.name, move, Clock.monotonic())
+  @note_turn(seat.room)
   @report(edit tx, seat, :moved(moved))
 }
 

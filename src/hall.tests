@@ -1,5 +1,6 @@
 import random
 import tasks
+import ./alarms { holds_nothing }
 import ./outboxes { count_open }
 
 // No client could see such a leak, so the scenes in main.tests wouldn't.
@@ -19,7 +20,7 @@ test "nothing is kept once everyone has disconnected, whatever they were doing" 
   first = each(0..5)
   for client in clients[first..] + clients[..first] { hall.disconnect(edit tx, client) }
   expect (count_open(hall.outboxes), hall.seats.size(), hall.rooms.size()) == (0, 0, 0)
-  expect hall.joins_left.is_empty() and hall.open_rooms.is_empty()
+  expect hall.joins_left.is_empty() and hall.open_rooms.is_empty() and holds_nothing(hall.alarms)
 }
 
 fn hall_with_rooms(count: Int) -> SharedState<Hall> {
