@@ -2,7 +2,7 @@
 // A change runs on a copy, so if it fails or panics, the state stays as it was.
 import rate_limit { Bucket, BucketLimit }
 import shared_state { KeyQueue, SharedState, Table, Tx, Visitor }
-import ./alarms { Alarms }
+import ./alarms { Alarm, Alarms }
 import ./command { Request }
 import ./festival { Festival }
 import ./news { Event }
@@ -69,6 +69,17 @@ pub fn Hall.disconnect(edit self, edit tx: Tx, client: ClientId) {
 
   if @seats.get(client) is some(seat) { @leave(edit tx, client, copy seat) }
   @outboxes.close(client)
+}
+
+pub fn Hall.ring(edit self, edit tx: Tx, alarm: Alarm) {
+  claim never uses Outboxes.tell except [deliver]
+
+  mover = @rooms.at(alarm.room).mover() else panic("a turn's alarms end with it")
+  seat = Seat { room: alarm.room, name: mover.name }
+  @report(edit tx, seat, :timed_out)
+  moved = @rooms.at_to_edit(seat.room).miss_turn(Clock.monotonic())
+  @note_turn(seat.room)
+  @report(edit tx, seat, :moved(moved))
 }
 
 fn Hall.seat_of(self, client: ClientId) -> Seat {

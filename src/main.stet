@@ -12,6 +12,7 @@ import server/listener
 import ./hall { Shared }
 import ./privacy
 import ./talk
+import ./timekeeper
 
 data Options is cli.Cli {
   listen: net.Address,  // where players connect
@@ -30,6 +31,7 @@ fn serve(join_limit: BucketLimit) {
       port => Console.line("listening on {address.line_with_port(port)}"),
       connection => talk.handle_connection(edit connection),
       talk.send_goodbye,
+      background: timekeeper.run,
     )
     if not has_listened { tasks.quit(1) }
   }

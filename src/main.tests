@@ -393,25 +393,44 @@ test "someone who stops reading holds nobody up, and loses their seat" with scen
 
 const connections = ["c1", "c2", "c3", "c4", "c5", "c6"]
 
+// A crowd takes a step each tick, which is long enough for any step. The clocks' times are whole
+// ticks too, so the model knows in which tick each falls.
+const tick = 10s
+
 // Drives the server and the model together. After each step, every connection has to have been sent
 // exactly what the model says, so a ribbon that's shown to the wrong person fails the test.
-type Crowd { model: Model = Model {}, transcript: Text = "" }
+type Crowd { model: Model = Model {}, transcript: Text = "", next_tick: MonotonicTime }
 
 fn Crowd.new() -> Crowd {
   for connection in connections { connect(connection) }
-  Crowd {}
+  Crowd { next_tick: Clock.monotonic() + tick }
 }
 
 fn Crowd.say(edit self, sender: Str, line: Str) {
   heard = exchange(sender, line)
   expect heard == @model.hear(sender, line, heard)
   for _, text in heard { @transcript.add(text) }
+  @finish_tick()
 }
 
 fn Crowd.reconnect(edit self, connection: Str) {
   close(connection)
   connect(connection)
   expect exchange(connection, "") == @model.lose(connection)
+  @finish_tick()
+}
+
+// Nobody types in a tick in which a clock is due.
+fn Crowd.finish_tick(edit self) {
+  loop {
+    wait(@next_tick - Clock.monotonic())
+    @next_tick += tick
+    if not @model.let_pass(tick) { return }
+
+    heard = exchange(connections[0], "")
+    expect heard == @model.watch_clocks(heard)
+    for _, text in heard { @transcript.add(text) }
+  }
 }
 
 // The others send a blank line, so that they're never silent for too long.
@@ -430,7 +449,7 @@ fn Crowd.act_at_random(edit self, edit rng: random.Rng) {
   anyone = connections[rng.below(connections.size)]
   room = if rng.chance(0.8) { "den" } else { "attic" }
   name = ["ann", "bob", "cy", "dee", "eve", "fay"][rng.below(6)]
-  match rng.below(40) {
+  match rng.below(41) {
     0..=4 => @say(anyone, "join {room} {name}")
     5 => @say(anyone, "leave")
     6 => @reconnect(anyone)
@@ -440,6 +459,7 @@ fn Crowd.act_at_random(edit self, edit rng: random.Rng) {
     14..=15 =>
       @say(anyone, ["draw", "done", "undo", "dress r1", "add 1 r1", "pull 1"][rng.below(6)])
     16..=21 => @play_turn(room, edit rng)
+    22 => for _ in 0..rng.below(60) { @finish_tick() }
     else => @move_at_random(room, edit rng)
   }
 }
@@ -522,6 +542,7 @@ test "a crowd that types at random is sent every kind of reply" with scenarios {
       "has to be in a costume",
       "didn't request",
       "add at least one ribbon",
+      "Time is up",
     ] {
       expect crowd.transcript.contains(reply)
     }

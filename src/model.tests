@@ -33,6 +33,7 @@ data Game {
   work: Workspace? = none,  // none until the player rearranges something
   passed: Set<Text> = Set(),
   ending: Text? = none,
+  time_taken: Duration = 0s,  // over this turn
 }
 
 data Room { people: List<Person> = [], game: Game? = none }
@@ -51,6 +52,32 @@ pub fn Model.lose(edit self, connection: Str) -> Mail {
   if @room_of(connection) is some(room_name) { @leave(edit exchange, room_name) }
   exchange.expected.retain((to, _) => to != connection)
   exchange.expected
+}
+
+// Returns whether any room is now due to be sent something.
+pub fn Model.let_pass(edit self, time: Duration) -> Bool {
+  for _, edit room in @rooms {
+    if edit room.game is some(game) { game.time_taken += time }
+  }
+
+  @rooms.any((_, room) => room.time_left() == 0s)
+}
+
+// Returns what each connection should now be sent, though nobody has typed.
+pub fn Model.watch_clocks(edit self, heard: Mail) -> Mail {
+  var exchange = Exchange { sender: "", heard }
+  for room_name in @rooms.keys() {
+    exchange.sender = @mover(room_name) else continue
+    if @rooms[room_name].time_left() == 0s { @call_time(edit exchange, room_name) }
+  }
+
+  exchange.expected
+}
+
+fn Model.call_time(edit self, edit exchange: Exchange, room_name: Str) {
+  room = @rooms[room_name]
+  room.announce(edit exchange, "Time is up for {room.name_of(exchange.sender)}.")
+  @obey(edit exchange, ["draw"])
 }
 
 // Returns the connection whose turn it is, if a round is being played in that room.
@@ -120,6 +147,10 @@ fn Room.name_of(self, connection: Str) -> Text {
 }
 
 fn Room.is_playing(self) -> Bool { @game is some(game) and game.ending is none }
+
+fn Room.time_left(self) -> Duration? {
+  if @is_playing() { 180s - (try @game).time_taken } else { none }
+}
 
 fn Room.start(edit self, edit exchange: Exchange) {
   refuse_if(@is_playing(), "a round is already being played.")
@@ -233,6 +264,7 @@ fn Game.workspace(self) -> Workspace {
 
 fn Game.end_turn(edit self) {
   @work = none
+  @time_taken = 0s
   @queue.push(@queue.remove(0))
 }
 
@@ -276,7 +308,7 @@ fn Game.leave(edit self, connection: Str) {
   }
 
   hand = @hands.remove(seat)
-  if hand.name == @queue[0] { @work = none }
+  if hand.name == @queue[0] { @end_turn() }
   @queue.retain(name => name != hand.name)
   @pile.push(hand.ribbons)
   @passed = Set()

@@ -11,6 +11,7 @@ pub type Event =
   | dealt
   | looked
   | moved(Moved)
+  | timed_out
 
 // Returns none if `reader` isn't told that `actor` did this.
 pub fn of(room: Room, actor: Str, event: Event, reader: Str) -> Text? {
@@ -30,5 +31,6 @@ pub fn of(room: Room, actor: Str, event: Event, reader: Str) -> Text? {
       "{actor} drew a ribbon.\nYou got {drawn.code()}.\n{view.prompt(room, reader)}"
     :moved(:drew(_)) => "{actor} drew a ribbon.\n{view.prompt(room, reader)}"
     :moved(:passed) => "{actor} passed, since the pile is empty.\n{view.prompt(room, reader)}"
+    :timed_out => "Time is up for {actor}."
   }
 }

@@ -164,6 +164,12 @@ pub fn Room.move(edit self, name: Str, move: Move, now: MonotonicTime) -> Moved 
   moved
 }
 
+// Draws for the player whose time is up.
+pub fn Room.miss_turn(edit self, now: MonotonicTime) -> Moved {
+  name = @mover()?.name else panic("no clock runs between rounds")
+  @move(name, :draw, now) catch _ { panic("the player whose turn it is can always draw") }
+}
+
 spec fn Room.winnings(self, name: Str) -> Int {
   if @round?.ending() is some(:ran_out(winner, points)) and winner == name { points } else { 0 }
 }
