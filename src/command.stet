@@ -11,31 +11,35 @@ pub type Request = rooms | join(room: Text, name: Text) | leave | start | look |
 
 pub type Mistake = unknown_command | not_a_ribbon | not_a_name | not_a_number
 
-pub const help = """
-  Be the first to run out of ribbons, and score the widths left in the other hands.
-  Ribbons are red, yellow or blue, and 1 to 4 wide: r3 is a red one of width 3.
-  They blend by width, so r4 y1 y1 is exactly 2 parts red to 1 part yellow.
-  On your turn, add at least one ribbon to the table, or else draw. You may rebuild
-  any costumes, if each ends up a color that the festival requests and no ribbon
-  is left off the table.
-  Getting a game:
-    rooms              list the rooms that have space
-    join ROOM NAME     sit down in a room, which is made if it's new
-    start              deal a round to the 2 to 5 people in your room
-  On your turn:
-    dress RIBBONS      make a new costume, as in: dress r2 y1 y1
-    add N RIBBONS      add loose ribbons, or your own, to costume N
-    pull N RIBBONS     pull ribbons off costume N
-    pull N             pull costume N apart
-    done               end your turn with the table as it is now
-    undo               put the table and your hand back as the turn began
-    draw               undo, take a ribbon (or pass, if there are none) and end your turn
-  At any time:
-    look               show the festival, the table and your hand
-    spin RIBBONS       see what any ribbons would blend into
-    leave              give up your seat and your points
-    help, quit
+pub fn help(turn_length: Duration) -> Text {
   """
+    Be the first to run out of ribbons, and score the widths left in the other hands.
+    Ribbons are red, yellow or blue, and 1 to 4 wide: r3 is a red one of width 3.
+    They blend by width, so r4 y1 y1 is exactly 2 parts red to 1 part yellow.
+    On your turn, add at least one ribbon to the table, or else draw. You may rebuild
+    any costumes, if each ends up a color that the festival requests and no ribbon
+    is left off the table.
+    A turn lasts {turn_length.seconds().with_noun("second", "seconds")}. When your time is up, your rearrangement is undone and
+    you draw (or pass).
+    Getting a game:
+      rooms              list the rooms that have space
+      join ROOM NAME     sit down in a room, which is made if it's new
+      start              deal a round to the 2 to 5 people in your room
+    On your turn:
+      dress RIBBONS      make a new costume, as in: dress r2 y1 y1
+      add N RIBBONS      add loose ribbons, or your own, to costume N
+      pull N RIBBONS     pull ribbons off costume N
+      pull N             pull costume N apart
+      done               end your turn with the table as it is now
+      undo               put the table and your hand back as the turn began
+      draw               undo, take a ribbon (or pass, if there are none) and end your turn
+    At any time:
+      look               show the festival, the table and your hand
+      spin RIBBONS       see what any ribbons would blend into
+      leave              give up your seat and your points
+      help, quit
+    """
+}
 
 // Returns none for a blank line.
 pub fn parse(line: Str) -> Command? {

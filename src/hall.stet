@@ -19,8 +19,6 @@ const max_rooms_listed = 20
 // for each connection could be renewed by reconnecting.
 pub const join_limit: BucketLimit = BucketLimit { n: 1, per: 1s, burst: 20 }
 
-pub const default_turn_seconds = 180
-
 pub shared port Shared = SharedState<Hall>
 
 data Seat { room: Text, name: Text }
@@ -33,7 +31,7 @@ pub type Hall {
   open_rooms: KeyQueue<Text> = KeyQueue(),    // those with space, longest waiting first
   joins_left: Table<Text, Bucket> = Table(),  // by room
   join_limit: BucketLimit = join_limit,
-  pub alarms: Alarms = Alarms(default_turn_seconds * 1s),
+  pub alarms: Alarms,
 }
 
 pub type Refusal = not_in_a_room | already_in_a_room | too_many_joins
@@ -47,8 +45,8 @@ fn Hall.visit_tables(edit self, edit visitor: Visitor) {
   @alarms.visit(edit visitor)
 }
 
-pub fn new(limit: BucketLimit) -> SharedState<Hall> {
-  shared_state.new(Hall { join_limit: limit }, Hall.visit_tables)
+pub fn new(limit: BucketLimit, turn_length: Duration) -> SharedState<Hall> {
+  shared_state.new(Hall { join_limit: limit, alarms: Alarms(turn_length) }, Hall.visit_tables)
 }
 
 pub fn Hall.handle(edit self, edit tx: Tx, client: ClientId, request: Request) {

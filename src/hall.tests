@@ -5,7 +5,7 @@ import ./outboxes { count_open }
 
 // No client could see such a leak, so the scenes in main.tests wouldn't.
 test "nothing is kept once everyone has disconnected, whatever they were doing" {
-  var hall = Hall {}, tx = Tx.for_test(), clients = List<ClientId>()
+  var hall = Hall { alarms: Alarms(180s) }, tx = Tx.for_test(), clients = List<ClientId>()
   for _ in 0..5 { clients.push(hall.outboxes.open()) }
 
   // Two play, one watches, one has left a room, and one never joined any.
@@ -24,7 +24,7 @@ test "nothing is kept once everyone has disconnected, whatever they were doing" 
 }
 
 fn hall_with_rooms(count: Int) -> SharedState<Hall> {
-  var hall = Hall {}, tx = Tx.for_test()
+  var hall = Hall { alarms: Alarms(180s) }, tx = Tx.for_test()
   for i in 0..count {
     hall.handle(edit tx, hall.outboxes.open(), :join("room{i}", "ann"))
   }

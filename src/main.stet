@@ -1,4 +1,4 @@
-// ribbons --listen HOST:PORT
+// ribbons --listen HOST:PORT [--turn-seconds N]
 //
 // Serves Spinning Ribbon Suits to players who connect with a line-by-line client.
 
@@ -14,16 +14,19 @@ import ./privacy
 import ./talk
 import ./timekeeper
 
+type TurnSeconds = Int where 1 <= it <= 600
+
 data Options is cli.Cli {
-  listen: net.Address,  // where players connect
+  listen: net.Address,              // where players connect
+  turn_seconds: TurnSeconds = 180,  // how long a turn lasts
 }
 
 // The exit code is 2 for a bad option, and 1 for any other failure.
 fn main() { serve(hall.join_limit) }
 
 fn serve(join_limit: BucketLimit) {
-  Options { listen: address } = cli.read<Options>("ribbons")
-  with Shared = hall.new(join_limit) {
+  Options { listen: address, turn_seconds } = cli.read<Options>("ribbons")
+  with Shared = hall.new(join_limit, turn_seconds * 1s) {
     has_listened = listener.serve(
       address.host,
       address.port,

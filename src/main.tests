@@ -1,5 +1,6 @@
 // These tests run the real main on a simulated network and clock.
 import random
+import sim
 import tasks
 import server/scenarios { checkpoint, close, send_sigterm, wait, write_bytes }
 import ./command
@@ -45,7 +46,7 @@ test "spin shows a blend, and a typo doesn't end the connection" with scenarios 
 test "help, a blend and a typo are answered to whoever typed them alone" with scenarios {
   with_server(() => {
     deal(["ann", "bob"])
-    expect send("ann", "help\n") == "{command.help}\n"
+    expect send("ann", "help\n") == "{command.help(180s)}\n"
     expect send("ann", "spin r1\nspun\n").lines().size == 2
     expect receive("bob") == ""
   })
@@ -388,6 +389,131 @@ test "someone who stops reading holds nobody up, and loses their seat" with scen
     wait(61s)
     expect receive("bob").contains("ann left.\n")
     expect send("bob", "draw\n").starts_with("bob drew a ribbon.")
+  })
+}
+
+fn with_turns_of(seconds: Int, scenario: fn()) {
+  scenarios.run(main, settings: arguments + ["--turn-seconds", "{seconds}"], scenario)
+}
+
+// Like `deal`, and returns when the round was dealt.
+fn timed_deal(names: [Str]) -> MonotonicTime {
+  for name in names { _ = send(name, "join den {name}\n") }
+  dealt = Clock.monotonic()
+  _ = send(names[0], "start\n")
+  for name in names[1..] { _ = receive(name) }
+  dealt
+}
+
+fn wait_until(time: MonotonicTime) { wait(time - Clock.monotonic()) }
+
+// Expects nothing to arrive before `due`, and returns what arrives in the second after it.
+fn receive_at(connection: Str, due: MonotonicTime) -> Text {
+  expect Clock.monotonic() < due
+  expect write_bytes(connection, "", due - 1ms - Clock.monotonic()).bytes() == ""
+  receive(connection)
+}
+
+test "--turn-seconds is a whole number from 1 to 600, which help gives" with scenarios {
+  scenarios.run(main, autostart: false, () => {
+    for bad in ["0", "601", "1.5", "soon", "-1", "5s", ""] {
+      run = scenarios.run_command("--listen 127.0.0.1:8090 --turn-seconds {bad}")
+      expect run.exit_code == 2 and run.stdout == ""
+    }
+
+    scenarios.start(["--listen", "127.0.0.1:8090", "--turn-seconds", "600"])
+    expect send("ann", "help\n").contains("A turn lasts 600 seconds. When your time is up")
+  })
+}
+
+test "when time is up, the rearrangement is undone and the player draws" with scenarios {
+  with_turns_of(2, () => {
+    dealt = timed_deal(["ann", "bob"])
+    hand = hand_in(send("ann", "look\n"))
+    board = send("bob", "look\n")
+    _ = send("ann", "dress {hand[0]} {hand[1]}\n")
+
+    for_ann = receive_at("ann", dealt + 2s)
+    drawn = Text(for_ann.lines()[2].trim_prefix("You got ").trim_suffix("."))
+    expect for_ann
+      == "Time is up for ann.\nann drew a ribbon.\nYou got {drawn}.\nIt's bob's turn.\n"
+    expect board.contains("\nTable: empty\n")
+    expect receive("bob")
+      == "Time is up for ann.\nann drew a ribbon.\n"
+        + board
+          .replace("ann 12, bob 12, the pile 72", "ann 13, bob 12, the pile 71")
+          .replace("It's ann's turn.", "Your turn.")
+    expect hand_in(send("ann", "look\n")).sorted() == (hand + [drawn]).sorted()
+  })
+}
+
+test "no typing, joining or leaving changes when a player's time is up" with scenarios {
+  with_turns_of(3, () => {
+    dealt = timed_deal(["ann", "bob", "cy"])
+    fidgets = "\nlook\nundo\ndone\n"
+    while Clock.monotonic() < dealt + 2s {
+      expect send("ann", fidgets).contains("No: add at least")
+    }
+
+    _ = send("dee", "join den dee\n") + send("cy", "leave\n") + receive("dee")
+    while Clock.monotonic() < dealt + 2.8s {
+      expect not send("ann", fidgets).contains("Time is up")
+    }
+
+    expect receive_at("ann", dealt + 3s).starts_with("Time is up for ann.\n")
+    expect receive("dee") == "Time is up for ann.\nann drew a ribbon.\nIt's bob's turn.\n"
+  })
+}
+
+test "however the turn passes, the next player has a whole turn" with scenarios {
+  (player_count, line) = each((2, "draw\n"), (3, "leave\n"), (3, "quit\n"))
+  with_turns_of(3, () => {
+    passed = timed_deal(["ann", "bob", "cy"][..player_count]) + 2s
+    wait_until(passed)
+    expect not (send("ann", line) + receive("bob")).contains("Time is up")
+    expect receive_at("bob", passed + 3s).starts_with("Time is up for bob.\n")
+  })
+}
+
+test "an old round's clock doesn't end a new round's turn" with scenarios {
+  with_turns_of(3, () => {
+    dealt_again = timed_deal(["ann", "bob"]) + 2s
+    wait_until(dealt_again)
+    expect send("bob", "leave\njoin den bob\nstart\n").ends_with("Your turn.\n")
+    expect receive_at("bob", dealt_again + 3s).starts_with("Time is up for bob.\n")
+  })
+}
+
+test "with an empty pile, time up is a pass, and no clock runs after the round" with scenarios {
+  with_turns_of(2, () => {
+    names = ["ann", "bob"]
+    _ = timed_deal(names)
+    for turn in 0..72 { _ = send(names[turn % 2], "draw\n") }
+    passed = Clock.monotonic()
+    _ = send("ann", "draw\n") + receive("bob")
+
+    ending = "Time is up for bob.\nbob passed, since the pile is empty.\n"
+      + "Everyone passed, so nobody scores. Type start for another round.\n"
+    expect receive_at("bob", passed + 2s) == ending and receive("ann") == ending
+    wait(5s)
+    expect receive("ann") + receive("bob") == ""
+  })
+}
+
+test "a move that races the clock ends the turn, or the clock does, but not both" with scenarios {
+  lead = each(1ms, 0ms, -1ms)
+  with_turns_of(2, () => {
+    due = timed_deal(["ann", "bob"]) + 2s
+    sim.set_max_delay(2ms)
+    for_ann = simulate(only: [], () => {
+      wait_until(due - lead)
+      send("ann", "draw\n")
+    })
+
+    expect for_ann.count("ann drew a ribbon.") == 1
+    expect for_ann.contains("Time is up") == for_ann.ends_with("No: it isn't your turn.\n")
+    expect receive("bob").contains("Ribbons left: ann 13, bob 12, the pile 71\n")
+    expect receive_at("bob", due - 1ms + 2s).starts_with("Time is up for bob.\n")
   })
 }
 

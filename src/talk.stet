@@ -50,7 +50,7 @@ pub fn handle_connection(edit connection: listener.Connection) {
     }
 
     match (parsed else continue) {
-      :help => reply(client.id, command.help)
+      :help => reply(client.id, help())
       :quit => return connection.send("Goodbye.\n")
       :spin(ribbons) => reply(client.id, view.spun(ribbons))
       :request(request) => handle_request(client.id, request)
@@ -66,6 +66,10 @@ fn handle_request(client: ClientId, request: Request) {
       round.Refusal(why) => refuse(client, refusals.of_round(why))
     }
   }
+}
+
+fn help() -> Text {
+  command.help(shared_state.read(Shared, state => state.alarms.turn_length))
 }
 
 fn refuse(client: ClientId, why: Str) { reply(client, "No: {why}") }
