@@ -1,12 +1,16 @@
-// Which room's clock runs out next. All turns last equally long, so they fall due in the order in
-// which they began, and nothing here takes longer with more rooms.
+// Which room's clock needs attention next. All turns last equally long, so they fall due in the
+// order in which they began, and nothing here takes longer with more rooms.
 import shared_state { KeyQueue, Table, Visitor }
 
-pub data Alarm { room: Text, due: MonotonicTime }
+pub const warning_time = 30s  // before the end of a turn
+
+pub type Kind = warning | time_up
+pub data Alarm { room: Text, kind: Kind, due: MonotonicTime }
 
 pub type Alarms {
   pub readonly turn_length: Duration,
   turn_began: Table<Text, MonotonicTime> = Table(),  // by room
+  to_warn: KeyQueue<Text> = KeyQueue(),
   to_end: KeyQueue<Text> = KeyQueue(),
 }
 
@@ -14,6 +18,7 @@ pub fn Alarms.new(turn_length: Duration) -> Alarms { Alarms { turn_length } }
 
 pub fn Alarms.visit(edit self, edit visitor: Visitor) {
   @turn_began.visit(edit visitor)
+  @to_warn.visit(edit visitor)
   @to_end.visit(edit visitor)
 }
 
@@ -21,20 +26,31 @@ pub fn Alarms.visit(edit self, edit visitor: Visitor) {
 pub fn Alarms.follow_turn(edit self, room: Str, began: MonotonicTime?) {
   if @turn_began.get(room) == began { return }
   @turn_began.remove(room)
+  @to_warn.remove(room)
   @to_end.remove(room)
 
   @turn_began.put(room, began else return)
+  if @turn_length > warning_time { @to_warn.push_back(room) }
   @to_end.push_back(room)
 }
 
 pub fn Alarms.next(self) -> Alarm? {
   room = try @to_end.first()
-  Alarm { room, due: @turn_began.at(room) + @turn_length }
+  time_up = Alarm { room, kind: :time_up, due: @deadline(room) }
+  unwarned = @to_warn.first() else return time_up
+  warning = Alarm { room: unwarned, kind: :warning, due: @deadline(unwarned) - warning_time }
+  if warning.due < time_up.due { warning } else { time_up }
 }
+
+fn Alarms.deadline(self, room: Str) -> MonotonicTime { @turn_began.at(room) + @turn_length }
 
 pub fn Alarms.take_due(edit self, now: MonotonicTime) -> Alarm? {
   alarm = try @next()
   if now < alarm.due { return none }
-  @to_end.remove(alarm.room)
+  match alarm.kind {
+    :warning => @to_warn.remove(alarm.room)
+    :time_up => @to_end.remove(alarm.room)
+  }
+
   alarm
 }

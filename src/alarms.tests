@@ -17,7 +17,10 @@ test "each alarm comes once and in order, when it's due, unless its turn has end
         began[room.name] = now
         alarms.follow_turn(room.name, now)
         pending.retain(alarm => alarm.room != room.name)
-        pending.push(Alarm { room: room.name, due: now + length })
+        pending.push(Alarm { room: room.name, kind: :time_up, due: now + length })
+        if length > 30s {
+          pending.push(Alarm { room: room.name, kind: :warning, due: now + length - 30s })
+        }
       }
       :end_round(room) => {
         began.swap_remove(room.name)
@@ -43,5 +46,5 @@ test "an alarm isn't even a microsecond early" {
 }
 
 pub fn holds_nothing(alarms: Alarms) -> Bool {
-  alarms.turn_began.is_empty() and alarms.next() is none
+  alarms.turn_began.is_empty() and alarms.to_warn.is_empty() and alarms.to_end.is_empty()
 }

@@ -74,10 +74,10 @@ pub fn Hall.ring(edit self, edit tx: Tx, alarm: Alarm) {
 
   mover = @rooms.at(alarm.room).mover() else panic("a turn's alarms end with it")
   seat = Seat { room: alarm.room, name: mover.name }
-  @report(edit tx, seat, :timed_out)
-  moved = @rooms.at_to_edit(seat.room).miss_turn(Clock.monotonic())
-  @note_turn(seat.room)
-  @report(edit tx, seat, :moved(moved))
+  match alarm.kind {
+    :warning => @report(edit tx, seat, :short_of_time)
+    :time_up => @call_time(edit tx, seat)
+  }
 }
 
 fn Hall.seat_of(self, client: ClientId) -> Seat {
@@ -152,6 +152,13 @@ fn Hall.start(edit self, edit tx: Tx, seat: Seat) {
 
 fn Hall.move(edit self, edit tx: Tx, seat: Seat, move: Move) {
   moved = @rooms.at_to_edit(seat.room).move(seat.name, move, Clock.monotonic())
+  @note_turn(seat.room)
+  @report(edit tx, seat, :moved(moved))
+}
+
+fn Hall.call_time(edit self, edit tx: Tx, seat: Seat) {
+  @report(edit tx, seat, :timed_out)
+  moved = @rooms.at_to_edit(seat.room).miss_turn(Clock.monotonic())
   @note_turn(seat.room)
   @report(edit tx, seat, :moved(moved))
 }

@@ -517,6 +517,35 @@ test "a move that races the clock ends the turn, or the clock does, but not both
   })
 }
 
+test "a turn lasts 180 seconds, and its player is warned after 150" with scenarios {
+  with_server(() => {
+    dealt = timed_deal(["ann", "bob"])
+    scenarios.move_clock(each(-1h, 1h))  // Setting the date makes no difference.
+    expect receive_at("ann", dealt + 150s) == "30 seconds left.\n"
+    expect receive_at("ann", dealt + 180s).starts_with("Time is up for ann.\n")
+  })
+}
+
+test "only the player is warned, and only once" with scenarios {
+  with_turns_of(31, () => {
+    dealt = timed_deal(["ann", "bob"])
+    expect receive_at("ann", dealt + 1s) == "30 seconds left.\n"
+    expect not send("ann", "undo\n").contains("seconds left")
+    expect receive_at("ann", dealt + 31s).starts_with("Time is up for ann.\n")
+    expect receive("bob").starts_with("Time is up for ann.\n")
+  })
+}
+
+test "a turn of 30 seconds has no warning" with scenarios {
+  with_turns_of(30, () => {
+    _ = send("ann", "join den ann\n") + send("bob", "join den bob\n")
+    dealt = Clock.monotonic()
+    expect send("ann", "start\n").ends_with("Your turn.\n")
+    expect receive_at("ann", dealt + 30s).starts_with("Time is up for ann.\n")
+    expect not receive("bob").contains("seconds left")
+  })
+}
+
 const connections = ["c1", "c2", "c3", "c4", "c5", "c6"]
 
 // A crowd takes a step each tick, which is long enough for any step. The clocks' times are whole
@@ -668,6 +697,7 @@ test "a crowd that types at random is sent every kind of reply" with scenarios {
       "has to be in a costume",
       "didn't request",
       "add at least one ribbon",
+      "30 seconds left.",
       "Time is up",
     ] {
       expect crowd.transcript.contains(reply)

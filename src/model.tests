@@ -60,7 +60,7 @@ pub fn Model.let_pass(edit self, time: Duration) -> Bool {
     if edit room.game is some(game) { game.time_taken += time }
   }
 
-  @rooms.any((_, room) => room.time_left() == 0s)
+  @rooms.any((_, room) => room.time_left() == 30s or room.time_left() == 0s)
 }
 
 // Returns what each connection should now be sent, though nobody has typed.
@@ -68,6 +68,7 @@ pub fn Model.watch_clocks(edit self, heard: Mail) -> Mail {
   var exchange = Exchange { sender: "", heard }
   for room_name in @rooms.keys() {
     exchange.sender = @mover(room_name) else continue
+    if @rooms[room_name].time_left() == 30s { exchange.reply("30 seconds left.") }
     if @rooms[room_name].time_left() == 0s { @call_time(edit exchange, room_name) }
   }
 

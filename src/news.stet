@@ -1,4 +1,5 @@
 // What each member is told when one of them does something. All that a room sends is worded here.
+import ./alarms { warning_time }
 import ./ribbon
 import ./room { Room }
 import ./round { Moved }
@@ -11,6 +12,7 @@ pub type Event =
   | dealt
   | looked
   | moved(Moved)
+  | short_of_time
   | timed_out
 
 // Returns none if `reader` isn't told that `actor` did this.
@@ -31,6 +33,7 @@ pub fn of(room: Room, actor: Str, event: Event, reader: Str) -> Text? {
       "{actor} drew a ribbon.\nYou got {drawn.code()}.\n{view.prompt(room, reader)}"
     :moved(:drew(_)) => "{actor} drew a ribbon.\n{view.prompt(room, reader)}"
     :moved(:passed) => "{actor} passed, since the pile is empty.\n{view.prompt(room, reader)}"
+    :short_of_time => if is_actor { "{warning_time.seconds()} seconds left." } else { none }
     :timed_out => "Time is up for {actor}."
   }
 }
