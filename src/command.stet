@@ -20,7 +20,7 @@ pub fn help(turn_length: Duration) -> Text {
     any costumes, if each ends up a color that the festival requests and no ribbon
     is left off the table.
     A turn lasts {turn_length.seconds().with_noun("second", "seconds")}. When your time is up, your rearrangement is undone and
-    you draw (or pass).
+    you draw (or pass). The third time running, you lose your seat instead.
     Getting a game:
       rooms              list the rooms that have space
       join ROOM NAME     sit down in a room, which is made if it's new

@@ -76,7 +76,7 @@ pub fn Hall.ring(edit self, edit tx: Tx, alarm: Alarm) {
   seat = Seat { room: alarm.room, name: mover.name }
   match alarm.kind {
     :warning => @report(edit tx, seat, :short_of_time)
-    :time_up => @call_time(edit tx, seat)
+    :time_up => @call_time(edit tx, mover.client, seat)
   }
 }
 
@@ -156,9 +156,10 @@ fn Hall.move(edit self, edit tx: Tx, seat: Seat, move: Move) {
   @report(edit tx, seat, :moved(moved))
 }
 
-fn Hall.call_time(edit self, edit tx: Tx, seat: Seat) {
+fn Hall.call_time(edit self, edit tx: Tx, client: ClientId, seat: Seat) {
   @report(edit tx, seat, :timed_out)
   moved = @rooms.at_to_edit(seat.room).miss_turn(Clock.monotonic())
+    else return @leave(edit tx, client, seat)
   @note_turn(seat.room)
   @report(edit tx, seat, :moved(moved))
 }

@@ -546,7 +546,54 @@ test "a turn of 30 seconds has no warning" with scenarios {
   })
 }
 
+// Lets ann's time run out twice, with bob drawing at once after each.
+fn miss_two_turns() {
+  for _ in 0..2 {
+    expect receive("ann").starts_with("Time is up for ann.\nann drew a ribbon.\n")
+    _ = send("bob", "draw\n") + receive("ann")
+  }
+}
+
+test "the third time running, a player loses their seat, and may join afresh" with scenarios {
+  with_turns_of(1, () => {
+    _ = timed_deal(["ann", "bob"])
+    miss_two_turns()
+    _ = send("ann", "dress {hand_in(send("ann", "look\n"))[0]}\n")
+    expect receive("ann") == "Time is up for ann.\nann left.\n"
+    expect receive("bob")
+      == "Time is up for ann.\nann left.\n"
+        + "Too few players are left, so nobody scores. Type start for another round.\n"
+    board = send("bob", "look\n")
+    expect board.contains("\nTable: empty\n")
+      and board.contains("Ribbons left: bob 14, the pile 82\n")
+    expect send("ann", "look\n") == "No: you aren't in a room. Type: join ROOM NAME\n"
+
+    _ = send("ann", "join den ann\nstart\n") + send("bob", "draw\n") + receive("ann")
+    miss_two_turns()
+  })
+}
+
+test "a player who ends a turn has three chances again" with scenarios {
+  with_turns_of(1, () => {
+    _ = timed_deal(["ann", "bob"])
+    miss_two_turns()
+    _ = send("ann", "draw\n") + send("bob", "draw\n") + receive("ann")
+    miss_two_turns()
+    expect receive("ann") == "Time is up for ann.\nann left.\n"
+  })
+}
+
+test "an abandoned game ends itself, and its news doesn't put off the hour's limit" with scenarios {
+  with_turns_of(600, () => {
+    dealt = timed_deal(["ann", "bob"])
+    for turn in 1..=5 { wait_until(dealt + turn * 600s) }
+    expect receive("bob").contains("Time is up for ann.\nann left.\nToo few players")
+    expect receive_at("bob", dealt + 1h - 500ms) == "Goodbye: you were silent for too long.\n"
+  })
+}
+
 const connections = ["c1", "c2", "c3", "c4", "c5", "c6"]
+const names_in_crowd = ["ann", "bob", "cy", "dee", "eve", "fay"]
 
 // A crowd takes a step each tick, which is long enough for any step. The clocks' times are whole
 // ticks too, so the model knows in which tick each falls.
@@ -603,7 +650,7 @@ fn exchange(sender: Str, line: Str) -> Mail {
 fn Crowd.act_at_random(edit self, edit rng: random.Rng) {
   anyone = connections[rng.below(connections.size)]
   room = if rng.chance(0.8) { "den" } else { "attic" }
-  name = ["ann", "bob", "cy", "dee", "eve", "fay"][rng.below(6)]
+  name = names_in_crowd[rng.below(6)]
   match rng.below(41) {
     0..=4 => @say(anyone, "join {room} {name}")
     5 => @say(anyone, "leave")
@@ -702,6 +749,8 @@ test "a crowd that types at random is sent every kind of reply" with scenarios {
     ] {
       expect crowd.transcript.contains(reply)
     }
+
+    expect names_in_crowd.any(name => crowd.transcript.contains("up for {name}.\n{name} left."))
   })
 }
 

@@ -13,7 +13,14 @@ pub type Mail = Map<Text, Text>  // by connection
 data Exchange { sender: Text, heard: Mail, expected: Mail = Map() }
 type Refused { why: Text }
 
-data Person { connection: Text, name: Text, points: Int = 0, has_gone_first: Bool = false }
+data Person {
+  connection: Text,
+  name: Text,
+  points: Int = 0,
+  has_gone_first: Bool = false,
+  times_up: Int = 0,
+}
+
 data Hand { owner: Text?, name: Text, ribbons: Ribbons }  // The owner is a connection.
 
 // Unlike the server, this moves each ribbon by hand from one place to another.
@@ -42,7 +49,15 @@ pub data Model { rooms: Map<Text, Room> = Map() }
 // Returns what each connection should be sent when `sender` types `line`.
 pub fn Model.hear(edit self, sender: Str, line: Str, heard: Mail) -> Mail {
   var exchange = Exchange { sender, heard }
-  @obey(edit exchange, words(line)) catch refused { exchange.reply("No: {refused.why}") }
+  @obey(edit exchange, words(line)) catch refused {
+    exchange.reply("No: {refused.why}")
+    return exchange.expected
+  }
+
+  if line is "draw" | "done" and @room_of(sender) is some(room_name) {
+    @rooms[room_name].person(sender).times_up = 0
+  }
+
   exchange.expected
 }
 
@@ -76,9 +91,11 @@ pub fn Model.watch_clocks(edit self, heard: Mail) -> Mail {
 }
 
 fn Model.call_time(edit self, edit exchange: Exchange, room_name: Str) {
-  room = @rooms[room_name]
+  edit room = @rooms[room_name]
   room.announce(edit exchange, "Time is up for {room.name_of(exchange.sender)}.")
-  @obey(edit exchange, ["draw"])
+  room.person(exchange.sender).times_up += 1
+  is_third = room.person(exchange.sender).times_up == 3
+  @obey(edit exchange, [if is_third { "leave" } else { "draw" }])
 }
 
 // Returns the connection whose turn it is, if a round is being played in that room.
@@ -143,9 +160,11 @@ fn Model.leave(edit self, edit exchange: Exchange, room_name: Str) {
 
 fn Room.names(self) -> List<Text> { @people.map(person => person.name) }
 
-fn Room.name_of(self, connection: Str) -> Text {
-  @people.first_where(person => person.connection == connection)?.name else panic("not here")
+fn Room.person(self, connection: Str) -> edit Person {
+  @people[@people.find_where(person => person.connection == connection) else panic("not here")]
 }
+
+fn Room.name_of(self, connection: Str) -> Text { @person(connection).name }
 
 fn Room.is_playing(self) -> Bool { @game is some(game) and game.ending is none }
 

@@ -3,12 +3,15 @@ import ./festival { Festival }
 import ./ribbon { Ribbon }
 import ./round { Move, Moved, Round, hand_size, max_players, min_players }
 
+const missed_turns_allowed = 2  // in a row
+
 pub type ClientId = Int
 
 pub data Member {
   client: ClientId,
   name: Text,
   points: Int = 0,
+  missed_turns: Size = 0,  // how many times running their time has been up
 
   // Whether they were here for the latest deal. A name can't tell, since a round that has ended
   // keeps its players, and a newcomer may take the name of one who has left since.
@@ -54,9 +57,13 @@ pub fn Room.is_dealt_in(self, name: Str) -> Bool {
 
 // Returns the member whose turn it is, or none between rounds.
 pub fn Room.mover(self) -> read Member? {
-  if not @is_playing() { return none }
-  latest = try @round
-  @members.first_where(member => member.name == latest.current().name)
+  if @is_playing() { @members[@movers_seat()] } else { none }
+}
+
+fn Room.movers_seat(self) -> Size {
+  latest = @round else panic("a room that's playing has a round")
+  @members.find_where(member => member.name == latest.current().name)
+    else panic("a player who leaves the room leaves the round")
 }
 
 // Someone who joins during a round watches it, and is dealt into the next.
@@ -147,11 +154,13 @@ pub fn Room.move(edit self, name: Str, move: Move, now: MonotonicTime) -> Moved 
   }
 
   if not @is_playing() { fail Refusal.not_playing }
+  mover = @movers_seat()
   edit latest = @round else panic("a room that's playing has a round")
   moved = latest.move(name, move)
   ending = latest.ending()
   if moved is not :redrafted {
     @turn_began = if ending is none { now } else { none }
+    @members[mover].missed_turns = 0
   }
 
   if ending is some(:ran_out(winner, points)) {
@@ -164,10 +173,18 @@ pub fn Room.move(edit self, name: Str, move: Move, now: MonotonicTime) -> Moved 
   moved
 }
 
-// Draws for the player whose time is up.
-pub fn Room.miss_turn(edit self, now: MonotonicTime) -> Moved {
-  name = @mover()?.name else panic("no clock runs between rounds")
-  @move(name, :draw, now) catch _ { panic("the player whose turn it is can always draw") }
+// Draws for the player whose time is up, or returns none if they have to leave instead.
+pub fn Room.miss_turn(edit self, now: MonotonicTime) -> Moved? {
+  seat = @movers_seat()
+  late = @members[seat]
+  if late.missed_turns >= missed_turns_allowed { return none }
+
+  moved = @move(late.name, :draw, now) catch _ {
+    panic("time is only up in a round, whose mover can always draw")
+  }
+
+  @members[seat].missed_turns = late.missed_turns + 1
+  moved
 }
 
 spec fn Room.winnings(self, name: Str) -> Int {

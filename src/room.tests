@@ -141,3 +141,31 @@ test "however a round ends, its clock stops" {
   room.leave(each("ann", "bob"), noon)
   expect room.turn_began is none and room.mover() is none
 }
+
+test "missed turns add up from round to round, until the player ends a turn themselves" {
+  var room = room_of(["ann", "bob"])
+  room.start(:lantern, stacked_deck()[..24], noon)
+  for _ in 0..2 { expect room.miss_turn(noon) == :passed }
+  expect not room.is_playing()
+
+  room.start(:lantern, stacked_deck(), noon)
+  for _ in 0..2 { expect room.miss_turn(noon) is some(:drew(_)) }
+  expect room.move("bob", :finish, noon) fails round.Refusal.nothing_added
+  _ = room.move("bob", :dress(ribbons("r1 y1")), noon)
+  expect room.miss_turn(noon) is none
+
+  _ = room.move("bob", each(:finish, :draw), noon)
+  expect room.members.map(member => Int(member.missed_turns)) == [2, 0]
+}
+
+test "a missed turn abandons even a rearrangement that would have won" {
+  var room = room_of(["ann", "bob"])
+  room.start(:lantern, stacked_deck(), noon)
+  _ = room.move("ann", :dress(ribbons("r1 y1 ".repeat(6))), noon)
+  _ = room.miss_turn(noon + 3m)
+
+  latest = room.round else panic("no round")
+  expect latest.costumes.is_empty() and latest.draft.is_empty()
+  expect latest.players[0].hand == ribbons("r1 y1 ".repeat(6) + "b2")
+  expect room.points() == [0, 0] and room.turn_began == noon + 3m
+}
