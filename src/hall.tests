@@ -23,10 +23,16 @@ test "nothing is kept once everyone has disconnected, whatever they were doing" 
   expect hall.joins_left.is_empty() and hall.open_rooms.is_empty() and holds_nothing(hall.alarms)
 }
 
+// A quarter of them are in play, and so have a clock running.
 fn hall_with_rooms(count: Int) -> SharedState<Hall> {
   var hall = Hall { alarms: Alarms(180s) }, tx = Tx.for_test()
   for i in 0..count {
-    hall.handle(edit tx, hall.outboxes.open(), :join("room{i}", "ann"))
+    ann = hall.outboxes.open()
+    hall.handle(edit tx, ann, :join("room{i}", "ann"))
+    if i % 4 == 1 {
+      hall.handle(edit tx, hall.outboxes.open(), :join("room{i}", "bob"))
+      hall.handle(edit tx, ann, :start)
+    }
   }
 
   shared_state.new(hall, Hall.visit_tables)
