@@ -45,6 +45,11 @@ pub fn Alarms.next(self) -> Alarm? {
 fn Alarms.deadline(self, room: Str) -> MonotonicTime { @turn_began.at(room) + @turn_length }
 
 pub fn Alarms.take_due(edit self, now: MonotonicTime) -> Alarm? {
+  // Time is never up early.
+  claim if result is some(alarm) and alarm.kind is :time_up {
+    @turn_began.get(alarm.room) is some(began) and now >= began + @turn_length
+  }
+
   alarm = try @next()
   if now < alarm.due { return none }
   match alarm.kind {

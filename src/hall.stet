@@ -14,7 +14,7 @@ import ./view
 
 const max_rooms_listed = 20
 
-// Play stops at a member's turn, so only joins can bring them news without end. Unchecked, those
+// Play waits at a member's turn, so only joins can bring them news without end. Unchecked, those
 // would overflow their outbox and cost them their seat. Each room has its own allowance, since one
 // for each connection could be renewed by reconnecting.
 pub const join_limit: BucketLimit = BucketLimit { n: 1, per: 1s, burst: 20 }

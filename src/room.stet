@@ -37,6 +37,8 @@ pub type Room {
   }
   // Nobody can undo once a round has ended, so however it ends, nothing is left rearranged.
   claim if @round is some(latest) { latest.goes_on() or latest.draft == latest.costumes }
+  // Every turn has a clock, and none runs between rounds.
+  claim (@turn_began is not none) == (@round is some(latest) and latest.goes_on())
 
 pub type Refusal = full | name_taken | too_few_players | already_playing | not_playing
 
@@ -57,6 +59,9 @@ pub fn Room.is_dealt_in(self, name: Str) -> Bool {
 
 // Returns the member whose turn it is, or none between rounds.
 pub fn Room.mover(self) -> read Member? {
+  claim (result is not none) == @is_playing()
+  claim if result is some(member) { @members.has(member) and @has_turn(member.name) }
+
   if @is_playing() { @members[@movers_seat()] } else { none }
 }
 
@@ -69,13 +74,14 @@ fn Room.movers_seat(self) -> Size {
 // Someone who joins during a round watches it, and is dealt into the next.
 pub fn Room.join(edit self, client: ClientId, name: Str) fails Refusal {
   claim if succeeds {
-    @members == old @members + [Member { client, name, points: 0, is_dealt_in: false }]
+    @members
+      == old @members + [Member { client, name, points: 0, missed_turns: 0, is_dealt_in: false }]
   }
 
   claim if succeeds { not @is_dealt_in(name) } else { identical(self, old self) }
   claim succeeds
     == ((old @members).size < 5 and every member in old @members { member.name != name })
-  claim @round == old @round
+  claim @round == old @round and @turn_began == old @turn_began
 
   if not @has_space() { fail Refusal.full }
   if @members.any(member => member.name == name) { fail Refusal.name_taken }
@@ -88,6 +94,18 @@ pub fn Room.leave(edit self, name: Str, now: MonotonicTime) {
   claim if not (old self).is_playing() { @round == old @round }
   claim if old @round is some(before) {
     @round is some(latest) and every kind: Ribbon { latest.copies(kind) == before.copies(kind) }
+  }
+
+  // The clock restarts only if the turn passes on, which it does only if it was the leaver's.
+  claim if @is_playing() {
+    @turn_began == if (old self).has_turn(name) { now } else { old @turn_began }
+  }
+
+  // If it was, nothing that they were trying stays on the table or out of their hand.
+  claim if (old self).has_turn(name) and old @round is some(before) and @round is some(latest) {
+    latest.costumes == before.costumes
+      and latest.draft == before.costumes
+      and latest.pile == before.current().hand + before.pile
   }
 
   seat = @members.find_where(member => member.name == name) else panic("only a member leaves")
@@ -111,6 +129,7 @@ pub fn Room.start(edit self, festival: Festival, deck: [Ribbon], now: MonotonicT
   }
 
   claim succeeds == (not (old self).is_playing() and (old @members).size >= 2)
+  claim if succeeds { @turn_began == now }
   claim if succeeds {
     @round is some(latest)
       and latest.goes_on()
@@ -140,7 +159,15 @@ pub fn Room.move(edit self, name: Str, move: Move, now: MonotonicTime) -> Moved 
 
   claim @members.size == (old @members).size
   claim every seat, was in old @members {
-    @members[seat] == Member { ..was, points: @members[seat].points }
+    ended_turn = succeeds and was.name == name and move is (:finish | :draw)
+    missed_turns: Size = if ended_turn { 0 } else { was.missed_turns }
+    @members[seat] == Member { ..was, points: @members[seat].points, missed_turns }
+  }
+
+  // The clock restarts just when the turn passes to someone else.
+  claim if succeeds { @has_turn(name) == (move is not (:finish | :draw)) }
+  claim if succeeds and @is_playing() {
+    @turn_began == if @has_turn(name) { old @turn_began } else { now }
   }
 
   claim if succeeds {
@@ -175,16 +202,51 @@ pub fn Room.move(edit self, name: Str, move: Move, now: MonotonicTime) -> Moved 
 
 // Draws for the player whose time is up, or returns none if they have to leave instead.
 pub fn Room.miss_turn(edit self, now: MonotonicTime) -> Moved? {
+  // It's the third time running that costs a player their seat, and nobody else's count changes.
+  claim (result is none)
+    == any was in old @members { (old self).has_turn(was.name) and was.missed_turns >= 2 }
+  claim if result is none { identical(self, old self) }
+  claim @members.size == (old @members).size
+  claim if result is not none {
+    every seat, was in old @members {
+      @members[seat] == Member { ..was, missed_turns: @members[seat].missed_turns }
+        and @members[seat].missed_turns - was.missed_turns
+          == if (old self).has_turn(was.name) { 1 } else { 0 }
+    }
+  }
+
+  // Whatever they were trying, the table is as the turn began, and their hand only gains the draw.
+  claim if result is some(moved) and old @round is some(before) and @round is some(latest) {
+    hand = latest.players[before.turn].hand
+    latest.costumes == before.costumes and latest.draft == before.costumes and match moved {
+      :drew(drawn) =>
+        hand == before.current().hand + [drawn] and before.pile == latest.pile + [drawn]
+      :passed => hand == before.current().hand and before.pile.is_empty()
+      :redrafted | :played(_) => false
+    }
+  }
+
+  // They can't end that turn again, and the next player has a whole one.
+  claim if result is not none {
+    (every was in old @members { not ((old self).has_turn(was.name) and @has_turn(was.name)) })
+      and (not @is_playing() or @turn_began == now)
+  }
+
+  if not @is_playing() { panic("no clock runs between rounds") }
   seat = @movers_seat()
   late = @members[seat]
   if late.missed_turns >= missed_turns_allowed { return none }
 
   moved = @move(late.name, :draw, now) catch _ {
-    panic("time is only up in a round, whose mover can always draw")
+    panic("the player whose turn it is can always draw")
   }
 
   @members[seat].missed_turns = late.missed_turns + 1
   moved
+}
+
+spec fn Room.has_turn(self, name: Str) -> Bool {
+  @round is some(latest) and latest.goes_on() and latest.current().name == name
 }
 
 spec fn Room.winnings(self, name: Str) -> Int {

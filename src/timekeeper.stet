@@ -17,7 +17,8 @@ fn time_to_sleep() -> Duration {
   min(max(next.due - Clock.monotonic(), 0s), longest_sleep)
 }
 
-// This never waits between rooms, or busy connections could make the last of many rooms late.
+// This mustn't wait. If it did, a move could end the turn whose alarm had just been taken, and busy
+// connections could make the last of many rooms late.
 fn ring_due_alarms() {
   loop {
     // Taking an alarm is a change of its own, so one that panics can't hold up those behind it.
