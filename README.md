@@ -36,6 +36,16 @@ Say that the lantern festival requests orange (1 red : 1 yellow), teal (1 yellow
 magenta (2 red : 1 blue). The table has `r2 y2`, and you hold `b1` and `b4`, which fit nowhere as it
 stands. `pull 1`, `dress r2 b1`, `dress y2 b4` and `done` shed them both.
 
+## The clock
+
+A turn lasts 180 seconds. To change that, start the server with `--turn-seconds N`, a whole number
+from 1 to 600. Your clock starts when your turn does, and nothing restarts or pauses it. You're
+warned with 30 seconds to go, if turns are longer than that.
+
+When your time is up, the room is told, and it's as if you had typed `draw`, so your rearrangement
+is abandoned, even a valid one. The third time running, it's as if you had typed `leave`, and you
+may join again. That count carries over from round to round, until you end a turn yourself.
+
 ## What's proved
 
 These hold for every input to the game's rules, whenever the call doesn't panic.
@@ -68,6 +78,18 @@ These hold for every input to the game's rules, whenever the call doesn't panic.
 - A room never has more than five people, or two with the same name, and it refuses a newcomer for
   no other reason, apart from the limit on how fast people may join, which is only tested.
 
+**The clock**
+
+- A room has a start time for its turn exactly while a round goes on. That's set at the deal and
+  when the turn passes to someone else, and no other move, join or leave changes it. Calling time
+  from it, on the right turn and at the right moment, is only tested.
+- A missed turn leaves the table as the turn began, and the player's hand too, but for the ribbon
+  that's drawn. If they leave on their turn, the hand that they began it with goes under the pile.
+- Once a player has played, drawn, passed or been drawn for, it's no longer their turn.
+- A player is drawn for the first two times running that they miss a turn, and not the third. Only
+  their own `draw` or accepted `done` clears that count, and a newcomer starts at nothing. Taking
+  their seat the third time is only tested.
+
 **Who sees what**
 
 - Someone who joined after the deal sees no hand and no rearrangement, whatever name they take.
@@ -90,17 +112,24 @@ These hold for every input to the game's rules, whenever the call doesn't panic.
 - That shuffles are fair and every festival comes up, and who starts a round.
 - Clients that race, drop out or stop reading, and the limits on names, lines, joins and silence.
 - That strangers who come and go can't flood a player until they fall behind and lose their seat.
+- That the warning and the end of a turn come once, never early and at most a second late, that one
+  turn's clock never ends another, and that a move which races the clock doesn't end a turn twice.
 - That no request's memory grows with the number of rooms.
 
-src/model.tests is a plain model of the server. Crowds type at random and play whole rounds, and
-after each line, every connection has to have been sent exactly what the model says. test/play.stet
-plays 24 whole rounds at once against the built server. Nothing checks whether the time that a reply
-takes gives anything away, and NOTES.md has one small case in which it does.
+src/model.tests is a plain model of the server. Crowds type at random, stall and play whole rounds,
+and after each step, every connection has to have been sent exactly what the model says. Against the
+built server, test/play.stet plays 24 whole rounds at once, and test/clock.stet lets 2,000 rooms run
+out of time together.
+
+Nothing checks whether the time that a reply takes gives anything away, and there's one small known
+leak. Each costume in another player's rearrangement slows a refusal by about 0.03 microseconds,
+which a program on the server's own machine can measure.
 
 ## What's checked at run time
 
 The server isn't proved never to panic. Its own indexes and sums are proved safe, apart from
 counters, and so is that the deck is large enough to deal. It checks as it runs that a seat's room,
-member and outbox exist, that there's a round to report on, and that points don't overflow. If such
-a check fails, the command changes nothing and its connection ends. If one fails as a closed
-connection gives up its seat, the seat stays taken.
+member and outbox exist, that there's a round to report on or call time in, and that points don't
+overflow. If such a check fails, the command changes nothing and its connection ends. If one fails
+as a closed connection gives up its seat, the seat stays taken. If one fails as time is called,
+that's logged and the turn goes on without a clock, while other rooms keep theirs.
