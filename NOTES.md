@@ -2,7 +2,10 @@
 
 ## Open questions
 
-None.
+- Should a full server keep places for those who are away? Rule 14 says that nobody without my key
+  can stop me from resuming. But a server with no place for another connection turns it away before
+  it can give a key, so strangers who hold every place can keep me out until my time runs out. Places
+  in reserve would lower the number who can play, and could be flooded too, so there are none.
 
 ## Rules that must always hold
 
@@ -17,13 +20,19 @@ None.
 6. Only the player who runs out first scores, and only once for the round.
 7. A round ends as blocked only when the pile is empty and everyone who is still in it has passed,
    with no play and no player's leaving since.
-8. Nothing that other people type in my room can cost me my seat, as long as I keep reading.
-   Letting my own time run out three times running does, whoever dealt the round.
+8. Nothing that people without my key type in my room can cost me my seat, as long as I keep
+   reading. Letting my own time run out three times running does, whoever dealt the round.
 9. Nothing that anyone types makes my turn's clock longer or shorter, and one turn's clock never
    ends another turn.
 10. When my time is up, the table and my hand go back exactly to how the turn began before I draw or
     leave, and nobody else learns what I drew or was trying.
 11. A turn ends only once.
+12. Only my key gets my seat. Nobody else is ever sent it, and my seat answers to one connection at
+    most.
+13. Losing my connection and coming back changes nothing in the game: I find just what I would have
+    found by sitting silent.
+14. Once my seat is being kept, only its time running out or three missed turns can cost me it.
+    Nobody without my key can stop me from resuming it.
 
 ## Other rules
 
@@ -31,7 +40,18 @@ None.
   target ends a match.
 - Nobody scores for a blocked round, or for being the last player left.
 - A turn must add a ribbon, and a costume has no least size.
-- A lost connection gives up the seat and its points.
+- `leave` and `quit` give up the seat and its points at once. If the connection ends in any other
+  way, even because the server closed it, the player is away, and still a member in every way.
+- After 120 seconds away (`--hold-seconds`), it's as if they had typed `leave`. That's never early,
+  and at most a second late. The time starts afresh whenever the server notices a lost connection.
+- While 5,000 players are away, a lost connection gives up its seat at once.
+- A key is new at each join, and good until that seat is given up, however often it's used.
+- `resume` also takes a seat from a connection that's still open. That one is sent the news that it
+  was already owed and a goodbye, and any line of its own that wasn't yet answered is ignored.
+- A wrong room, name or key always gets the same refusal. A `resume` without exactly three words
+  after it isn't a command, as with `join`.
+- A seat can be resumed once a second. Refused tries don't count, and nor do joins.
+- A resume that races the loss of the seat either keeps it or is refused.
 - Rooms are open to anyone.
 - The time that a reply takes may show how many costumes another player's rearrangement has.
 - A turn's clock starts at the deal, or when the turn passes to that player for any reason. Nothing
@@ -51,7 +71,7 @@ None.
   a watcher, even under the name of one of its players.
 - A player who leaves a round puts their hand under the pile, and any rearrangement of theirs is
   abandoned. If only one player is left, the round ends.
-- A room, with its points, lasts until its last member leaves.
+- A room, with its points, lasts until its last member leaves, even if all of them are away.
 - `rooms` lists at most 20, by name. They're the ones that have had space for longest.
 - A room takes 20 joins at once, and then one a second. A join that's refused doesn't count.
 - Others see a turn only once it's accepted. A refused `done` keeps the rearrangement to work on.
