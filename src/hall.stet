@@ -10,6 +10,7 @@ import ./outboxes { Outboxes }
 import ./ribbon
 import ./room { ClientId, Room }
 import ./round { Move }
+import ./seat { Seat, new_key }
 import ./view
 
 const max_rooms_listed = 20
@@ -20,8 +21,6 @@ const max_rooms_listed = 20
 pub const join_limit: BucketLimit = BucketLimit { n: 1, per: 1s, burst: 20 }
 
 pub shared port Shared = SharedState<Hall>
-
-data Seat { room: Text, name: Text }
 
 // A room lasts only while someone is in it, so the limit on connections bounds all of this.
 pub type Hall {
@@ -106,7 +105,7 @@ fn Hall.join(edit self, edit tx: Tx, client: ClientId, seat: Seat) {
   @count_join(seat.room)
   @seats.put(client, seat)
   @note_members(seat.room)
-  @report(edit tx, seat, :joined(seat.room))
+  @report(edit tx, seat, :joined(seat.room, new_key()))
 }
 
 fn Hall.count_join(edit self, room_name: Str) {

@@ -28,6 +28,20 @@ fn receive(connection: Str) -> Text { send(connection, "") }
 
 fn connect(connection: Str) { expect receive(connection).starts_with("Welcome") }
 
+const advice = "If you're cut off, type: "
+
+fn key_in(reply: Str) -> Text {
+  line = reply.lines().first_where(each => each.starts_with(advice)) else panic("no key: {reply}")
+  line.last_bytes(16)
+}
+
+// Expects `line` to be answered with just the line `arrival` and the line with the joiner's key.
+fn expect_seated(connection: Str, line: Str, arrival: Str) {
+  reply = send(connection, line)
+  seat = line.trim().lower_ascii().replace("join ", "")
+  expect reply == "{arrival}\n{advice}resume {seat} {key_in(reply)}\n"
+}
+
 test "spin shows a blend, and a typo doesn't end the connection" with scenarios {
   with_server(() => {
     connect("ann")
@@ -89,13 +103,13 @@ test "people join and leave rooms, and a room goes when its last member does" wi
     connect("ann")
     connect("bob")
     expect send("ann", "leave\n").starts_with("No: you aren't in a room")
-    expect send("ann", "join den Ann\n") == "ann joined den: ann\n"
+    expect_seated("ann", "join den Ann\n", "ann joined den: ann")
     expect send("ann", "join attic ann\n").starts_with("No: you're already in a room")
     expect send("bob", "rooms\n") == "den: ann\n"
     expect send("bob", "join den ANN\n") == "No: someone in that room has that name.\n"
     expect send("bob", "join den b\u{1b}[2J\n").starts_with("No: a name is")
     expect send("bob", "join den {"b".repeat(17)}\n").starts_with("No: a name is")
-    expect send("bob", "join den bob\n") == "bob joined den: ann, bob\n"
+    expect_seated("bob", "join den bob\n", "bob joined den: ann, bob")
     expect receive("ann") == "bob joined den: ann, bob\n"
 
     close("bob")
@@ -321,7 +335,7 @@ test "a room takes 20 joins at once, and then one a second" with scenarios {
     connect("cy")
     expect send("cy", "join den cy\nrooms\n")
       == "No: too many people have just joined that room. Try again in a second.\nden: ann\n"
-    expect send("cy", "join attic cy\n") == "cy joined attic: cy\n"
+    expect_seated("cy", "join attic cy\n", "cy joined attic: cy")
     wait(1s)
     expect send("bob", "join den bob\nleave\n".repeat(2)).count("bob joined") == 1
   })
@@ -589,6 +603,28 @@ test "an abandoned game ends itself, and its news doesn't put off the hour's lim
     for turn in 1..=5 { wait_until(dealt + turn * 600s) }
     expect receive("bob").contains("Time is up for ann.\nann left.\nToo few players")
     expect receive_at("bob", dealt + 1h - 500ms) == "Goodbye: you were silent for too long.\n"
+  })
+}
+
+test "each joiner alone is sent a key, before any board" with scenarios {
+  with_server(() => {
+    for name in ["ann", "bob", "cy"] { connect(name) }
+    var for_ann = send("ann", "join den ann\n"), for_bob = send("bob", "join den bob\n")
+    expect for_ann == "ann joined den: ann\n{advice}resume den ann {key_in(for_ann)}\n"
+    expect receive("ann") == "bob joined den: ann, bob\n"
+
+    for_ann += send("ann", "start\n")
+    for_cy = send("cy", "join den cy\n")
+    expect for_cy
+      == "cy joined den: ann, bob, cy\n{advice}resume den cy {key_in(for_cy)}\n"
+        + send("cy", "look\n")
+
+    transcripts = [for_ann + send("ann", "look\n"), for_bob + send("bob", "look\n"), for_cy]
+    for own in transcripts {
+      expect transcripts.count(any_one => any_one.contains(key_in(own))) == 1
+    }
+
+    expect key_in(send("cy", "leave\njoin den cy\n")) != key_in(for_cy)
   })
 }
 

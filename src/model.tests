@@ -16,6 +16,7 @@ type Refused { why: Text }
 data Person {
   connection: Text,
   name: Text,
+  key: Text,
   points: Int = 0,
   has_gone_first: Bool = false,
   times_up: Int = 0,
@@ -142,8 +143,11 @@ fn Model.join(edit self, edit exchange: Exchange, room_name: Str, name: Str) {
   edit room = @rooms.get_or_insert(room_name, Room {})
   refuse_if(room.people.size == 5, "that room is full.")
   refuse_if(room.names().has(name), "someone in that room has that name.")
-  room.people.push(Person { connection: exchange.sender, name })
+  advice = "If you're cut off, type: resume {room_name} {name} "
+  key = exchange.words_after(exchange.sender, advice)[0]
+  room.people.push(Person { connection: exchange.sender, name, key })
   room.announce(edit exchange, "{name} joined {room_name}: {room.names().join(", ")}")
+  exchange.reply(advice + key)
   if room.is_playing() { exchange.reply(room.board(exchange.sender)) }
 }
 

@@ -6,7 +6,7 @@ import ./round { Moved }
 import ./view
 
 pub type Event =
-  | joined(room_name: Text)
+  | joined(room_name: Text, key: Text)
   | leaving     // They're still a member.
   | left_round  // They've gone from a round that they were playing.
   | dealt
@@ -19,9 +19,11 @@ pub type Event =
 pub fn of(room: Room, actor: Str, event: Event, reader: Str) -> Text? {
   is_actor = reader == actor
   match event {
-    :joined(room_name) => {
+    :joined(room_name, key) => {
       arrival = "{actor} joined {view.listing(room_name, room)}"
-      if is_actor and room.is_playing() { "{arrival}\n{view.board(room, reader)}" } else { arrival }
+      if not is_actor { return arrival }
+      welcome = "{arrival}\nIf you're cut off, type: resume {room_name} {actor} {key}"
+      if room.is_playing() { "{welcome}\n{view.board(room, reader)}" } else { welcome }
     }
     :leaving => "{actor} left."
     :left_round => view.prompt(room, reader)

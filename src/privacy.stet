@@ -54,7 +54,7 @@ pub proof fn news_hides_secrets(a: Room, b: Room, actor: Str, event: Event, read
   views_hide_secrets(a, b, reader)
 
   // Only an arrival shows anything besides those views: the members' names.
-  if event is :joined(room_name) {
+  if event is :joined(room_name, _) {
     prove view.listing(room_name, a) == view.listing(room_name, b)
   }
 }
