@@ -7,7 +7,14 @@ const max_name_size = 16
 pub type Command = help | quit | spin(List<Ribbon>) | request(Request)
 
 // A command that needs the shared state.
-pub type Request = rooms | join(room: Text, name: Text) | leave | start | look | move(Move)
+pub type Request =
+  | rooms
+  | join(room: Text, name: Text)
+  | resume(room: Text, name: Text, key: Text)
+  | leave
+  | start
+  | look
+  | move(Move)
 
 pub type Mistake = unknown_command | not_a_ribbon | not_a_name | not_a_number
 
@@ -24,6 +31,8 @@ pub fn help(turn_length: Duration) -> Text {
     Getting a game:
       rooms              list the rooms that have space
       join ROOM NAME     sit down in a room, which is made if it's new
+      resume ROOM NAME KEY
+                         come back to your seat, with the key that you got on joining
       start              deal a round to the 2 to 5 people in your room
     On your turn:
       dress RIBBONS      make a new costume, as in: dress r2 y1 y1
@@ -58,6 +67,8 @@ fn parse_request(words: [Str]) -> Request {
   match words {
     ["rooms"] => :rooms
     ["join", room, name] => :join(parse_name(room), parse_name(name))
+    // Any misspelling just matches no seat.
+    ["resume", room, name, key] => :resume(room, name, key)
     ["leave"] => :leave
     ["start"] => :start
     ["look"] => :look

@@ -10,7 +10,7 @@ import ./outboxes { Outboxes }
 import ./ribbon
 import ./room { ClientId, Room }
 import ./round { Move }
-import ./seat { Seat, new_key }
+import ./seat { Lock, Seat, new_key }
 import ./view
 
 const max_rooms_listed = 20
@@ -26,6 +26,7 @@ pub shared port Shared = SharedState<Hall>
 pub type Hall {
   pub outboxes: Outboxes = Outboxes(),
   seats: Table<ClientId, Seat> = Table(),
+  locks: Table<Seat, Lock> = Table(),
   rooms: Table<Text, Room> = Table(),
   open_rooms: KeyQueue<Text> = KeyQueue(),    // those with space, longest waiting first
   joins_left: Table<Text, Bucket> = Table(),  // by room
@@ -38,6 +39,7 @@ pub type Refusal = not_in_a_room | already_in_a_room | too_many_joins
 fn Hall.visit_tables(edit self, edit visitor: Visitor) {
   @outboxes.visit(edit visitor)
   @seats.visit(edit visitor)
+  @locks.visit(edit visitor)
   @rooms.visit(edit visitor)
   @open_rooms.visit(edit visitor)
   @joins_left.visit(edit visitor)
@@ -51,9 +53,12 @@ pub fn new(limit: BucketLimit, turn_length: Duration) -> SharedState<Hall> {
 pub fn Hall.handle(edit self, edit tx: Tx, client: ClientId, request: Request) {
   claim never uses Outboxes.tell except [deliver, Hall.send_rooms]
 
+  // A line can be read just after its connection is dismissed, and mustn't win the seat back.
+  if @outboxes.is_dismissed(client) { return }
   match request {
     :rooms => @send_rooms(edit tx, client)
     :join(room_name, name) => @join(edit tx, client, Seat { room: room_name, name })
+    :resume(room_name, name, key) => @resume(edit tx, client, Seat { room: room_name, name }, key)
     :leave => @leave(edit tx, client, @seat_of(client))
     :start => @start(edit tx, @seat_of(client))
     :look => @report(edit tx, @seat_of(client), :looked)
@@ -104,8 +109,10 @@ fn Hall.join(edit self, edit tx: Tx, client: ClientId, seat: Seat) {
   @rooms.get_or_insert(seat.room, Room()).join(client, seat.name)
   @count_join(seat.room)
   @seats.put(client, seat)
+  key = new_key()
+  @locks.put(seat, Lock(key))
   @note_members(seat.room)
-  @report(edit tx, seat, :joined(seat.room, new_key()))
+  @report(edit tx, seat, :joined(seat.room, key))
 }
 
 fn Hall.count_join(edit self, room_name: Str) {
@@ -114,9 +121,22 @@ fn Hall.count_join(edit self, room_name: Str) {
   if allowance.try_take(@join_limit, now) is :wait(_) { fail Refusal.too_many_joins }
 }
 
+fn Hall.resume(edit self, edit tx: Tx, client: ClientId, claimed: Seat, key: Str) {
+  if @seats.has(client) { fail Refusal.already_in_a_room }
+  edit lock = @locks.get_to_edit(claimed) else fail seat.Refusal.no_match
+  lock.open(key, Clock.monotonic())
+
+  previous = @rooms.at_to_edit(claimed.room).hand_over(claimed.name, client)
+  @seats.remove(previous)
+  @outboxes.dismiss(edit tx, previous, :replaced)
+  @seats.put(client, claimed)
+  @report(edit tx, claimed, :resumed)
+}
+
 fn Hall.leave(edit self, edit tx: Tx, client: ClientId, seat: Seat) {
   @report(edit tx, seat, :leaving)
   @seats.remove(client)
+  @locks.remove(seat)
   here = @rooms.at(seat.room)
   was_playing = here.is_playing() and here.is_dealt_in(seat.name)
   @rooms.at_to_edit(seat.room).leave(seat.name, Clock.monotonic())

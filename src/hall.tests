@@ -20,7 +20,29 @@ test "nothing is kept once everyone has disconnected, whatever they were doing" 
   first = each(0..5)
   for client in clients[first..] + clients[..first] { hall.disconnect(edit tx, client) }
   expect (count_open(hall.outboxes), hall.seats.size(), hall.rooms.size()) == (0, 0, 0)
+  expect hall.locks.is_empty()
   expect hall.joins_left.is_empty() and hall.open_rooms.is_empty() and holds_nothing(hall.alarms)
+}
+
+// Empties the client's outbox.
+fn Hall.key_sent_to(edit self, client: ClientId) -> Text {
+  @outboxes.collect(client).text.lines()[1].last_bytes(16)
+}
+
+// A scene would seldom read a line at just this moment.
+test "a line that's read as its connection is replaced is ignored" {
+  var hall = Hall { alarms: Alarms(180s) }, tx = Tx.for_test()
+  (first, second) = (hall.outboxes.open(), hall.outboxes.open())
+  hall.handle(edit tx, first, :join("den", "ann"))
+  key = hall.key_sent_to(first)
+  hall.handle(edit tx, second, :resume("den", "ann", key))
+  _ = hall.outboxes.collect(second)
+  _ = tasks.sleep(2s)
+
+  hall.handle(edit tx, first, each(:resume("den", "ann", key), :join("den", "bob"), :leave, :rooms))
+  expect hall.outboxes.collect(first).text == "Goodbye: your seat was resumed elsewhere.\n"
+  hall.disconnect(edit tx, first)
+  expect hall.seats.keys() == [second] and not hall.outboxes.has_output(second)
 }
 
 // A quarter of them are in play, and so have a clock running.

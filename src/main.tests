@@ -628,6 +628,97 @@ test "each joiner alone is sent a key, before any board" with scenarios {
   })
 }
 
+const no_match = "No: no seat matches that room, name and key.\n"
+const just_resumed = "No: that seat was just resumed. Try again in a second.\n"
+const replaced = "Goodbye: your seat was resumed elsewhere.\n"
+
+// Returns the line with which `name` can resume.
+fn join_den(name: Str) -> Text {
+  "resume den {name} {key_in(send(name, "join den {name}\n"))}\n"
+}
+
+// Like `deal` for ann and bob, and returns the line with which each can resume.
+fn deal_with_keys() -> (Text, Text) {
+  lines = (join_den("ann"), join_den("bob"))
+  _ = send("ann", "start\n") + receive("bob")
+  lines
+}
+
+test "a key takes a seat from a connection that's still open" with scenarios {
+  with_server(() => {
+    (as_ann, _) = deal_with_keys()
+    board = send("ann", "look\n")
+    connect("new")
+    expect send("new", as_ann) == "ann is back.\n{board}"
+
+    farewell = write_bytes("ann", "", 1s)
+    expect farewell.bytes() == replaced and farewell.is_closed()
+    close("ann")
+    expect receive("bob") == "ann is back.\n"
+    expect write_bytes("bob", "", 4s).bytes() == ""
+    expect send("new", "draw\n").starts_with("ann drew a ribbon.\nYou got ")
+  })
+}
+
+test "only the right room, name and key get a seat, and only while it's taken" with scenarios {
+  with_server(() => {
+    (as_ann, as_bob) = deal_with_keys()
+    connect("new")
+    for wrong in [
+      as_bob.replace(" bob ", " ann "),
+      "resume den ann x!\n",
+      "resume d\u{e9}n {"a".repeat(900)} \u{1b}\n",
+      as_ann.replace(" ann ", " cy "),
+      as_ann.replace(" den ", " hall "),
+    ] {
+      expect send("new", wrong) == no_match
+    }
+
+    expect send("bob", as_ann + "resume x! y! z!\n")
+      == "No: you're already in a room. Type leave first.\n".repeat(2)
+    expect send("new", as_ann + "quit\n").starts_with("ann is back.\n")
+    expect receive("bob").starts_with("ann is back.\nann left.\n")
+
+    connect("later")
+    expect send("later", as_ann) == no_match
+    _ = send("other", "join den ann\n")
+    expect send("later", as_ann) == no_match
+  })
+}
+
+test "a seat can be resumed once a second, whatever the limit on joins" with scenarios {
+  with_server(() => {
+    (as_ann, _) = deal_with_keys()
+    for name in ["second", "third"] { connect(name) }
+    expect send("dee", "join den dee\nleave\n".repeat(21)).contains("too many people")
+    resumed = Clock.monotonic()
+    expect send("second", as_ann).starts_with("ann is back.\n")
+    expect send("third", as_ann) == just_resumed
+    expect send("second", "undo\n").starts_with("Table: empty\n")
+    expect receive("bob").count("ann is back.") == 1
+
+    wait_until(resumed + 1.1s)
+    expect send("third", as_ann).starts_with("ann is back.\n")
+    expect send("dee", "join den dee\n").starts_with("dee joined")
+  })
+}
+
+test "when several resume at once, the seat answers to one of them" with scenarios {
+  with_server(() => {
+    (as_ann, _) = deal_with_keys()
+    for i in 0..3 { connect("p{i}") }
+    sim.set_max_delay(2ms)
+    replies = simulate(only: [], () => tasks.map_index(4, i => {
+      if i == 3 { send("ann", "draw\n") } else { send("p{i}", as_ann + "draw\n") }
+    }))
+
+    expect replies.count(reply => reply.starts_with("ann is back.\n")) == 1
+    expect replies.count(reply => reply.starts_with(just_resumed)) == 2
+    expect replies.count(reply => reply.contains("You got")) == 1
+    expect replies[3].ends_with(replaced)
+  })
+}
+
 const connections = ["c1", "c2", "c3", "c4", "c5", "c6"]
 const names_in_crowd = ["ann", "bob", "cy", "dee", "eve", "fay"]
 

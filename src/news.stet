@@ -9,6 +9,7 @@ pub type Event =
   | joined(room_name: Text, key: Text)
   | leaving     // They're still a member.
   | left_round  // They've gone from a round that they were playing.
+  | resumed
   | dealt
   | looked
   | moved(Moved)
@@ -27,6 +28,11 @@ pub fn of(room: Room, actor: Str, event: Event, reader: Str) -> Text? {
     }
     :leaving => "{actor} left."
     :left_round => view.prompt(room, reader)
+    :resumed => if is_actor {
+      "{actor} is back.\n{view.board(room, reader)}"
+    } else {
+      "{actor} is back."
+    }
     :dealt => "{actor} dealt a round.\n{view.board(room, reader)}"
     :looked => if is_actor { view.board(room, reader) } else { none }
     :moved(:redrafted) => if is_actor { view.workspace(room, reader) } else { none }

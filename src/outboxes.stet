@@ -10,6 +10,11 @@ const output_added = tasks.Notify.new()
 // If `is_last` is set, the connection ends once the text is sent.
 pub data Outbox { text: Text = "", is_last: Bool = false }
 
+pub table Dismissal | goodbye: Str {
+  behind            | "Goodbye: you fell too far behind.\n"
+  replaced          | "Goodbye: your seat was resumed elsewhere.\n"
+}
+
 pub type Outboxes { by_client: Table<ClientId, Outbox> = Table(), last_client: ClientId = 0 }
 
 pub fn Outboxes.new() -> Outboxes { Outboxes {} }
@@ -29,12 +34,21 @@ pub fn Outboxes.close(edit self, client: ClientId) { @by_client.remove(client) }
 pub fn Outboxes.tell(edit self, edit tx: Tx, client: ClientId, message: Str) {
   edit outbox = @by_client.at_to_edit(client)
   if outbox.is_last { return }
-  outbox.is_last = outbox.text.size + message.size > max_outbox_size
-  outbox.text.add(
-    if outbox.is_last { "Goodbye: you fell too far behind.\n" } else { "{message}\n" }
-  )
+  if outbox.text.size + message.size > max_outbox_size { return @dismiss(edit tx, client, :behind) }
+  outbox.text.add("{message}\n")
   tx.wake_all(wake_key(client))
 }
+
+// Ends the connection, once it has been sent what it's owed and a goodbye.
+pub fn Outboxes.dismiss(edit self, edit tx: Tx, client: ClientId, why: Dismissal) {
+  edit outbox = @by_client.at_to_edit(client)
+  if outbox.is_last { return }
+  outbox.is_last = true
+  outbox.text.add(why.goodbye)
+  tx.wake_all(wake_key(client))
+}
+
+pub fn Outboxes.is_dismissed(self, client: ClientId) -> Bool { @by_client.at(client).is_last }
 
 pub fn Outboxes.has_output(self, client: ClientId) -> Bool { @by_client.at(client).text != "" }
 

@@ -3,6 +3,7 @@ import ./command { Mistake }
 import ./hall
 import ./room
 import ./round
+import ./seat
 import ./view
 
 pub table of_line(mistake: Mistake) -> Str {
@@ -24,6 +25,11 @@ pub table of_room(refusal: room.Refusal) -> Str {
   :too_few_players => "a round needs at least two players."
   :already_playing => "a round is already being played."
   :not_playing     => "no round is being played. Type start to deal one."
+}
+
+pub table of_seat(refusal: seat.Refusal) -> Str {
+  :no_match     => "no seat matches that room, name and key."
+  :just_resumed => "that seat was just resumed. Try again in a second."
 }
 
 pub fn of_round(refusal: round.Refusal) -> Text {

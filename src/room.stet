@@ -88,6 +88,12 @@ pub fn Room.join(edit self, client: ClientId, name: Str) fails Refusal {
   @members.push(Member { client, name })
 }
 
+// Gives a member's seat to another connection, and returns the one that had it.
+pub fn Room.hand_over(edit self, name: Str, client: ClientId) -> ClientId {
+  seat = @members.find_where(member => member.name == name) else panic("only a member has a seat")
+  replace(edit @members[seat].client, client)
+}
+
 pub fn Room.leave(edit self, name: Str, now: MonotonicTime) {
   claim every member in @members { (old @members).has(member) and member.name != name }
   claim every member in old @members { member.name == name or @members.has(member) }

@@ -1,9 +1,16 @@
 // A seat in a room, and the key that lets its player come back to it.
+import sha256
 
 const key_size = 16  // which makes over 82 bits
 const key_characters = "abcdefghijklmnopqrstuvwxyz0123456789"
+const time_between_resumes = 1s
 
 pub data Seat { room: Text, name: Text }
+
+// Locks are kept apart from the rooms, so that nothing that words a room's news can reach a key.
+pub type Lock { key: Text, last_opened: MonotonicTime? = none }
+
+pub type Refusal = no_match | just_resumed
 
 pub fn new_key() -> Text {
   var key = ""
@@ -12,4 +19,12 @@ pub fn new_key() -> Text {
   }
 
   key
+}
+
+pub fn Lock.new(key: Str) -> Lock { Lock { key } }
+
+pub fn Lock.open(edit self, key: Str, now: MonotonicTime) fails Refusal {
+  if not sha256.constant_time_eq(key, @key) { fail Refusal.no_match }
+  if @last_opened is some(last) and now < last + time_between_resumes { fail Refusal.just_resumed }
+  @last_opened = now
 }

@@ -9,6 +9,7 @@ import ./outboxes
 import ./refusals
 import ./room { ClientId }
 import ./round
+import ./seat
 import ./view
 
 const max_line_size = 1024  // The whole deck fits in a third of this.
@@ -63,6 +64,7 @@ fn handle_request(client: ClientId, request: Request) {
     match e {
       hall.Refusal(why) => refuse(client, refusals.of_hall(why))
       room.Refusal(why) => refuse(client, refusals.of_room(why))
+      seat.Refusal(why) => refuse(client, refusals.of_seat(why))
       round.Refusal(why) => refuse(client, refusals.of_round(why))
     }
   }
