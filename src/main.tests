@@ -738,13 +738,21 @@ fn Crowd.new() -> Crowd {
 fn Crowd.say(edit self, sender: Str, line: Str) {
   heard = exchange(sender, line)
   expect heard == @model.hear(sender, line, heard)
-  for _, text in heard { @transcript.add(text) }
+  for connection, text in heard {
+    @transcript.add(text)
+    if text == replaced { reopen(connection) }
+  }
+
   @finish_tick()
 }
 
-fn Crowd.reconnect(edit self, connection: Str) {
+fn reopen(connection: Str) {
   close(connection)
   connect(connection)
+}
+
+fn Crowd.reconnect(edit self, connection: Str) {
+  reopen(connection)
   expect exchange(connection, "") == @model.lose(connection)
   @finish_tick()
 }
@@ -778,7 +786,7 @@ fn Crowd.act_at_random(edit self, edit rng: random.Rng) {
   anyone = connections[rng.below(connections.size)]
   room = if rng.chance(0.8) { "den" } else { "attic" }
   name = names_in_crowd[rng.below(6)]
-  match rng.below(41) {
+  match rng.below(44) {
     0..=4 => @say(anyone, "join {room} {name}")
     5 => @say(anyone, "leave")
     6 => @reconnect(anyone)
@@ -789,6 +797,7 @@ fn Crowd.act_at_random(edit self, edit rng: random.Rng) {
       @say(anyone, ["draw", "done", "undo", "dress r1", "add 1 r1", "pull 1"][rng.below(6)])
     16..=21 => @play_turn(room, edit rng)
     22 => for _ in 0..rng.below(60) { @finish_tick() }
+    23..=25 => @say(anyone, rng.choice(@model.resume_lines.last_items(6)) else return)
     else => @move_at_random(room, edit rng)
   }
 }
@@ -873,6 +882,9 @@ test "a crowd that types at random is sent every kind of reply" with scenarios {
       "add at least one ribbon",
       "30 seconds left.",
       "Time is up",
+      " is back.",
+      "resumed elsewhere",
+      "no seat matches",
     ] {
       expect crowd.transcript.contains(reply)
     }

@@ -45,7 +45,11 @@ data Game {
 }
 
 data Room { people: List<Person> = [], game: Game? = none }
-pub data Model { rooms: Map<Text, Room> = Map() }
+
+pub data Model {
+  rooms: Map<Text, Room> = Map(),
+  resume_lines: List<Text> = [],  // all that were ever given out, for the crowd to try
+}
 
 // Returns what each connection should be sent when `sender` types `line`.
 pub fn Model.hear(edit self, sender: Str, line: Str, heard: Mail) -> Mail {
@@ -115,6 +119,7 @@ fn Model.obey(edit self, edit exchange: Exchange, typed: [Text]) {
   match typed {
     ["rooms"] => return exchange.reply(@listing())
     ["join", room_name, name] => return @join(edit exchange, room_name, name)
+    ["resume", room_name, name, key] => return @resume(edit exchange, room_name, name, key)
     else => {}
   }
 
@@ -149,6 +154,20 @@ fn Model.join(edit self, edit exchange: Exchange, room_name: Str, name: Str) {
   room.announce(edit exchange, "{name} joined {room_name}: {room.names().join(", ")}")
   exchange.reply(advice + key)
   if room.is_playing() { exchange.reply(room.board(exchange.sender)) }
+  @resume_lines.push("resume {room_name} {name} {key}")
+}
+
+fn Model.resume(edit self, edit exchange: Exchange, room_name: Str, name: Str, key: Str) {
+  refuse_if(@room_of(exchange.sender) is not none, "you're already in a room. Type leave first.")
+  people = @rooms.get(room_name)?.people else []
+  previous = people.first_where(person => person.name == name and person.key == key)?.connection
+    else fail Refused { why: "no seat matches that room, name and key." }
+  exchange.tell(previous, "Goodbye: your seat was resumed elsewhere.")
+
+  edit room = @rooms[room_name]
+  room.reconnect(previous, exchange.sender)
+  room.announce(edit exchange, "{name} is back.")
+  exchange.reply(room.board(exchange.sender))
 }
 
 fn Model.leave(edit self, edit exchange: Exchange, room_name: Str) {
@@ -169,6 +188,14 @@ fn Room.person(self, connection: Str) -> edit Person {
 }
 
 fn Room.name_of(self, connection: Str) -> Text { @person(connection).name }
+
+fn Room.reconnect(edit self, from: Str, to: Str) {
+  @person(from).connection = to
+  edit game = @game else return
+  for edit hand in game.hands {
+    if hand.owner == from { hand.owner = to }
+  }
+}
 
 fn Room.is_playing(self) -> Bool { @game is some(game) and game.ending is none }
 
