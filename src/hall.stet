@@ -46,8 +46,11 @@ fn Hall.visit_tables(edit self, edit visitor: Visitor) {
   @alarms.visit(edit visitor)
 }
 
-pub fn new(limit: BucketLimit, turn_length: Duration) -> SharedState<Hall> {
-  shared_state.new(Hall { join_limit: limit, alarms: Alarms(turn_length) }, Hall.visit_tables)
+pub fn new(limit: BucketLimit, turn_length: Duration, hold_length: Duration) -> SharedState<Hall> {
+  shared_state.new(
+    Hall { join_limit: limit, alarms: Alarms(turn_length, hold_length) },
+    Hall.visit_tables,
+  )
 }
 
 pub fn Hall.handle(edit self, edit tx: Tx, client: ClientId, request: Request) {
@@ -59,7 +62,7 @@ pub fn Hall.handle(edit self, edit tx: Tx, client: ClientId, request: Request) {
     :rooms => @send_rooms(edit tx, client)
     :join(room_name, name) => @join(edit tx, client, Seat { room: room_name, name })
     :resume(room_name, name, key) => @resume(edit tx, client, Seat { room: room_name, name }, key)
-    :leave => @leave(edit tx, client, @seat_of(client))
+    :leave => @leave(edit tx, @seat_of(client))
     :start => @start(edit tx, @seat_of(client))
     :look => @report(edit tx, @seat_of(client), :looked)
     :move(move) => @move(edit tx, @seat_of(client), move)
@@ -69,19 +72,23 @@ pub fn Hall.handle(edit self, edit tx: Tx, client: ClientId, request: Request) {
 pub fn Hall.disconnect(edit self, edit tx: Tx, client: ClientId) {
   claim never uses Outboxes.tell except [deliver]
 
-  if @seats.get(client) is some(seat) { @leave(edit tx, client, copy seat) }
+  if @seats.get(client) is some(seat) { @leave(edit tx, copy seat) }
   @outboxes.close(client)
 }
 
 pub fn Hall.ring(edit self, edit tx: Tx, alarm: Alarm) {
   claim never uses Outboxes.tell except [deliver]
 
-  mover = @rooms.at(alarm.room).mover() else panic("a turn's alarms end with it")
-  seat = Seat { room: alarm.room, name: mover.name }
   match alarm.kind {
-    :warning => @report(edit tx, seat, :short_of_time)
-    :time_up => @call_time(edit tx, mover.client, seat)
+    :warning => @report(edit tx, @movers_seat(alarm.room), :short_of_time)
+    :time_up => @call_time(edit tx, @movers_seat(alarm.room))
+    :hold_over(name) => @leave(edit tx, Seat { room: alarm.room, name })
   }
+}
+
+fn Hall.movers_seat(self, room_name: Str) -> Seat {
+  mover = @rooms.at(room_name).mover() else panic("a turn's alarms end with it")
+  Seat { room: room_name, name: mover.name }
 }
 
 fn Hall.seat_of(self, client: ClientId) -> Seat {
@@ -133,11 +140,12 @@ fn Hall.resume(edit self, edit tx: Tx, client: ClientId, claimed: Seat, key: Str
   @report(edit tx, claimed, :resumed)
 }
 
-fn Hall.leave(edit self, edit tx: Tx, client: ClientId, seat: Seat) {
+fn Hall.leave(edit self, edit tx: Tx, seat: Seat) {
   @report(edit tx, seat, :leaving)
-  @seats.remove(client)
-  @locks.remove(seat)
   here = @rooms.at(seat.room)
+  @seats.remove(here.client_of(seat.name))
+  @locks.remove(seat)
+  @alarms.end_hold(seat)
   was_playing = here.is_playing() and here.is_dealt_in(seat.name)
   @rooms.at_to_edit(seat.room).leave(seat.name, Clock.monotonic())
   @note_turn(seat.room)
@@ -175,10 +183,10 @@ fn Hall.move(edit self, edit tx: Tx, seat: Seat, move: Move) {
   @report(edit tx, seat, :moved(moved))
 }
 
-fn Hall.call_time(edit self, edit tx: Tx, client: ClientId, seat: Seat) {
+fn Hall.call_time(edit self, edit tx: Tx, seat: Seat) {
   @report(edit tx, seat, :timed_out)
-  moved = @rooms.at_to_edit(seat.room).miss_turn(Clock.monotonic())
-    else return @leave(edit tx, client, seat)
+  moved =
+    @rooms.at_to_edit(seat.room).miss_turn(Clock.monotonic()) else return @leave(edit tx, seat)
   @note_turn(seat.room)
   @report(edit tx, seat, :moved(moved))
 }

@@ -5,7 +5,7 @@ import ./outboxes { count_open }
 
 // No client could see such a leak, so the scenes in main.tests wouldn't.
 test "nothing is kept once everyone has disconnected, whatever they were doing" {
-  var hall = Hall { alarms: Alarms(180s) }, tx = Tx.for_test(), clients = List<ClientId>()
+  var hall = Hall { alarms: Alarms(180s, 120s) }, tx = Tx.for_test(), clients = List<ClientId>()
   for _ in 0..5 { clients.push(hall.outboxes.open()) }
 
   // Two play, one watches, one has left a room, and one never joined any.
@@ -31,7 +31,7 @@ fn Hall.key_sent_to(edit self, client: ClientId) -> Text {
 
 // A scene would seldom read a line at just this moment.
 test "a line that's read as its connection is replaced is ignored" {
-  var hall = Hall { alarms: Alarms(180s) }, tx = Tx.for_test()
+  var hall = Hall { alarms: Alarms(180s, 120s) }, tx = Tx.for_test()
   (first, second) = (hall.outboxes.open(), hall.outboxes.open())
   hall.handle(edit tx, first, :join("den", "ann"))
   key = hall.key_sent_to(first)
@@ -47,7 +47,7 @@ test "a line that's read as its connection is replaced is ignored" {
 
 // A quarter of them are in play, and so have a clock running.
 fn hall_with_rooms(count: Int) -> SharedState<Hall> {
-  var hall = Hall { alarms: Alarms(180s) }, tx = Tx.for_test()
+  var hall = Hall { alarms: Alarms(180s, 120s) }, tx = Tx.for_test()
   for i in 0..count {
     ann = hall.outboxes.open()
     hall.handle(edit tx, ann, :join("room{i}", "ann"))

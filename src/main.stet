@@ -26,7 +26,7 @@ fn main() { serve(hall.join_limit) }
 
 fn serve(join_limit: BucketLimit) {
   Options { listen: address, turn_seconds } = cli.read<Options>("ribbons")
-  with Shared = hall.new(join_limit, turn_seconds * 1s) {
+  with Shared = hall.new(join_limit, turn_seconds * 1s, 120s) {
     has_listened = listener.serve(
       address.host,
       address.port,

@@ -88,10 +88,15 @@ pub fn Room.join(edit self, client: ClientId, name: Str) fails Refusal {
   @members.push(Member { client, name })
 }
 
+pub fn Room.client_of(self, name: Str) -> ClientId { @members[@seat_of(name)].client }
+
 // Gives a member's seat to another connection, and returns the one that had it.
 pub fn Room.hand_over(edit self, name: Str, client: ClientId) -> ClientId {
-  seat = @members.find_where(member => member.name == name) else panic("only a member has a seat")
-  replace(edit @members[seat].client, client)
+  replace(edit @members[@seat_of(name)].client, client)
+}
+
+fn Room.seat_of(self, name: Str) -> Size {
+  @members.find_where(member => member.name == name) else panic("only a member has a seat")
 }
 
 pub fn Room.leave(edit self, name: Str, now: MonotonicTime) {

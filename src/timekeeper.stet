@@ -8,7 +8,7 @@ const longest_sleep = 1s
 
 pub fn run() {
   while tasks.sleep(time_to_sleep()) is :woke {
-    tasks.isolated(ring_due_alarms) catch stop { Log.line("a turn's alarm was lost: {stop}") }
+    tasks.isolated(ring_due_alarms) catch stop { Log.line("an alarm was lost: {stop}") }
   }
 }
 

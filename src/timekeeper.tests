@@ -1,7 +1,7 @@
 import sim
 
 test "an alarm that panics is lost, and the other rooms' clocks go on"
-    with Shared = hall.new(hall.join_limit, 1s) {
+    with Shared = hall.new(hall.join_limit, 1s, 120s) {
   sim.allow_panics(1)
   ann = shared_state.change(Shared, (state, tx) => {
     state.alarms.follow_turn("nowhere", Clock.monotonic())
