@@ -58,7 +58,7 @@ pub fn Alarms.end_hold(edit self, seat: Seat) {
 pub fn Alarms.next(self) -> Alarm? {
   seat = @to_release.first() else return @next_for_a_turn()
   due = @hold_began.at(seat) + @hold_length
-  if @next_for_a_turn() is some(alarm) and alarm.due <= due { return alarm }
+  if @next_for_a_turn() is some(alarm) and alarm.due < due { return alarm }
   Alarm { room: seat.room, kind: :hold_over(seat.name), due }
 }
 

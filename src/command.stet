@@ -4,7 +4,7 @@ import ./round { Move }
 
 const max_name_size = 16
 
-pub type Command = help | quit | spin(List<Ribbon>) | request(Request)
+pub type Command = help | spin(List<Ribbon>) | request(Request)
 
 // A command that needs the shared state.
 pub type Request =
@@ -12,6 +12,7 @@ pub type Request =
   | join(room: Text, name: Text)
   | resume(room: Text, name: Text, key: Text)
   | leave
+  | quit
   | start
   | look
   | move(Move)
@@ -57,7 +58,6 @@ pub fn parse(line: Str) -> Command? {
   match words {
     [] => none
     ["help"] => :help
-    ["quit"] => :quit
     ["spin", _, ..] => :spin(parse_ribbons(words[1..]))
     else => :request(parse_request(words))
   }
@@ -70,6 +70,7 @@ fn parse_request(words: [Str]) -> Request {
     // Any misspelling just matches no seat.
     ["resume", room, name, key] => :resume(room, name, key)
     ["leave"] => :leave
+    ["quit"] => :quit
     ["start"] => :start
     ["look"] => :look
     else => :move(parse_move(words))

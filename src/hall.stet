@@ -63,6 +63,7 @@ pub fn Hall.handle(edit self, edit tx: Tx, client: ClientId, request: Request) {
     :join(room_name, name) => @join(edit tx, client, Seat { room: room_name, name })
     :resume(room_name, name, key) => @resume(edit tx, client, Seat { room: room_name, name }, key)
     :leave => @leave(edit tx, @seat_of(client))
+    :quit => @quit(edit tx, client)
     :start => @start(edit tx, @seat_of(client))
     :look => @report(edit tx, @seat_of(client), :looked)
     :move(move) => @move(edit tx, @seat_of(client), move)
@@ -72,7 +73,7 @@ pub fn Hall.handle(edit self, edit tx: Tx, client: ClientId, request: Request) {
 pub fn Hall.disconnect(edit self, edit tx: Tx, client: ClientId) {
   claim never uses Outboxes.tell except [deliver]
 
-  if @seats.get(client) is some(seat) { @leave(edit tx, copy seat) }
+  if @seats.get(client) is some(seat) { @hold(edit tx, client, copy seat) }
   @outboxes.close(client)
 }
 
@@ -128,22 +129,38 @@ fn Hall.count_join(edit self, room_name: Str) {
   if allowance.try_take(@join_limit, now) is :wait(_) { fail Refusal.too_many_joins }
 }
 
+// Keeps the seat of a client whose connection has ended.
+fn Hall.hold(edit self, edit tx: Tx, client: ClientId, seat: Seat) {
+  @seats.remove(client)
+  _ = @rooms.at_to_edit(seat.room).hand_over(seat.name, none)
+  @alarms.begin_hold(seat, Clock.monotonic())
+  @report(edit tx, seat, :cut_off)
+}
+
 fn Hall.resume(edit self, edit tx: Tx, client: ClientId, claimed: Seat, key: Str) {
   if @seats.has(client) { fail Refusal.already_in_a_room }
   edit lock = @locks.get_to_edit(claimed) else fail seat.Refusal.no_match
   lock.open(key, Clock.monotonic())
 
-  previous = @rooms.at_to_edit(claimed.room).hand_over(claimed.name, client)
-  @seats.remove(previous)
-  @outboxes.dismiss(edit tx, previous, :replaced)
+  if @rooms.at_to_edit(claimed.room).hand_over(claimed.name, client) is some(previous) {
+    @seats.remove(previous)
+    @outboxes.dismiss(edit tx, previous, :replaced)
+  }
+
+  @alarms.end_hold(claimed)
   @seats.put(client, claimed)
   @report(edit tx, claimed, :resumed)
+}
+
+fn Hall.quit(edit self, edit tx: Tx, client: ClientId) {
+  @outboxes.dismiss(edit tx, client, :quit)
+  if @seats.get(client) is some(seat) { @leave(edit tx, copy seat) }
 }
 
 fn Hall.leave(edit self, edit tx: Tx, seat: Seat) {
   @report(edit tx, seat, :leaving)
   here = @rooms.at(seat.room)
-  @seats.remove(here.client_of(seat.name))
+  if here.client_of(seat.name) is some(client) { @seats.remove(client) }
   @locks.remove(seat)
   @alarms.end_hold(seat)
   was_playing = here.is_playing() and here.is_dealt_in(seat.name)
@@ -205,7 +222,8 @@ fn deliver(edit outboxes: Outboxes, edit tx: Tx, room: Room, actor: Str, event: 
   }
 
   for member in room.members {
+    client = member.client else continue
     message = news.of(room, actor, event, member.name) else continue
-    outboxes.tell(edit tx, member.client, message)
+    outboxes.tell(edit tx, client, message)
   }
 }

@@ -4,7 +4,7 @@ import ./alarms { holds_nothing }
 import ./outboxes { count_open }
 
 // No client could see such a leak, so the scenes in main.tests wouldn't.
-test "nothing is kept once everyone has disconnected, whatever they were doing" {
+test "nothing is kept once everyone has been away too long, whatever they were doing" {
   var hall = Hall { alarms: Alarms(180s, 120s) }, tx = Tx.for_test(), clients = List<ClientId>()
   for _ in 0..5 { clients.push(hall.outboxes.open()) }
 
@@ -19,7 +19,11 @@ test "nothing is kept once everyone has disconnected, whatever they were doing" 
 
   first = each(0..5)
   for client in clients[first..] + clients[..first] { hall.disconnect(edit tx, client) }
-  expect (count_open(hall.outboxes), hall.seats.size(), hall.rooms.size()) == (0, 0, 0)
+  expect (count_open(hall.outboxes), hall.seats.size(), hall.rooms.size()) == (0, 0, 1)
+
+  later = Clock.monotonic() + 120s
+  while hall.alarms.take_due(later) is some(alarm) { hall.ring(edit tx, alarm) }
+  expect hall.rooms.is_empty()
   expect hall.locks.is_empty()
   expect hall.joins_left.is_empty() and hall.open_rooms.is_empty() and holds_nothing(hall.alarms)
 }

@@ -113,6 +113,8 @@ test "people join and leave rooms, and a room goes when its last member does" wi
     expect receive("ann") == "bob joined den: ann, bob\n"
 
     close("bob")
+    expect receive("ann") == "bob lost the connection.\n"
+    wait(120s)
     expect receive("ann") == "bob left.\n"
     expect send("ann", "leave\nrooms\n").starts_with("ann left.\nNo room is open.")
   })
@@ -194,11 +196,13 @@ test "a newcomer who takes a departed player's name isn't shown their hand" with
   })
 }
 
-test "a lost connection passes the turn on, or ends a round of two" with scenarios {
+test "a seat that's lost passes the turn on, or ends a round of two" with scenarios {
   with_server(() => {
     deal(["ann", "bob", "cy"])
+    dropped = Clock.monotonic()
     close("ann")
-    expect receive("cy") == "ann left.\nIt's bob's turn.\n"
+    expect receive("cy") == "ann lost the connection.\n"
+    expect receive_at("cy", dropped + 120s) == "ann left.\nIt's bob's turn.\n"
     expect receive("bob").contains("Ribbons left: bob 12, cy 12, the pile 72\n")
     expect send("bob", "quit\n") == "Goodbye.\n"
     expect receive("cy").starts_with("bob left.\nToo few players are left, so nobody scores.")
@@ -268,6 +272,7 @@ test "a rearrangement is put back when the last opponent leaves" with scenarios 
     hand = hand_in(send("ann", "look\n"))
     _ = send("ann", "dress {hand[0]}\n")
     close("bob")
+    wait(120s)
     expect receive("ann").contains("Too few players are left")
     expect send("ann", "look\n").contains("\nTable: empty\nHand: {hand.join(" ")}\n")
   })
@@ -373,7 +378,7 @@ test "whatever others do, a player who waits is sent at most 32 KB, and 2 KB a s
   })
 }
 
-test "someone who falls too far behind is told so, and loses their seat" with scenarios {
+test "someone who falls too far behind is told so, and cut off" with scenarios {
   set_time_limit(120s)
   with_unlimited_joins(() => {
     deal(["ann", "bob", "cy"])
@@ -385,11 +390,13 @@ test "someone who falls too far behind is told so, and loses their seat" with sc
     backlog = write_bytes("ann", "", 5s)
     expect backlog.bytes().ends_with("\nGoodbye: you fell too far behind.\n")
     expect backlog.is_closed()
+    expect receive("cy") == "ann lost the connection.\n"
+    wait(120s)
     expect receive("cy") == "ann left.\nIt's bob's turn.\n"
   })
 }
 
-test "someone who stops reading holds nobody up, and loses their seat" with scenarios {
+test "someone who stops reading holds nobody up, and is cut off" with scenarios {
   set_time_limit(120s)
   with_unlimited_joins(() => {
     deal(["ann", "bob", "cy"])
@@ -401,6 +408,8 @@ test "someone who stops reading holds nobody up, and loses their seat" with scen
     }
 
     wait(61s)
+    expect receive("bob").contains("ann lost the connection.\n")
+    wait(120s)
     expect receive("bob").contains("ann left.\n")
     expect send("bob", "draw\n").starts_with("bob drew a ribbon.")
   })
@@ -644,6 +653,35 @@ fn deal_with_keys() -> (Text, Text) {
   lines
 }
 
+fn cut_off_ann() {
+  close("ann")
+  expect receive("bob") == "ann lost the connection.\n"
+}
+
+test "a player who is cut off comes back to their hand and their rearrangement" with scenarios {
+  with_server(() => {
+    (as_ann, _) = deal_with_keys()
+    hand = hand_in(send("ann", "look\n"))
+    _ = send("ann", "dress {hand[0]}\n")
+    board = send("ann", "look\n")
+    cut_off_ann()
+    for_bob = send("bob", "look\n")
+    expect for_bob.contains("\nTable: empty\n")
+    expect for_bob.ends_with(
+      "\nRibbons left: ann 12, bob 12, the pile 72\nPoints: ann 0, bob 0\n"
+        + "Away: ann\nIt's ann's turn.\n"
+    )
+
+    connect("new")
+    expect send("new", "join den ann\n") == "No: someone in that room has that name.\n"
+    expect send("new", as_ann.upper_ascii()) == "ann is back.\n{board}"
+    expect board.contains("1. {hand[0]} = ") and hand_in(board).size == 11
+    expect board.ends_with("\nPoints: ann 0, bob 0\nYour turn.\n")
+    expect receive("bob") == "ann is back.\n"
+    expect hand_in(send("new", "undo\n")) == hand
+  })
+}
+
 test "a key takes a seat from a connection that's still open" with scenarios {
   with_server(() => {
     (as_ann, _) = deal_with_keys()
@@ -663,6 +701,7 @@ test "a key takes a seat from a connection that's still open" with scenarios {
 test "only the right room, name and key get a seat, and only while it's taken" with scenarios {
   with_server(() => {
     (as_ann, as_bob) = deal_with_keys()
+    cut_off_ann()
     connect("new")
     for wrong in [
       as_bob.replace(" bob ", " ann "),
@@ -689,6 +728,7 @@ test "only the right room, name and key get a seat, and only while it's taken" w
 test "a seat can be resumed once a second, whatever the limit on joins" with scenarios {
   with_server(() => {
     (as_ann, _) = deal_with_keys()
+    cut_off_ann()
     for name in ["second", "third"] { connect(name) }
     expect send("dee", "join den dee\nleave\n".repeat(21)).contains("too many people")
     resumed = Clock.monotonic()
@@ -753,7 +793,9 @@ fn reopen(connection: Str) {
 
 fn Crowd.reconnect(edit self, connection: Str) {
   reopen(connection)
-  expect exchange(connection, "") == @model.lose(connection)
+  heard = exchange(connection, "")
+  expect heard == @model.lose(connection)
+  for _, text in heard { @transcript.add(text) }
   @finish_tick()
 }
 
@@ -882,6 +924,8 @@ test "a crowd that types at random is sent every kind of reply" with scenarios {
       "add at least one ribbon",
       "30 seconds left.",
       "Time is up",
+      " lost the connection.",
+      "Away: ",
       " is back.",
       "resumed elsewhere",
       "no seat matches",
@@ -925,6 +969,7 @@ test "a round in which a player leaves between passes is blocked as the model sa
     )
 
     crowd.reconnect("c2")
+    for _ in 0..12 { crowd.finish_tick() }
     crowd.say("c1", "join den bob")
     for connection in connections { crowd.say(connection, "look") }
   })

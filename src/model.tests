@@ -2,9 +2,11 @@
 //
 // It takes the lists of hues and festivals from the server, and none of its code. It doesn't know
 // the shuffle, so it learns a ribbon from the one player who is shown it, and then checks that the
-// pile had that ribbon.
+// pile had that ribbon. Someone who is away is shown none, so theirs are learned when they're back.
 import ./blend { Hue }
 import ./festival { Festival }
+
+const unseen = "?"  // stands for one of a game's `unseen_ribbons`
 
 type Ribbons = List<Text>
 pub type Mail = Map<Text, Text>  // by connection
@@ -14,12 +16,13 @@ data Exchange { sender: Text, heard: Mail, expected: Mail = Map() }
 type Refused { why: Text }
 
 data Person {
-  connection: Text,
+  connection: Text,  // or a stand-in, while they're away
   name: Text,
   key: Text,
   points: Int = 0,
   has_gone_first: Bool = false,
   times_up: Int = 0,
+  time_away: Duration? = none,
 }
 
 data Hand { owner: Text?, name: Text, ribbons: Ribbons }  // The owner is a connection.
@@ -37,6 +40,7 @@ data Game {
   hands: List<Hand>,
   queue: List<Text>,    // the players' names, beginning with the one whose turn it is
   pile: List<Ribbons>,  // in layers from the top down, each in an unknown order
+  unseen_ribbons: Ribbons,
   costumes: List<Ribbons> = [],
   work: Workspace? = none,  // none until the player rearranges something
   passed: Set<Text> = Set(),
@@ -69,8 +73,11 @@ pub fn Model.hear(edit self, sender: Str, line: Str, heard: Mail) -> Mail {
 // Returns what the others should be sent when a connection is lost.
 pub fn Model.lose(edit self, connection: Str) -> Mail {
   var exchange = Exchange { sender: connection, heard: Map() }
-  if @room_of(connection) is some(room_name) { @leave(edit exchange, room_name) }
-  exchange.expected.retain((to, _) => to != connection)
+  edit room = @rooms[@room_of(connection) else return Map()]
+  Person { name, key, .. } = copy room.person(connection)
+  room.person(connection).time_away = 0s
+  room.reconnect(connection, stand_in(key))
+  room.announce(edit exchange, "{name} lost the connection.")
   exchange.expected
 }
 
@@ -78,16 +85,27 @@ pub fn Model.lose(edit self, connection: Str) -> Mail {
 pub fn Model.let_pass(edit self, time: Duration) -> Bool {
   for _, edit room in @rooms {
     if edit room.game is some(game) { game.time_taken += time }
+    for edit person in room.people { person.time_away = person.time_away.map(away => away + time) }
   }
 
-  @rooms.any((_, room) => room.time_left() == 30s or room.time_left() == 0s)
+  @rooms.any(
+    (_, room) => room.time_left() == 30s or room.time_left() == 0s or room.overdue() is not none
+  )
 }
 
 // Returns what each connection should now be sent, though nobody has typed.
 pub fn Model.watch_clocks(edit self, heard: Mail) -> Mail {
   var exchange = Exchange { sender: "", heard }
+
+  // A hold ends before a turn in the same tick, since in a scene a close arrives faster than a
+  // line.
   for room_name in @rooms.keys() {
-    exchange.sender = @mover(room_name) else continue
+    exchange.sender = @rooms[room_name].overdue() else continue
+    @obey(edit exchange, ["leave"])
+  }
+
+  for room_name in @rooms.keys() {
+    exchange.sender = @rooms[room_name].mover() else continue
     if @rooms[room_name].time_left() == 30s { exchange.reply("30 seconds left.") }
     if @rooms[room_name].time_left() == 0s { @call_time(edit exchange, room_name) }
   }
@@ -103,10 +121,10 @@ fn Model.call_time(edit self, edit exchange: Exchange, room_name: Str) {
   @obey(edit exchange, [if is_third { "leave" } else { "draw" }])
 }
 
-// Returns the connection whose turn it is, if a round is being played in that room.
+// Returns the connection whose turn it is in that room, or none between rounds or if they're away.
 pub fn Model.mover(self, room_name: Str) -> Text? {
-  game = try @rooms.get(room_name)?.game
-  if game.ending is none { game.current().owner } else { none }
+  connection = try @rooms.get(room_name)?.mover()
+  if is_stand_in(connection) { none } else { connection }
 }
 
 // Returns what the player whose turn it is has to work with.
@@ -166,6 +184,8 @@ fn Model.resume(edit self, edit exchange: Exchange, room_name: Str, name: Str, k
 
   edit room = @rooms[room_name]
   room.reconnect(previous, exchange.sender)
+  room.person(exchange.sender).time_away = none
+  if edit room.game is some(game) { game.learn_hand(exchange.sender, exchange) }
   room.announce(edit exchange, "{name} is back.")
   exchange.reply(room.board(exchange.sender))
 }
@@ -183,6 +203,8 @@ fn Model.leave(edit self, edit exchange: Exchange, room_name: Str) {
 
 fn Room.names(self) -> List<Text> { @people.map(person => person.name) }
 
+fn Room.present(self) -> List<Person> { @people.filter(person => person.time_away is none) }
+
 fn Room.person(self, connection: Str) -> edit Person {
   @people[@people.find_where(person => person.connection == connection) else panic("not here")]
 }
@@ -199,6 +221,15 @@ fn Room.reconnect(edit self, from: Str, to: Str) {
 
 fn Room.is_playing(self) -> Bool { @game is some(game) and game.ending is none }
 
+fn Room.mover(self) -> Text? {
+  if @is_playing() { (try @game).current().owner } else { none }
+}
+
+// There's at most one, since a tick has at most one lost connection.
+fn Room.overdue(self) -> Text? {
+  @people.first_where(person => person.time_away == 120s)?.connection
+}
+
 fn Room.time_left(self) -> Duration? {
   if @is_playing() { 180s - (try @game).time_taken } else { none }
 }
@@ -214,18 +245,24 @@ fn Room.start(edit self, edit exchange: Exchange) {
   first = @people.find_where(person => not person.has_gone_first) else panic("nobody is due")
   @people[first].has_gone_first = true
 
-  var deck = words("r1 r2 r3 r4 y1 y2 y3 y4 b1 b2 b3 b4 ".repeat(8)), hands = List<Hand>()
-  for seat in 0..@people.size {
-    person = @people[(first + seat) % @people.size]
-    ribbons = exchange.words_after(person.connection, "Hand: ")
-    expect ribbons.size == 12
-    for code in ribbons { expect take_out(edit deck, code) }
-    hands.push(Hand { owner: person.connection, name: person.name, ribbons })
-  }
+  hands = (@people[first..] + @people[..first]).map(person => Hand {
+    owner: person.connection,
+    name: person.name,
+    ribbons: List.filled(12, Text(unseen)),
+  })
 
   title = exchange.words_after(exchange.sender, "== The ")
   festival = Festival.from_name(title[0]) else panic("no such festival")
-  @game = Game { festival, hands, queue: hands.map(hand => hand.name), pile: [deck] }
+  var game = Game {
+    festival,
+    hands,
+    queue: hands.map(hand => hand.name),
+    pile: [List.filled(96 - 12 * hands.size, Text(unseen))],
+    unseen_ribbons: words("r1 r2 r3 r4 y1 y2 y3 y4 b1 b2 b3 b4 ".repeat(8)),
+  }
+
+  for person in @present() { game.learn_hand(person.connection, exchange) }
+  @game = game
   @announce(edit exchange, "{@name_of(exchange.sender)} dealt a round.")
   @show_board(edit exchange)
 }
@@ -242,7 +279,12 @@ fn Room.move(edit self, edit exchange: Exchange, typed: [Text]) {
       @show_status(edit exchange)
     }
     ["draw"] => {
-      code = Text(exchange.words_after(exchange.sender, "You got ")[0].trim_suffix("."))
+      code: Text = if is_stand_in(exchange.sender) {
+        unseen
+      } else {
+        exchange.words_after(exchange.sender, "You got ")[0].trim_suffix(".")
+      }
+
       game.draw(code)
       @announce(edit exchange, "{name} drew a ribbon.")
       exchange.reply("You got {code}.")
@@ -251,7 +293,7 @@ fn Room.move(edit self, edit exchange: Exchange, typed: [Text]) {
     ["done"] => {
       added = game.finish(exchange)
       if game.hands.any(hand => hand.ribbons.is_empty()) {
-        prize = game.hands.sum(hand => widths(hand.ribbons).sum())
+        prize = game.prize(name, exchange)
         game.ending = "{name} ran out first, and scores {prize}!"
         for edit person in @people {
           if person.connection == exchange.sender { person.points += prize }
@@ -273,12 +315,12 @@ fn Room.announce(self, edit exchange: Exchange, message: Str) {
 }
 
 fn Room.show_board(self, edit exchange: Exchange) {
-  for person in @people { exchange.tell(person.connection, @board(person.connection)) }
+  for person in @present() { exchange.tell(person.connection, @board(person.connection)) }
 }
 
 fn Room.show_status(self, edit exchange: Exchange) {
   game = @game else panic("no game")
-  for person in @people {
+  for person in @present() {
     status = game.status(person.connection)
     exchange.tell(
       person.connection,
@@ -292,6 +334,7 @@ fn Room.board(self, viewer: Str) -> Text {
   requests = game.festival.requests()
     .map(hue => "  {hue.name.pad_end(11)}{ratio([hue.red, hue.yellow, hue.blue])}")
 
+  away = @people.filter(person => person.time_away is not none).map(person => person.name)
   sizes = game.hands.map(hand => "{hand.name} {hand.ribbons.size}")
   [
     "\n== The {game.festival.name} festival requests ==",
@@ -299,7 +342,11 @@ fn Room.board(self, viewer: Str) -> Text {
     game.table_and_hand(viewer),
     "Ribbons left: {sizes.join(", ")}, the pile {game.pile_size()}",
     "Points: {@people.map(person => "{person.name} {person.points}").join(", ")}",
-    game.status(viewer),
+    if away.is_empty() {
+      game.status(viewer)
+    } else {
+      "Away: {away.join(", ")}\n{game.status(viewer)}"
+    },
   ].join("\n")
 }
 
@@ -338,9 +385,47 @@ fn Game.finish(edit self, exchange: Exchange) -> Ribbons {
   work.added
 }
 
+// The hand that's shown has to have each ribbon that they were known to hold.
+fn Game.learn_hand(edit self, connection: Str, exchange: Exchange) {
+  seat = @hands.find_where(hand => hand.owner == connection) else return
+  var unmatched = copy @hands[seat].ribbons
+  if not unmatched.has(unseen) { return }
+
+  shown = exchange.words_after(connection, "Hand: ")
+  for code in shown {
+    expect take_out(edit unmatched, code) or @learn(edit unmatched, code)
+  }
+
+  expect unmatched.is_empty()
+  @hands[seat].ribbons = shown
+}
+
+// Takes out an unseen ribbon that has turned out to be `code`, or returns false if none could be.
+fn Game.learn(edit self, edit ribbons: Ribbons, code: Str) -> Bool {
+  take_out(edit ribbons, unseen) and take_out(edit @unseen_ribbons, code)
+}
+
+// An unseen ribbon may be of any width.
+fn Game.prize(self, winner: Str, exchange: Exchange) -> Int {
+  held = @hands.flat_map(hand => hand.ribbons)
+  known = widths(held.filter(code => code != unseen)).sum()
+  unknown = held.count(code => code == unseen)
+  said = exchange.words_after(exchange.sender, "{winner} ran out first, and scores ")[0]
+  prize = said.trim_suffix("!").to_int() else panic("not a score")
+  expect known + unknown <= prize <= known + 4 * unknown
+  prize
+}
+
 fn Game.draw(edit self, code: Str) {
   @pile.retain(layer => not layer.is_empty())
-  expect take_out(edit @pile[0], code)
+  var top = @pile[0]
+  if code == unseen {  // It may be any in the layer, so the rest of that can't be known either.
+    @unseen_ribbons.append(top.filter(each => each != unseen))
+    top = top.map(_ => Text(unseen))
+  }
+
+  expect take_out(edit top, code) or @learn(edit top, code)
+  @pile[0] = top
   @current().ribbons.push(code)
   @end_turn()
 }
@@ -448,6 +533,7 @@ fn Workspace.pull(edit self, index: Int, ribbons: [Text], exchange: Exchange) {
 }
 
 fn Exchange.tell(edit self, connection: Str, message: Str) {
+  if is_stand_in(connection) { return }
   @expected.get_or_insert(connection, "").add("{message}\n")
 }
 
@@ -466,6 +552,10 @@ fn Exchange.refuse_one_of(self, reasons: [Text]) {
   first = reasons.first() else return
   fail Refused { why: reasons.first_where(why => @heard.get(@sender) == "No: {why}\n") else first }
 }
+
+fn stand_in(key: Str) -> Text { "away {key}" }
+
+fn is_stand_in(connection: Str) -> Bool { connection.starts_with("away ") }
 
 fn refuse_if(is_refused: Bool, why: Str) {
   if is_refused { fail Refused { why } }

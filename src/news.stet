@@ -9,6 +9,7 @@ pub type Event =
   | joined(room_name: Text, key: Text)
   | leaving     // They're still a member.
   | left_round  // They've gone from a round that they were playing.
+  | cut_off
   | resumed
   | dealt
   | looked
@@ -28,6 +29,7 @@ pub fn of(room: Room, actor: Str, event: Event, reader: Str) -> Text? {
     }
     :leaving => "{actor} left."
     :left_round => view.prompt(room, reader)
+    :cut_off => "{actor} lost the connection."
     :resumed => if is_actor {
       "{actor} is back.\n{view.board(room, reader)}"
     } else {

@@ -11,6 +11,7 @@ const output_added = tasks.Notify.new()
 pub data Outbox { text: Text = "", is_last: Bool = false }
 
 pub table Dismissal | goodbye: Str {
+  quit              | "Goodbye.\n"
   behind            | "Goodbye: you fell too far behind.\n"
   replaced          | "Goodbye: your seat was resumed elsewhere.\n"
 }

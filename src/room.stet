@@ -8,7 +8,7 @@ const missed_turns_allowed = 2  // in a row
 pub type ClientId = Int
 
 pub data Member {
-  client: ClientId,
+  client: ClientId?,  // none while they're away
   name: Text,
   points: Int = 0,
   missed_turns: Size = 0,  // how many times running their time has been up
@@ -88,10 +88,10 @@ pub fn Room.join(edit self, client: ClientId, name: Str) fails Refusal {
   @members.push(Member { client, name })
 }
 
-pub fn Room.client_of(self, name: Str) -> ClientId { @members[@seat_of(name)].client }
+pub fn Room.client_of(self, name: Str) -> ClientId? { @members[@seat_of(name)].client }
 
-// Gives a member's seat to another connection, and returns the one that had it.
-pub fn Room.hand_over(edit self, name: Str, client: ClientId) -> ClientId {
+// Gives a member's seat to another connection or to none, and returns the one that had it.
+pub fn Room.hand_over(edit self, name: Str, client: ClientId?) -> ClientId? {
   replace(edit @members[@seat_of(name)].client, client)
 }
 

@@ -101,7 +101,7 @@ test "whoever comes and goes, the first turn goes round in order of arrival" (
       :depart(seat) => room.leave(room.members.get(seat)?.name else continue, noon)
       :play if room.members.size < 2 => {}
       :play => {
-        arrivals = room.members.map(member => member.client).sorted()
+        arrivals = room.members.filter_map(member => member.client).sorted()
         went_first = arrivals.first_where(client => client > went_first) else arrivals[0]
         expect room.pass_round() == "p{went_first}"
       }

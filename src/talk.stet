@@ -22,7 +22,7 @@ pub const options: listener.Options = listener.Options {
   limits: tasks.Limits { cpu: :per_slice(10s), memory: 4 << 20 },
 }
 
-// However a connection ends, even in a panic, its Client is dropped, which gives up its seat.
+// However a connection ends, even in a panic, its Client is dropped, so its player is away.
 unique type Client { id: ClientId } cleanup disconnect(id)
 
 fn disconnect(client: ClientId) {
@@ -52,7 +52,6 @@ pub fn handle_connection(edit connection: listener.Connection) {
 
     match (parsed else continue) {
       :help => reply(client.id, help())
-      :quit => return connection.send("Goodbye.\n")
       :spin(ribbons) => reply(client.id, view.spun(ribbons))
       :request(request) => handle_request(client.id, request)
     }

@@ -25,9 +25,16 @@ pub fn board(room: Room, name: Str) -> Text {
     "\n{requests(seen.festival)}",
     table_and_hand(seen),
     "Ribbons left: {hand_sizes}, the pile {seen.pile_size}",
-    "Points: {room.members.map(member => "{member.name} {member.points}").join(", ")}",
+    roster(room),
     status(room, name),
   ].join("\n")
+}
+
+// Everyone's points, and who is away.
+fn roster(room: Room) -> Text {
+  points = "Points: {room.members.map(member => "{member.name} {member.points}").join(", ")}"
+  away = room.members.filter(member => member.client is none).map(member => member.name)
+  if away.is_empty() { points } else { "{points}\nAway: {away.join(", ")}" }
 }
 
 // The part of the board that a rearrangement changes.

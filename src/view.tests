@@ -35,6 +35,13 @@ test "the board shows a player their own rearrangement" {
     """
 }
 
+test "the board lists who is away, in the order of the points" {
+  var room = sample("b2")
+  for name in ["cy", "ann"] { _ = room.hand_over(name, none) }
+  expect board(room, "bob")
+    .ends_with("\nPoints: ann 0, bob 0, cy 0\nAway: ann, cy\nIt's ann's turn.")
+}
+
 test "every ribbon that's pulled off the table is shown as loose, until it's put back" {
   var room = sample("b2")
   for costume in ["r2 y1 y1", "r1 y1"] { _ = room.move("ann", :dress(ribbons(costume)), noon) }
