@@ -19,7 +19,7 @@ pub type Request =
 
 pub type Mistake = unknown_command | not_a_ribbon | not_a_name | not_a_number
 
-pub fn help(turn_length: Duration) -> Text {
+pub fn help(turn_length: Duration, hold_length: Duration) -> Text {
   """
     Be the first to run out of ribbons, and score the widths left in the other hands.
     Ribbons are red, yellow or blue, and 1 to 4 wide: r3 is a red one of width 3.
@@ -27,8 +27,9 @@ pub fn help(turn_length: Duration) -> Text {
     On your turn, add at least one ribbon to the table, or else draw. You may rebuild
     any costumes, if each ends up a color that the festival requests and no ribbon
     is left off the table.
-    A turn lasts {turn_length.seconds().with_noun("second", "seconds")}. When your time is up, your rearrangement is undone and
+    A turn lasts {in_seconds(turn_length)}. When your time is up, your rearrangement is undone and
     you draw (or pass). The third time running, you lose your seat instead.
+    If you're cut off, your seat is kept for {in_seconds(hold_length)}, and your turns go on.
     Getting a game:
       rooms              list the rooms that have space
       join ROOM NAME     sit down in a room, which is made if it's new
@@ -50,6 +51,8 @@ pub fn help(turn_length: Duration) -> Text {
       help, quit
     """
 }
+
+fn in_seconds(length: Duration) -> Text { length.seconds().with_noun("second", "seconds") }
 
 // Returns none for a blank line.
 pub fn parse(line: Str) -> Command? {

@@ -1,4 +1,4 @@
-// ribbons --listen HOST:PORT [--turn-seconds N]
+// ribbons --listen HOST:PORT [--turn-seconds N] [--hold-seconds N]
 //
 // Serves Spinning Ribbon Suits to players who connect with a line-by-line client.
 
@@ -14,19 +14,20 @@ import ./privacy
 import ./talk
 import ./timekeeper
 
-type TurnSeconds = Int where 1 <= it <= 600
+type Seconds = Int where 1 <= it <= 600
 
 data Options is cli.Cli {
-  listen: net.Address,              // where players connect
-  turn_seconds: TurnSeconds = 180,  // how long a turn lasts
+  listen: net.Address,          // where players connect
+  turn_seconds: Seconds = 180,  // how long a turn lasts
+  hold_seconds: Seconds = 120,  // how long a seat is kept after a lost connection
 }
 
 // The exit code is 2 for a bad option, and 1 for any other failure.
 fn main() { serve(hall.join_limit) }
 
 fn serve(join_limit: BucketLimit) {
-  Options { listen: address, turn_seconds } = cli.read<Options>("ribbons")
-  with Shared = hall.new(join_limit, turn_seconds * 1s, 120s) {
+  Options { listen: address, turn_seconds, hold_seconds } = cli.read<Options>("ribbons")
+  with Shared = hall.new(join_limit, turn_seconds * 1s, hold_seconds * 1s) {
     has_listened = listener.serve(
       address.host,
       address.port,

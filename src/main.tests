@@ -60,7 +60,7 @@ test "spin shows a blend, and a typo doesn't end the connection" with scenarios 
 test "help, a blend and a typo are answered to whoever typed them alone" with scenarios {
   with_server(() => {
     deal(["ann", "bob"])
-    expect send("ann", "help\n") == "{command.help(180s)}\n"
+    expect send("ann", "help\n") == "{command.help(180s, 120s)}\n"
     expect send("ann", "spin r1\nspun\n").lines().size == 2
     expect receive("bob") == ""
   })
@@ -682,8 +682,12 @@ test "a player who is cut off comes back to their hand and their rearrangement" 
   })
 }
 
+fn with_holds_of(seconds: Int, scenario: fn()) {
+  scenarios.run(main, settings: arguments + ["--hold-seconds", "{seconds}"], scenario)
+}
+
 test "a key takes a seat from a connection that's still open" with scenarios {
-  with_server(() => {
+  with_holds_of(2, () => {
     (as_ann, _) = deal_with_keys()
     board = send("ann", "look\n")
     connect("new")
@@ -756,6 +760,133 @@ test "when several resume at once, the seat answers to one of them" with scenari
     expect replies.count(reply => reply.starts_with(just_resumed)) == 2
     expect replies.count(reply => reply.contains("You got")) == 1
     expect replies[3].ends_with(replaced)
+  })
+}
+
+test "--hold-seconds is a whole number from 1 to 600, which help gives" with scenarios {
+  scenarios.run(main, autostart: false, () => {
+    for bad in ["0", "601", "1.5", "soon", "-1", "5s", ""] {
+      run = scenarios.run_command("--listen 127.0.0.1:8090 --hold-seconds {bad}")
+      expect run.exit_code == 2 and run.stdout == ""
+    }
+
+    (seconds, in_words) = each(("1", "1 second"), ("600", "600 seconds"))
+    scenarios.start(["--listen", "127.0.0.1:8090", "--hold-seconds", seconds])
+    help = send("ann", "help\n")
+    expect help.contains("your seat is kept for {in_words},") and help.contains("lasts 180 seconds")
+    expect help.contains("resume ROOM NAME KEY")
+  })
+}
+
+const deserted = "Too few players are left, so nobody scores. Type start for another round.\n"
+
+test "a seat is given up when its time runs out, which each lost connection starts afresh"
+    with scenarios {
+  with_holds_of(2, () => {
+    (as_ann, _) = deal_with_keys()
+    connect("new")
+    var dropped = Clock.monotonic()
+    cut_off_ann()
+    if each(false, true) {
+      wait_until(dropped + 1s)
+      expect send("ann", as_ann).contains("ann is back.\n") and receive("bob") == "ann is back.\n"
+      dropped += 1.5s
+      wait_until(dropped)
+      cut_off_ann()
+    }
+
+    expect receive_at("bob", dropped + 2s) == "ann left.\n{deserted}"
+    board = send("bob", "look\n")
+    expect board.contains("Ribbons left: bob 12, the pile 84\n") and not board.contains("Away:")
+    expect send("new", as_ann) == no_match
+  })
+}
+
+test "someone who is away misses turns, and loses their seat the third time" with scenarios {
+  options = arguments[..] + ["--turn-seconds", "2", "--hold-seconds", "10"]
+  scenarios.run(main, settings: options, () => {
+    (as_ann, _) = deal_with_keys()
+    connect("new")
+    cut_off_ann()
+    var began = Clock.monotonic()
+    for _ in 0..2 {
+      expect write_bytes("bob", "", 3s)
+        .bytes()
+        .starts_with("Time is up for ann.\nann drew a ribbon.\n")
+      began = Clock.monotonic()
+      _ = send("bob", "draw\n")
+    }
+
+    comes_back = each(true, false)
+    if comes_back {
+      wait_until(began + 1s)
+      expect send("new", as_ann).contains("Ribbons left: ann 14, bob 14, the pile 68\n")
+      expect receive("bob") == "ann is back.\n"
+    }
+
+    expect receive_at("bob", began + 2s) == "Time is up for ann.\nann left.\n{deserted}"
+    expect receive("new") == if comes_back { "Time is up for ann.\nann left.\n" } else { "" }
+    expect send("new", as_ann) == no_match
+
+    // The old hold doesn't unseat a newcomer with her name, either.
+    _ = send("new", "join den ann\n") + receive("bob")
+    expect write_bytes("bob", "", 10s).bytes() == ""
+  })
+}
+
+test "someone who is away is dealt in, and a room lasts while everyone is away" with scenarios {
+  with_holds_of(3, () => {
+    (as_ann, as_bob) = (join_den("ann"), join_den("bob"))
+    connect("stranger")
+    close("bob")
+    expect receive("ann").ends_with("bob lost the connection.\n")
+    board = send("ann", "start\n")
+    expect board.contains("Ribbons left: ann 12, bob 12, the pile 72\n")
+    expect board.contains("\nAway: bob\n")
+    close("ann")
+    expect send("stranger", "rooms\n") == "den: ann, bob\n"
+
+    if each(true, false) {
+      expect hand_in(send("bob", as_bob)).size == 12
+      for_ann = send("ann", as_ann)
+      expect hand_in(for_ann) == hand_in(board) and for_ann.ends_with("Your turn.\n")
+    } else {
+      wait(3s)
+      expect send("stranger", "rooms\n") == "No room is open. Make one with: join ROOM NAME\n"
+    }
+  })
+}
+
+test "a resume that races the end of its hold keeps the seat or is refused" with scenarios {
+  lead = each(3ms, 1ms, 0ms, -1ms)
+  with_holds_of(2, () => {
+    (as_ann, _) = deal_with_keys()
+    connect("new")
+    due = Clock.monotonic() + 2s
+    cut_off_ann()
+    sim.set_max_delay(2ms)
+    reply = simulate(only: [], () => {
+      wait_until(due - lead)
+      send("new", as_ann)
+    })
+
+    wait(3s)
+    if reply == no_match {
+      expect receive("bob") == "ann left.\n{deserted}"
+    } else {
+      expect receive("bob") == "ann is back.\n"
+      expect send("new", "draw\n").starts_with("ann drew a ribbon.\n")
+    }
+  })
+}
+
+test "a stranger's wrong keys don't keep a player from their seat" with scenarios {
+  with_server(() => {
+    (as_ann, _) = deal_with_keys()
+    cut_off_ann()
+    expect send("dee", "resume den ann 0123456789abcdef\n".repeat(500)).count(no_match) == 500
+    expect send("ann", as_ann).contains("ann is back.\n")
+    expect receive("bob") == "ann is back.\n"
   })
 }
 

@@ -70,7 +70,10 @@ fn handle_request(client: ClientId, request: Request) {
 }
 
 fn help() -> Text {
-  command.help(shared_state.read(Shared, state => state.alarms.turn_length))
+  shared_state.read(
+    Shared,
+    state => command.help(state.alarms.turn_length, state.alarms.hold_length),
+  )
 }
 
 fn refuse(client: ClientId, why: Str) { reply(client, "No: {why}") }
