@@ -43,6 +43,8 @@ pub fn Alarms.follow_turn(edit self, room: Str, began: MonotonicTime?) {
   @to_end.push_back(room)
 }
 
+pub fn Alarms.hold_count(self) -> Size { @hold_began.size() }
+
 // The seat mustn't be held already.
 pub fn Alarms.begin_hold(edit self, seat: Seat, now: MonotonicTime) {
   @hold_began.put(seat, now)

@@ -14,6 +14,7 @@ import ./seat { Lock, Seat, new_key }
 import ./view
 
 const max_rooms_listed = 20
+const max_away = 5000
 
 // Play waits at a member's turn, so only joins can bring them news without end. Unchecked, those
 // would overflow their outbox and cost them their seat. Each room has its own allowance, since one
@@ -22,7 +23,8 @@ pub const join_limit: BucketLimit = BucketLimit { n: 1, per: 1s, burst: 20 }
 
 pub shared port Shared = SharedState<Hall>
 
-// A room lasts only while someone is in it, so the limit on connections bounds all of this.
+// A room lasts only while it has a member, so `max_away` and the limit on connections bound all
+// this.
 pub type Hall {
   pub outboxes: Outboxes = Outboxes(),
   seats: Table<ClientId, Seat> = Table(),
@@ -129,8 +131,9 @@ fn Hall.count_join(edit self, room_name: Str) {
   if allowance.try_take(@join_limit, now) is :wait(_) { fail Refusal.too_many_joins }
 }
 
-// Keeps the seat of a client whose connection has ended.
+// Keeps the seat of a client whose connection has ended, unless too many are kept already.
 fn Hall.hold(edit self, edit tx: Tx, client: ClientId, seat: Seat) {
+  if @alarms.hold_count() >= max_away { return @leave(edit tx, seat) }
   @seats.remove(client)
   _ = @rooms.at_to_edit(seat.room).hand_over(seat.name, none)
   @alarms.begin_hold(seat, Clock.monotonic())

@@ -49,6 +49,33 @@ test "a line that's read as its connection is replaced is ignored" {
   expect hall.seats.keys() == [second] and not hall.outboxes.has_output(second)
 }
 
+// Seats a new client, who is then cut off, and returns their key.
+fn Hall.join_and_drop(edit self, edit tx: Tx, room_name: Str, name: Str) -> Text {
+  client = @outboxes.open()
+  @handle(edit tx, client, :join(room_name, name))
+  key = @key_sent_to(client)
+  @disconnect(edit tx, client)
+  key
+}
+
+test "while 5,000 are away, a lost connection gives up its seat, and no kept seat is lost" {
+  var hall = Hall { alarms: Alarms(180s, 120s) }, tx = Tx.for_test(), keys = List<Text>()
+  for i in 0..5000 { keys.push(hall.join_and_drop(edit tx, "room{i}", "ann")) }
+  (watcher, returner) = (hall.outboxes.open(), hall.outboxes.open())
+  hall.handle(edit tx, watcher, :join("room1", "bob"))
+
+  too_late = hall.join_and_drop(edit tx, "room1", "cy")
+  expect hall.outboxes.collect(watcher).text.ends_with("ann, bob, cy\ncy left.\n")
+  expect hall.handle(edit tx, returner, :resume("room1", "cy", too_late)) fails :no_match
+  expect hall.rooms.count((_, room) => room.client_of("ann") is none) == 5000
+
+  // Someone's coming back makes room for one more.
+  hall.handle(edit tx, returner, :resume("room0", "ann", keys[0]))
+  for name in ["cy", "dee"] { _ = hall.join_and_drop(edit tx, "room1", name) }
+  news = hall.outboxes.collect(watcher).text
+  expect news.contains("cy lost the connection.\n") and news.ends_with("dee left.\n")
+}
+
 // A quarter of them are in play, and so have a clock running.
 fn hall_with_rooms(count: Int) -> SharedState<Hall> {
   var hall = Hall { alarms: Alarms(180s, 120s) }, tx = Tx.for_test()
