@@ -100,6 +100,25 @@ test "listing the rooms is cheap, however many there are" with Shared = hall_wit
   expect listing.ends_with("\nand 9980 more")
 }
 
+test "keeping and resuming a seat are cheap, however many are kept"
+    with Shared = hall_with_rooms(10_000) {
+  key = shared_state.change(Shared, (hall, tx) => {
+    for client in 1..4000 { hall.disconnect(edit tx, client) }
+    hall.join_and_drop(edit tx, "den", "ann")
+  })
+
+  client = shared_state.change(Shared, (hall, _) => hall.outboxes.open())
+  tasks.isolated(limits: cheap, () => {
+    shared_state.change(
+      Shared,
+      (hall, tx) => hall.handle(edit tx, client, :resume("den", "ann", key)),
+    )
+    shared_state.change(Shared, (hall, tx) => hall.disconnect(edit tx, client))
+  })
+
+  expect shared_state.read(Shared, hall => hall.alarms.hold_count()) == 4000
+}
+
 test "no request's memory grows with the number of rooms" with Shared = hall_with_rooms(10_000) {
   lines = [
     "rooms", "join den", "join room0", "leave", "start", "look", "dress r1", "add 1 y1",

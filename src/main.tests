@@ -347,15 +347,18 @@ test "a room takes 20 joins at once, and then one a second" with scenarios {
 }
 
 // Has four strangers at once repeat a few random commands, and then some of them drop out.
-fn pester(edit rng: random.Rng) {
+// Those whose seats are kept come back to them by their lines in `resume_lines`.
+fn pester(edit rng: random.Rng, edit resume_lines: [Text]) {
   names = List.filled_by(4, i => "stranger{i}".pad_end(16, 'x'))
   scripts = names.map(name => {
     lines = rng.sample(["start", "draw", "dress r1", "undo", "done", "look", "rooms"], rng.below(4))
     "join den {name}\n{lines.join("\n")}\n{if rng.chance(0.7) { "leave\n" } else { "" }}"
   })
 
-  _ = tasks.map_index(4, i => send(names[i], scripts[i].repeat(40)))
-  for name in names {
+  replies = tasks.map_index(4, i => send(names[i], resume_lines[i] + scripts[i].repeat(40)))
+  for i, name in names {
+    latest = replies[i].lines().filter_map(line => line.strip_prefix(advice)).last()
+    if latest is some(line) { resume_lines[i] = "{line}\n" }
     if rng.chance(0.5) { close(name) }
   }
 }
@@ -364,11 +367,11 @@ test "whatever others do, a player who waits is sent at most 32 KB, and 2 KB a s
     with scenarios {
   set_time_limit(120s)
   with_server(() => {
-    var rng = random.new(seed), bytes_sent = 0
+    var rng = random.new(seed), bytes_sent = 0, resume_lines = List.filled(4, Text(""))
     deal(["ann", "bob"][..1 + rng.below(2)])
     since = checkpoint()
     for _ in 0..8 {
-      pester(edit rng)
+      pester(edit rng, edit resume_lines)
       bytes_sent += receive("ann").size
       elapsed_ms = checkpoint().at - since.at
       expect bytes_sent <= 32_000 + 2 * elapsed_ms
@@ -887,6 +890,20 @@ test "a stranger's wrong keys don't keep a player from their seat" with scenario
     expect send("dee", "resume den ann 0123456789abcdef\n".repeat(500)).count(no_match) == 500
     expect send("ann", as_ann).contains("ann is back.\n")
     expect receive("bob") == "ann is back.\n"
+  })
+}
+
+test "someone who keeps dropping out and resuming can't flood the room" with scenarios {
+  with_server(() => {
+    (as_ann, _) = deal_with_keys()
+    began = Clock.monotonic()
+    while Clock.monotonic() < began + 10s {
+      close("ann")
+      _ = send("ann", as_ann)
+    }
+
+    news = receive("bob")
+    expect 9 <= news.count("ann is back.") <= 10 and news.lines().size <= 21
   })
 }
 
