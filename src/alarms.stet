@@ -80,6 +80,10 @@ pub fn Alarms.take_due(edit self, now: MonotonicTime) -> Alarm? {
     @turn_began.get(alarm.room) is some(began) and now >= began + @turn_length
   }
 
+  claim if result is some(alarm) and alarm.kind is :hold_over(name) {
+    @hold_began.get(Seat { room: alarm.room, name }) is some(began) and now >= began + @hold_length
+  }
+
   alarm = try @next()
   if now < alarm.due { return none }
   match alarm.kind {

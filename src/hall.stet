@@ -8,7 +8,7 @@ import ./festival { Festival }
 import ./news { Event }
 import ./outboxes { Outboxes }
 import ./ribbon
-import ./room { ClientId, Room }
+import ./room { ClientId, Member, Room }
 import ./round { Move }
 import ./seat { Lock, Seat, new_key }
 import ./view
@@ -57,6 +57,7 @@ pub fn new(limit: BucketLimit, turn_length: Duration, hold_length: Duration) -> 
 
 pub fn Hall.handle(edit self, edit tx: Tx, client: ClientId, request: Request) {
   claim never uses Outboxes.tell except [deliver, Hall.send_rooms]
+  claim never uses Room.hand_over except [Hall.resume]
 
   // A line can be read just after its connection is dismissed, and mustn't win the seat back.
   if @outboxes.is_dismissed(client) { return }
@@ -133,6 +134,12 @@ fn Hall.count_join(edit self, room_name: Str) {
 
 // Keeps the seat of a client whose connection has ended, unless too many are kept already.
 fn Hall.hold(edit self, edit tx: Tx, client: ClientId, seat: Seat) {
+  claim if (old @alarms).hold_count() < 5000 and (old @rooms).get(seat.room) is some(before) {
+    @rooms.get(seat.room) is some(here)
+      and is_same_game(here, before)
+      and identical(@locks, old @locks)
+  }
+
   if @alarms.hold_count() >= max_away { return @leave(edit tx, seat) }
   @seats.remove(client)
   _ = @rooms.at_to_edit(seat.room).hand_over(seat.name, none)
@@ -141,6 +148,28 @@ fn Hall.hold(edit self, edit tx: Tx, client: ClientId, seat: Seat) {
 }
 
 fn Hall.resume(edit self, edit tx: Tx, client: ClientId, claimed: Seat, key: Str) {
+  // It takes that very seat's key, and the connection that had the seat no longer does.
+  claim if succeeds { (old @locks).get(claimed) is some(lock) and lock.fits(key) }
+  claim if succeeds { @seats.get(client) == claimed }
+  claim if succeeds and (old @rooms).get(claimed.room) is some(here) {
+    every member in here.members {
+      if member.name == claimed.name and member.client is some(previous) and previous != client {
+        not @seats.has(previous)
+      }
+    }
+  }
+
+  // Whatever else has happened, the key is refused only if it has just been used.
+  claim if not (old @seats).has(client)
+      and (old @locks).get(claimed) is some(lock)
+      and lock.fits(key) {
+    succeeds or fails :just_resumed
+  }
+
+  claim if (old @rooms).get(claimed.room) is some(before) {
+    @rooms.get(claimed.room) is some(here) and is_same_game(here, before)
+  }
+
   if @seats.has(client) { fail Refusal.already_in_a_room }
   edit lock = @locks.get_to_edit(claimed) else fail seat.Refusal.no_match
   lock.open(key, Clock.monotonic())
@@ -153,6 +182,16 @@ fn Hall.resume(edit self, edit tx: Tx, client: ClientId, claimed: Seat, key: Str
   @alarms.end_hold(claimed)
   @seats.put(client, claimed)
   @report(edit tx, claimed, :resumed)
+}
+
+// The round, the clock and the members are the same, apart from the members' connections.
+spec fn is_same_game(a: Room, b: Room) -> Bool {
+  a.round == b.round
+    and a.turn_began == b.turn_began
+    and a.members.size == b.members.size
+    and every at, member in a.members {
+      member == Member { ..b.members[at], client: member.client }
+    }
 }
 
 fn Hall.quit(edit self, edit tx: Tx, client: ClientId) {

@@ -93,6 +93,19 @@ pub proof fn only_the_drawer_learns_the_ribbon(
     == news.of(room, actor, :moved(:drew(b)), reader)
 }
 
+pub proof fn only_the_joiner_learns_the_key(
+  room: Room,
+  room_name: Text,
+  actor: Str,
+  a: Text,
+  b: Text,
+  reader: Str,
+) {
+  require reader != actor
+  claim news.of(room, actor, :joined(room_name, a), reader)
+    == news.of(room, actor, :joined(room_name, b), reader)
+}
+
 type Outcome = accepted | refused(Text)
 
 fn outcome_of(edit here: Room, name: Str, move: Move, now: MonotonicTime) -> Outcome {

@@ -92,6 +92,16 @@ pub fn Room.client_of(self, name: Str) -> ClientId? { @members[@seat_of(name)].c
 
 // Gives a member's seat to another connection or to none, and returns the one that had it.
 pub fn Room.hand_over(edit self, name: Str, client: ClientId?) -> ClientId? {
+  // Nothing else changes: no hand, rearrangement, clock, points, missed turns or place in the
+  // order.
+  claim identical(self, Room { ..old self, members: @members })
+  claim @members.size == (old @members).size
+  claim every seat, was in old @members {
+    @members[seat] == if was.name == name { Member { ..was, client } } else { was }
+  }
+
+  claim any was in old @members { was.name == name and was.client == result }
+
   replace(edit @members[@seat_of(name)].client, client)
 }
 

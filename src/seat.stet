@@ -21,9 +21,23 @@ pub fn new_key() -> Text {
   key
 }
 
-pub fn Lock.new(key: Str) -> Lock { Lock { key } }
+pub spec fn Lock.fits(self, key: Str) -> Bool { @key == key }
+
+pub fn Lock.new(key: Str) -> Lock {
+  claim result.fits(key) and result.last_opened is none
+
+  Lock { key }
+}
 
 pub fn Lock.open(edit self, key: Str, now: MonotonicTime) fails Refusal {
+  claim succeeds
+    == ((old self).fits(key) and not (old @last_opened is some(last) and now < last + 1s))
+  claim if succeeds { @fits(key) and @last_opened == now }
+
+  // Someone without the key learns nothing, and can't put off whoever has it.
+  claim if not (old self).fits(key) { fails :no_match }
+  claim if fails { identical(self, old self) }
+
   if not sha256.constant_time_eq(key, @key) { fail Refusal.no_match }
   if @last_opened is some(last) and now < last + time_between_resumes { fail Refusal.just_resumed }
   @last_opened = now
