@@ -46,6 +46,25 @@ When your time is up, the room is told, and it's as if you had typed `draw`, so 
 is abandoned, even a valid one. The third time running, it's as if you had typed `leave`, and you
 may join again. That count carries over from round to round, until you end a turn yourself.
 
+## Coming back
+
+When you join, you alone are sent a line such as `If you're cut off, type: resume den ann KEY`. That
+key is good until you give up the seat, and anyone who has it can take your place. **Keys travel
+unencrypted,** like everything else, so someone who can read your traffic can take your seat.
+
+`leave` and `quit` give up your seat at once. If your connection ends in any other way, you're away.
+The others are told, and boards list you under `Away:`. You keep your name, points, hand, place and
+rearrangement, and you're dealt in like anyone else. Your turns come and your clock runs, so three
+missed turns still cost you the seat. A room lasts even if everyone in it is away.
+
+After 120 seconds away, it's as if you had typed `leave`. To change that, start the server with
+`--hold-seconds N`, a whole number from 1 to 600. Each lost connection starts that time afresh. At
+most 5,000 players are away at once, and while that many are, a lost connection gives up its seat.
+
+Type your `resume` line on a new connection, and you're shown the board, but not the news that you
+missed. It works even if the server still has your old connection, which it then closes. A seat can
+be resumed once a second. A server that's full turns away every new connection, even yours.
+
 ## What's proved
 
 These hold for every input to the game's rules, whenever the call doesn't panic.
@@ -90,6 +109,17 @@ These hold for every input to the game's rules, whenever the call doesn't panic.
   their own `draw` or accepted `done` clears that count, and a newcomer starts at nothing. Taking
   their seat the third time is only tested.
 
+**Coming back**
+
+- A `resume` succeeds only with the key that's stored for that seat. The connection that had the
+  seat then has none. Storing the key that was sent, and forgetting it with the seat, are only tested.
+- From someone who isn't in a room, that key is refused only within a second of the seat's last
+  resume. A refused try doesn't count, and a wrong key always gets the same refusal.
+- Being cut off while fewer than 5,000 are away, and coming back, change nothing in the round, the
+  time that its turn began, or anyone's place, points or missed turns.
+- The alarm that ends a seat's time never goes off early. Setting it when the connection is lost,
+  and calling it off, are only tested.
+
 **Who sees what**
 
 - Someone who joined after the deal sees no hand and no rearrangement, whatever name they take.
@@ -97,6 +127,7 @@ These hold for every input to the game's rules, whenever the call doesn't panic.
   whichever ribbons are in the other hands, the pile or another player's rearrangement. They do show
   how many ribbons each hand and the pile have, and a winner's score is the other hands' total
   width. Only the player who draws a ribbon is told which it is. See src/privacy.stet.
+- What the others are told of a join is the same whatever the joiner's key is.
 - When a room sends news, a member's connection gets only what was worded for that member.
 - What a player is to be shown as they rearrange has each ribbon of the table and of their hand
   exactly once: in a costume, loose or in hand. Turning that into text is only tested.
@@ -110,16 +141,20 @@ These hold for every input to the game's rules, whenever the call doesn't panic.
 - **The tables that the proofs take as given:** each color's proportions and each festival's
   requests.
 - That shuffles are fair and every festival comes up, and who starts a round.
+- That keys are random, and that no other reply has one.
 - Clients that race, drop out or stop reading, and the limits on names, lines, joins and silence.
-- That strangers who come and go can't flood a player until they fall behind and lose their seat.
+- That strangers who come and go, or resume, can't flood a player until they fall behind.
+- That a kept seat is lost only to its time or to missed turns, at most a second late, and that a
+  resume which races that either keeps the seat or is refused. Also the limit of 5,000.
+- That a connection whose seat was resumed elsewhere can do nothing more, and is sent nothing more.
 - That the warning and the end of a turn come once, never early and at most a second late, that one
   turn's clock never ends another, and that a move which races the clock doesn't end a turn twice.
 - That no request's memory grows with the number of rooms.
 
-src/model.tests is a plain model of the server. Crowds type at random, stall and play whole rounds,
-and after each step, every connection has to have been sent exactly what the model says. Against the
-built server, test/play.stet plays 24 whole rounds at once, and test/clock.stet lets 2,000 rooms run
-out of time together.
+src/model.tests is a plain model of the server. Crowds type at random, stall, drop out, resume and
+play whole rounds, and after each step, every connection has to have been sent exactly what the
+model says. Against the built server, test/play.stet plays 24 whole rounds at once, test/clock.stet
+lets 2,000 rooms run out of time together, and test/away.stet cuts off 5,200 players at once.
 
 Nothing checks whether the time that a reply takes gives anything away, and there's one small known
 leak. Each costume in another player's rearrangement slows a refusal by about 0.03 microseconds,
@@ -131,5 +166,6 @@ The server isn't proved never to panic. Its own indexes and sums are proved safe
 counters, and so is that the deck is large enough to deal. It checks as it runs that a seat's room,
 member and outbox exist, that there's a round to report on or call time in, and that points don't
 overflow. If such a check fails, the command changes nothing and its connection ends. If one fails
-as a closed connection gives up its seat, the seat stays taken. If one fails as time is called,
-that's logged and the turn goes on without a clock, while other rooms keep theirs.
+as a connection closes, its seat stays taken, and the player isn't shown as away. If one fails as a
+turn's or a kept seat's time runs out, that's logged and it goes on without a clock, while the
+others keep theirs.

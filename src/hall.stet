@@ -16,15 +16,15 @@ import ./view
 const max_rooms_listed = 20
 const max_away = 5000
 
-// Play waits at a member's turn, so only joins can bring them news without end. Unchecked, those
-// would overflow their outbox and cost them their seat. Each room has its own allowance, since one
-// for each connection could be renewed by reconnecting.
+// Play waits at a member's turn, so only joins and resumes can bring them news without end.
+// Unchecked, those would overflow their outbox and cut them off. A seat's lock paces its resumes.
+// Each room has its own allowance of joins, since one for each connection could be renewed by
+// reconnecting.
 pub const join_limit: BucketLimit = BucketLimit { n: 1, per: 1s, burst: 20 }
 
 pub shared port Shared = SharedState<Hall>
 
-// A room lasts only while it has a member, so `max_away` and the limit on connections bound all
-// this.
+// A room lasts only while it has a member, so `max_away` and the limit on connections bound this.
 pub type Hall {
   pub outboxes: Outboxes = Outboxes(),
   seats: Table<ClientId, Seat> = Table(),
