@@ -4,8 +4,9 @@
 
 - Should a full server keep places for those who are away? Rule 14 says that nobody without my key
   can stop me from resuming. But a server with no place for another connection turns it away before
-  it can give a key, so strangers who hold every place can keep me out until my time runs out. Places
-  in reserve would lower the number who can play, and could be flooded too, so there are none.
+  it can give a key, so strangers who hold every place can keep me out until my time runs out.
+  Places in reserve would lower the number who can play, and could be flooded too, so there are
+  none.
 
 ## Rules that must always hold
 

@@ -112,7 +112,8 @@ These hold for every input to the game's rules, whenever the call doesn't panic.
 **Coming back**
 
 - A `resume` succeeds only with the key that's stored for that seat. The connection that had the
-  seat then has none. Storing the key that was sent, and forgetting it with the seat, are only tested.
+  seat then has none. Storing the key that was sent, and forgetting it with the seat, are only
+  tested.
 - From someone who isn't in a room, that key is refused only within a second of the seat's last
   resume. A refused try doesn't count, and a wrong key always gets the same refusal.
 - Being cut off while fewer than 5,000 are away, and coming back, change nothing in the round, the
