@@ -2,11 +2,11 @@
 
 ## Open questions
 
-- Should a full server keep places for those who are away? Rule 14 says that nobody without my key
-  can stop me from resuming. But a server with no place for another connection turns it away before
-  it can give a key, so strangers who hold every place can keep me out until my time runs out.
-  Places in reserve would lower the number who can play, and could be flooded too, so there are
-  none.
+- May `say` be refused for the sake of a slow reader? The ticket gives talk no limit, but a flood of
+  it would cut off a player who reads more slowly than it comes, and so cost them their seat, which
+  rule 8 forbids. So talk is slowed, but only while someone else in the room is behind. A flood can
+  still scroll the board away, or fill the reader's own machine's buffer, which the server can't
+  see, so that they learn of their turn late. A limit at all times would stop that too.
 
 ## Rules that must always hold
 
@@ -33,7 +33,10 @@
 13. Losing my connection and coming back changes nothing in the game: I find just what I would have
     found by sitting silent.
 14. Once my seat is being kept, only its time running out or three missed turns can cost me it.
-    Nobody without my key can stop me from resuming it.
+    Once the server has accepted my connection, nobody without my key can stop me from resuming it.
+15. What's said is heard only in the speaker's room, under the speaker's own name, and everyone
+    there hears it in the same order.
+16. Talking changes nothing in the game.
 
 ## Other rules
 
@@ -53,7 +56,15 @@
   after it isn't a command, as with `join`.
 - A seat can be resumed once a second. Refused tries don't count, and nor do joins.
 - A resume that races the loss of the seat either keeps it or is refused.
+- A full server keeps no places for those who are away.
 - Rooms are open to anyone.
+- `say TEXT` sends one line, `NAME says: TEXT`, to everyone who is connected in the room, the
+  speaker too. Any member may talk at any time. Nothing is replayed to someone who was away.
+- TEXT is the rest of the line, without the spaces, tabs, carriage returns and form feeds at either
+  end, and has to be 1 to 200 characters from the space to `~`. That's checked before whether the
+  speaker is in a room, but a line over 1,024 bytes closes the connection, whatever its command.
+- While someone else in the room is over 16 KB behind, a `say` is refused within a second of that
+  seat's last one. Refused tries don't count, and nobody else is told of any refused `say`.
 - The time that a reply takes may show how many costumes another player's rearrangement has.
 - A turn's clock starts at the deal, or when the turn passes to that player for any reason. Nothing
   else restarts or pauses it, and none runs between rounds.
