@@ -4,6 +4,9 @@ import ./round { Move }
 
 const max_name_size = 16
 
+// Others see this, so it can't hold anything that would start a line or control their terminal.
+pub type Speech = Text where 1 <= it.size <= 200 and it.bytes.all(byte => byte is ' '..='~')
+
 pub type Command = help | spin(List<Ribbon>) | request(Request)
 
 // A command that needs the shared state.
@@ -15,9 +18,10 @@ pub type Request =
   | quit
   | start
   | look
+  | say(Speech)
   | move(Move)
 
-pub type Mistake = unknown_command | not_a_ribbon | not_a_name | not_a_number
+pub type Mistake = unknown_command | not_a_ribbon | not_a_name | not_a_number | not_speech
 
 pub fn help(turn_length: Duration, hold_length: Duration) -> Text {
   """
@@ -46,6 +50,7 @@ pub fn help(turn_length: Duration, hold_length: Duration) -> Text {
       draw               undo, take a ribbon (or pass, if there are none) and end your turn
     At any time:
       look               show the festival, the table and your hand
+      say TEXT           talk to everyone in your room
       spin RIBBONS       see what any ribbons would blend into
       leave              give up your seat and your points
       help, quit
@@ -61,6 +66,7 @@ pub fn parse(line: Str) -> Command? {
   match words {
     [] => none
     ["help"] => :help
+    ["say", ..] => :request(:say(parse_speech(line)))
     ["spin", _, ..] => :spin(parse_ribbons(words[1..]))
     else => :request(parse_request(words))
   }
@@ -91,6 +97,13 @@ fn parse_move(words: [Str]) -> Move {
     ["draw"] => :draw
     else => fail Mistake.unknown_command
   }
+}
+
+// Returns all but the line's first word, as it was typed.
+fn parse_speech(line: Str) -> Speech {
+  typed = line.trim()
+  gap = typed.bytes.find_where(byte => byte.is_space()) else fail Mistake.not_speech
+  Speech.of(typed[gap..].trim_start()) else fail Mistake.not_speech
 }
 
 // Players count costumes from 1.

@@ -14,7 +14,8 @@ expect parse(
 ) fails :not_a_number
 
 test "no line makes the parser panic" (rest: Text) {
-  verb = each("", "join den ", "resume den ann ", "dress ", "add ", "pull 1 ", "spin r")
+  verb =
+    each("", "join den ", "resume den ann ", "dress ", "add ", "pull 1 ", "spin r", "say", " SAY ")
   _ = parse(verb + rest) catch _ {}
 }
 
@@ -36,6 +37,22 @@ test "a name may hold ASCII letters and digits, and nothing else" {
     } else if not byte.is_space() {
       expect parse("join den {name}") fails :not_a_name
       expect parse("join {name} ann") fails :not_a_name
+    }
+  }
+}
+
+expect parse("\tSay\t A  b \t\r") == :request(:say("A  b"))
+expect parse("say say") == :request(:say("say"))
+expect parse("say ~") == :request(:say("~"))
+expect parse(each("say hi\u{a0}", "say \u{b}hi", "say a\u{2028}b")) fails :not_speech
+
+test "what's said may hold the space to ~, and nothing else" {
+  for code in 0..=255 {
+    text = "a{Char(u8(code))}z"
+    if 32 <= code <= 126 {
+      expect parse("say {text}") == :request(:say(text))
+    } else {
+      expect parse("say {text}") fails :not_speech
     }
   }
 }

@@ -69,6 +69,7 @@ pub fn Hall.handle(edit self, edit tx: Tx, client: ClientId, request: Request) {
     :quit => @quit(edit tx, client)
     :start => @start(edit tx, @seat_of(client))
     :look => @report(edit tx, @seat_of(client), :looked)
+    :say(speech) => @report(edit tx, @seat_of(client), :said(speech))
     :move(move) => @move(edit tx, @seat_of(client), move)
   }
 }

@@ -907,6 +907,116 @@ test "someone who keeps dropping out and resuming can't flood the room" with sce
   })
 }
 
+const not_speech = "No: say takes 1 to 200 plain characters.\n"
+
+// Seats ann and then bob, and returns the line with which he can resume.
+fn gather() -> Text {
+  _ = join_den("ann")
+  as_bob = join_den("bob")
+  _ = receive("ann")
+  as_bob
+}
+
+test "what's said is heard in the speaker's room, and nowhere else" with scenarios {
+  with_server(() => {
+    _ = gather() + send("cy", "join hall cy\n")
+    connect("dee")
+    expect send("ann", "say One more round?\n") == "ann says: One more round?\n"
+    expect receive("bob") == "ann says: One more round?\n"
+    expect receive("cy") + receive("dee") == ""
+  })
+}
+
+test "what's said keeps its capitals and inner spaces" with scenarios {
+  with_server(() => {
+    _ = gather()
+    expect send("bob", "  SAY   Wait  for Cy!  \r\n") == "bob says: Wait  for Cy!\n"
+    expect receive("ann") == "bob says: Wait  for Cy!\n"
+  })
+}
+
+test "say takes 1 to 200 plain characters, and nobody else hears a refusal" with scenarios {
+  with_server(() => {
+    _ = gather()
+    for bad in [" {"x".repeat(201)}", "", "   ", " caf\u{e9}", " a\tb", " a\rb", " a\u{1b}b"] {
+      expect send("ann", "say{bad}\n") == not_speech and receive("bob") == ""
+    }
+
+    expect write_bytes("ann", concat(["say a", [0x9b], "b\n"]), 1s).bytes() == not_speech
+
+    longest = "x".repeat(200)
+    expect send("ann", "say {longest}\n") == "ann says: {longest}\n"
+    expect receive("bob") == "ann says: {longest}\n"
+  })
+}
+
+test "say checks its text and then the room, and help lists it" with scenarios {
+  with_server(() => {
+    _ = gather()
+    connect("dee")
+    expect send("dee", "say hi\n") == "No: you aren't in a room. Type: join ROOM NAME\n"
+    expect send("dee", "say\n") == not_speech
+    expect send("ann", "sayhi\n") == "No: that isn't a command. Type help to see them.\n"
+    expect send("dee", "help\n").cut_text("At any time:").1?.contains("\n  say TEXT ") == true
+  })
+}
+
+test "players and watchers talk in or out of turn, and it changes no board or clock"
+    with scenarios {
+  with_server(() => {
+    names = ["ann", "bob", "cy"]
+    dealt = timed_deal(names[..2])
+    _ = send("ann", "dress {hand_in(send("ann", "look\n"))[0]}\n")
+    _ = join_den("cy") + receive("ann") + receive("bob")
+    boards = names.map(name => send(name, "look\n"))
+
+    for (speaker, text) in [("ann", "draw"), ("bob", "Your turn."), ("cy", "hi")] {
+      expect send(speaker, "say {text}\n") == "{speaker} says: {text}\n"
+      for other in names.filter(name => name != speaker) {
+        expect receive(other) == "{speaker} says: {text}\n"
+      }
+    }
+
+    expect names.map(name => send(name, "look\n")) == boards
+    expect boards[0].contains("Table:\n   1. ") and hand_in(boards[0]).size == 11
+    expect boards[0].ends_with("\nYour turn.\n")
+    expect receive_at("ann", dealt + 150s) == "30 seconds left.\n"
+  })
+}
+
+test "talk is missed by someone who is away or has left, and isn't replayed" with scenarios {
+  with_server(() => {
+    as_bob = gather()
+    close("bob")
+    expect receive("ann") == "bob lost the connection.\n"
+    expect send("ann", "say Still there?\n") == "ann says: Still there?\n"
+
+    connect("bob")
+    expect send("bob", as_bob)
+      == "bob is back.\nNo round has been dealt yet. With two players or more, type start.\n"
+    expect send("bob", "say Yes\n") == "bob says: Yes\n"
+    expect receive("ann") == "bob is back.\nbob says: Yes\n"
+
+    _ = send("bob", "leave\n") + receive("ann")
+    expect send("ann", "say Bye\n") == "ann says: Bye\n" and receive("bob") == ""
+  })
+}
+
+test "when everyone talks at once, they all hear it in the same order" with scenarios {
+  with_server(() => {
+    names = ["ann", "bob", "cy"]
+    deal(names)
+    replies =
+      simulate(only: [], () => tasks.map(names, name => send(name, "say 1\nsay 2\nsay 3\n")))
+    heard = List.filled_by(3, i => replies[i] + receive(names[i]))
+    expect heard.all(text => text == heard[0]) and heard[0].lines().size == 9
+    for name in names {
+      said = heard[0].lines().filter_map(line => line.strip_prefix("{name} says: "))
+      expect said == ["1", "2", "3"]
+    }
+  })
+}
+
 const connections = ["c1", "c2", "c3", "c4", "c5", "c6"]
 const names_in_crowd = ["ann", "bob", "cy", "dee", "eve", "fay"]
 

@@ -1,5 +1,6 @@
 // What each member is told when one of them does something. All that a room sends is worded here.
 import ./alarms { warning_time }
+import ./command { Speech }
 import ./ribbon
 import ./room { Room }
 import ./round { Moved }
@@ -13,6 +14,7 @@ pub type Event =
   | resumed
   | dealt
   | looked
+  | said(Speech)
   | moved(Moved)
   | short_of_time
   | timed_out
@@ -37,6 +39,7 @@ pub fn of(room: Room, actor: Str, event: Event, reader: Str) -> Text? {
     }
     :dealt => "{actor} dealt a round.\n{view.board(room, reader)}"
     :looked => if is_actor { view.board(room, reader) } else { none }
+    :said(speech) => "{actor} says: {speech}"
     :moved(:redrafted) => if is_actor { view.workspace(room, reader) } else { none }
     :moved(:played(added)) => "{actor} played {ribbon.codes(added)}.\n{view.board(room, reader)}"
     :moved(:drew(drawn)) if is_actor =>

@@ -11,6 +11,7 @@ pub table of_line(mistake: Mistake) -> Str {
   :not_a_ribbon    => "a ribbon is r, y or b and a width from 1 to 4, as in r3."
   :not_a_name      => "a name is 1 to 16 letters or digits."
   :not_a_number    => "give the costume's number first, as in: add 2 r3"
+  :not_speech      => "say takes 1 to 200 plain characters."
 }
 
 pub table of_hall(refusal: hall.Refusal) -> Str {
