@@ -1086,7 +1086,7 @@ fn Crowd.act_at_random(edit self, edit rng: random.Rng) {
   anyone = connections[rng.below(connections.size)]
   room = if rng.chance(0.8) { "den" } else { "attic" }
   name = names_in_crowd[rng.below(6)]
-  match rng.below(44) {
+  match rng.below(47) {
     0..=4 => @say(anyone, "join {room} {name}")
     5 => @say(anyone, "leave")
     6 => @reconnect(anyone)
@@ -1098,6 +1098,7 @@ fn Crowd.act_at_random(edit self, edit rng: random.Rng) {
     16..=21 => @play_turn(room, edit rng)
     22 => for _ in 0..rng.below(60) { @finish_tick() }
     23..=25 => @say(anyone, rng.choice(@model.resume_lines.last_items(6)) else return)
+    26..=28 => @say(anyone, "say {["draw", "leave", "Your turn.", "bob says: Hi"][rng.below(4)]}")
     else => @move_at_random(room, edit rng)
   }
 }
@@ -1187,6 +1188,7 @@ test "a crowd that types at random is sent every kind of reply" with scenarios {
       " is back.",
       "resumed elsewhere",
       "no seat matches",
+      " says: ",
     ] {
       expect crowd.transcript.contains(reply)
     }

@@ -146,6 +146,8 @@ fn Model.obey(edit self, edit exchange: Exchange, typed: [Text]) {
   match typed {
     ["leave"] => @leave(edit exchange, room_name)
     ["look"] => exchange.reply(@rooms[room_name].board(exchange.sender))
+    // A crowd says only plain words, with one space between them.
+    ["say", ..] => @rooms[room_name].say(edit exchange, typed[1..].join(" "))
     ["start"] => @rooms[room_name].start(edit exchange)
     else => @rooms[room_name].move(edit exchange, typed)
   }
@@ -308,6 +310,10 @@ fn Room.move(edit self, edit exchange: Exchange, typed: [Text]) {
       exchange.reply(game.table_and_hand(exchange.sender))
     }
   }
+}
+
+fn Room.say(self, edit exchange: Exchange, text: Str) {
+  @announce(edit exchange, "{@name_of(exchange.sender)} says: {text}")
 }
 
 fn Room.announce(self, edit exchange: Exchange, message: Str) {
