@@ -1,9 +1,10 @@
 // The state that all connections share: the rooms, who is in them, and what each client is told.
 // A change runs on a copy, so if it fails or panics, the state stays as it was.
+import net
 import rate_limit { Bucket, BucketLimit }
 import shared_state { KeyQueue, SharedState, Table, Tx, Visitor }
 import ./alarms { Alarm, Alarms }
-import ./command { Request }
+import ./command { Request, Speech }
 import ./festival { Festival }
 import ./news { Event }
 import ./outboxes { Outboxes }
@@ -15,10 +16,11 @@ import ./view
 
 const max_rooms_listed = 20
 const max_away = 5000
+const time_between_says = 1s  // from each seat, while someone else in the room is behind
 
-// Play waits at a member's turn, so only joins and resumes can bring them news without end.
-// Unchecked, those would overflow their outbox and cut them off. A seat's lock paces its resumes.
-// Each room has its own allowance of joins, since one for each connection could be renewed by
+// Play waits at a member's turn, so only joins, resumes and talk can bring them news without end.
+// Unchecked, those would overflow their outbox and cut them off. Resumes and talk are paced by the
+// seat. Each room has its own allowance of joins, since one for each connection could be renewed by
 // reconnecting.
 pub const join_limit: BucketLimit = BucketLimit { n: 1, per: 1s, burst: 20 }
 
@@ -27,8 +29,10 @@ pub shared port Shared = SharedState<Hall>
 // A room lasts only while it has a member, so `max_away` and the limit on connections bound this.
 pub type Hall {
   pub outboxes: Outboxes = Outboxes(),
+  sockets: Table<ClientId, net.ConnId> = Table(),
   seats: Table<ClientId, Seat> = Table(),
   locks: Table<Seat, Lock> = Table(),
+  last_said: Table<Seat, MonotonicTime> = Table(),
   rooms: Table<Text, Room> = Table(),
   open_rooms: KeyQueue<Text> = KeyQueue(),    // those with space, longest waiting first
   joins_left: Table<Text, Bucket> = Table(),  // by room
@@ -36,12 +40,17 @@ pub type Hall {
   pub alarms: Alarms,
 }
 
-pub type Refusal = not_in_a_room | already_in_a_room | too_many_joins
+// The two places where what a client is told can pile up.
+pub data Backlog { outbox_size: Size, socket: net.ConnId }
+
+pub type Refusal = not_in_a_room | already_in_a_room | too_many_joins | too_much_talk
 
 fn Hall.visit_tables(edit self, edit visitor: Visitor) {
   @outboxes.visit(edit visitor)
+  @sockets.visit(edit visitor)
   @seats.visit(edit visitor)
   @locks.visit(edit visitor)
+  @last_said.visit(edit visitor)
   @rooms.visit(edit visitor)
   @open_rooms.visit(edit visitor)
   @joins_left.visit(edit visitor)
@@ -69,9 +78,15 @@ pub fn Hall.handle(edit self, edit tx: Tx, client: ClientId, request: Request) {
     :quit => @quit(edit tx, client)
     :start => @start(edit tx, @seat_of(client))
     :look => @report(edit tx, @seat_of(client), :looked)
-    :say(speech) => @report(edit tx, @seat_of(client), :said(speech))
+    :say(speech, is_anyone_behind) => @say(edit tx, @seat_of(client), speech, is_anyone_behind)
     :move(move) => @move(edit tx, @seat_of(client), move)
   }
+}
+
+pub fn Hall.connect(edit self, socket: net.ConnId) -> ClientId {
+  client = @outboxes.open()
+  @sockets.put(client, socket)
+  client
 }
 
 pub fn Hall.disconnect(edit self, edit tx: Tx, client: ClientId) {
@@ -79,6 +94,16 @@ pub fn Hall.disconnect(edit self, edit tx: Tx, client: ClientId) {
 
   if @seats.get(client) is some(seat) { @hold(edit tx, client, copy seat) }
   @outboxes.close(client)
+  @sockets.remove(client)
+}
+
+// Returns one for each other person who would hear `speaker`.
+pub fn Hall.hearers_backlogs(self, speaker: ClientId) -> List<Backlog> {
+  seat = @seats.get(speaker) else return []
+  @rooms.at(seat.room).members
+    .filter_map(member => member.client)
+    .filter(client => client != speaker)
+    .map(client => Backlog { outbox_size: @outboxes.size_of(client), socket: @sockets.at(client) })
 }
 
 pub fn Hall.ring(edit self, edit tx: Tx, alarm: Alarm) {
@@ -205,6 +230,7 @@ fn Hall.leave(edit self, edit tx: Tx, seat: Seat) {
   here = @rooms.at(seat.room)
   if here.client_of(seat.name) is some(client) { @seats.remove(client) }
   @locks.remove(seat)
+  @last_said.remove(seat)
   @alarms.end_hold(seat)
   was_playing = here.is_playing() and here.is_dealt_in(seat.name)
   @rooms.at_to_edit(seat.room).leave(seat.name, Clock.monotonic())
@@ -241,6 +267,17 @@ fn Hall.move(edit self, edit tx: Tx, seat: Seat, move: Move) {
   moved = @rooms.at_to_edit(seat.room).move(seat.name, move, Clock.monotonic())
   @note_turn(seat.room)
   @report(edit tx, seat, :moved(moved))
+}
+
+// Talk is slowed and never stopped, or someone who doesn't read could silence the room.
+fn Hall.say(edit self, edit tx: Tx, seat: Seat, speech: Speech, is_anyone_behind: Bool) {
+  now = Clock.monotonic()
+  if is_anyone_behind and @last_said.get(seat) is some(last) and now < last + time_between_says {
+    fail Refusal.too_much_talk
+  }
+
+  @last_said.put(seat, now)
+  @report(edit tx, seat, :said(speech))
 }
 
 fn Hall.call_time(edit self, edit tx: Tx, seat: Seat) {

@@ -1017,6 +1017,71 @@ test "when everyone talks at once, they all hear it in the same order" with scen
   })
 }
 
+const too_much_talk = "No: someone here is still catching up. Try again in a second.\n"
+
+// What a simulated client's machine takes in before the server can tell that it isn't reading.
+const readers_buffer = 32 << 10
+
+fn chatter(count: Size) -> Text { "say {"x".repeat(200)}\n".repeat(count) }
+
+test "talk has no limit while the others keep up" with scenarios {
+  with_server(() => {
+    _ = gather()
+    for _ in 0..10 {
+      expect send("ann", chatter(70)).count("ann says: ") == 70
+      expect receive("bob").count("ann says: ") == 70
+    }
+  })
+}
+
+test "a flood of talk can't cut off a player, who hears all that was accepted" with scenarios {
+  with_server(() => {
+    deal(["ann", "bob"])
+    var for_bob = ""
+    for _ in 0..10 { for_bob += send("bob", chatter(200)) }
+    expect receive("ann") == for_bob.replace(too_much_talk, "")
+    expect send("ann", "draw\n").starts_with("ann drew a ribbon.")
+  })
+}
+
+test "while someone is behind, each of the others may say a line a second" with scenarios {
+  with_server(() => {
+    deal(["ann", "bob", "cy"])
+    flooded = Clock.monotonic()
+    expect send("bob", chatter(250)).ends_with(too_much_talk)
+    expect send("cy", "say Stop\nsay it\n").ends_with("x\ncy says: Stop\n{too_much_talk}")
+
+    wait_until(flooded + 950ms)
+    expect send("bob", "say a\n") == "cy says: Stop\n{too_much_talk}"
+    expect send("bob", "say b\nsay c\n") == "bob says: b\n{too_much_talk}"
+
+    _ = receive("ann")
+    expect send("bob", "say d\nsay e\n") == "bob says: d\nbob says: e\n"
+  })
+}
+
+test "strangers who talk, come and go put a player at most 32 KB behind, and 2 KB a second"
+    with scenarios {
+  with_server(() => {
+    _ = join_den("ann")
+    names = List.filled_by(4, i => "stranger{i}".pad_end(16, 'x'))
+    rejoiners = each(0, 1, 4)
+    since = checkpoint()
+    for _ in 0..20 {
+      _ = tasks.map_index(4, i => {
+        leave = if i < rejoiners { "leave\n" } else { "" }
+        send(names[i], "join den {names[i]}\n{chatter(5)}{leave}".repeat(10))
+      })
+
+      wait(400ms)
+    }
+
+    elapsed_ms = checkpoint().at - since.at
+    expect receive("ann").size - readers_buffer <= 32_000 + 2 * elapsed_ms
+    expect send("ann", "leave\n") == "ann left.\n"
+  })
+}
+
 const connections = ["c1", "c2", "c3", "c4", "c5", "c6"]
 const names_in_crowd = ["ann", "bob", "cy", "dee", "eve", "fay"]
 

@@ -1,0 +1,84 @@
+// Floods a room with talk on the built server, while a player reads slowly. A real socket holds
+// megabytes before a write waits, so only here does it matter that the server counts those.
+import exec
+import net
+import settings
+import tasks
+import server/listener { Connection }
+
+const flood_length = 5s
+const lines_at_once = 100
+const most_behind = 1 << 20  // The reader's own buffer holds about 130 KB.
+
+type Person {
+  socket: net.Conn,
+  connection: Connection,
+  speakers: List<u8> = [],  // the first character of each line of talk that they've heard
+  bytes_read: Int = 0,
+}
+
+fn join(port: net.Port, name: Str) -> Person {
+  socket = net.connect("127.0.0.1", port)
+  var connection = listener.wrap_outgoing(socket.id(), 60s)
+  connection.send("join den {name}\n")
+  while not connection.read_line(2000).starts_with("If you're cut off") {}
+  Person { socket, connection }
+}
+
+fn Person.hear(edit self) -> Text {
+  line = @connection.read_line(2000).utf8_lossy()
+  if line.starts_with("Goodbye") or line.ends_with("lost the connection.") {
+    panic("someone who kept reading was cut off")
+  }
+
+  if line.contains(" says: ") { @speakers.push(line[0]) }
+  @bytes_read += line.size + 1
+  line
+}
+
+fn Person.catch_up(edit self) {
+  @connection.send("look\n")
+  while not @hear().starts_with("No round has been dealt") {}
+}
+
+fn Person.flood(edit self) {
+  @connection.send("say {"x".repeat(200)}\n".repeat(lines_at_once))
+  @catch_up()
+}
+
+// Reads about 5 KB a second.
+fn Person.read_slowly(edit self) {
+  _ = @hear()
+  _ = tasks.sleep(45ms)
+}
+
+fn main() {
+  program = Env.get("PROGRAM") else panic("PROGRAM isn't set")
+  port = settings.port("PORT") else panic("PORT isn't set")
+  command = exec.any_program(program, ["--listen", "127.0.0.1:{port}"])
+  :started(server) = exec.start(command, exec.Start { output: :pipe, error: :inherit })
+    else panic("the server didn't start")
+  if Exec.stream(server, :output)?.next() is none { panic("the server didn't start") }
+
+  var people = List.filled_by(5, seat => join(port, "{seat}".repeat(16)))
+  ends = Clock.monotonic() + flood_length
+  tasks.each(edit people, (seat, person) => {
+    while Clock.monotonic() < ends {
+      if seat == 0 { person.read_slowly() } else { person.flood() }
+    }
+  })
+
+  read_in_time = people[0].bytes_read
+  for edit person in people { person.catch_up() }
+  behind = people[0].bytes_read - read_in_time
+  Console.print(
+    "{people[0].speakers.size} lines were said, and left a reader {behind} bytes behind"
+  )
+  if people[0].speakers.size < 50 { panic("hardly anything was said") }
+  if behind > most_behind { panic("talk put a reader too far behind") }
+  if people.any(person => person.speakers != people[0].speakers) {
+    panic("not everyone heard the same speakers in the same order")
+  }
+
+  if exec.stop(server, :term, 10s) is not :exited(0) { panic("the server didn't stop cleanly") }
+}
