@@ -78,7 +78,8 @@ pub fn Hall.handle(edit self, edit tx: Tx, client: ClientId, request: Request) {
     :quit => @quit(edit tx, client)
     :start => @start(edit tx, @seat_of(client))
     :look => @report(edit tx, @seat_of(client), :looked)
-    :say(speech, is_anyone_behind) => @say(edit tx, @seat_of(client), speech, is_anyone_behind)
+    :say(speech, is_anyone_behind) =>
+      @say(edit tx, @seat_of(client), speech, is_anyone_behind, Clock.monotonic())
     :move(move) => @move(edit tx, @seat_of(client), move)
   }
 }
@@ -270,8 +271,28 @@ fn Hall.move(edit self, edit tx: Tx, seat: Seat, move: Move) {
 }
 
 // Talk is slowed and never stopped, or someone who doesn't read could silence the room.
-fn Hall.say(edit self, edit tx: Tx, seat: Seat, speech: Speech, is_anyone_behind: Bool) {
-  now = Clock.monotonic()
+fn Hall.say(
+  edit self,
+  edit tx: Tx,
+  seat: Seat,
+  speech: Speech,
+  is_anyone_behind: Bool,
+  now: MonotonicTime,
+) {
+  // No game, seat, key or alarm changes.
+  claim identical(self, Hall { ..old self, outboxes: @outboxes, last_said: @last_said })
+
+  // It's heard only in the speaker's room, and under their name.
+  claim before Outboxes.tell(_, _, client, message) {
+    message == "{seat.name} says: {speech}"
+      and (old @rooms).get(seat.room) is some(here)
+      and any member in here.members { member.client == client }
+  }
+
+  // Nobody can keep someone else from saying a line a second.
+  claim fails == (is_anyone_behind and (old @last_said).get(seat) is some(last) and now < last + 1s)
+  claim if fails { identical(self, old self) }
+
   if is_anyone_behind and @last_said.get(seat) is some(last) and now < last + time_between_says {
     fail Refusal.too_much_talk
   }
