@@ -2,11 +2,10 @@
 
 ## Open questions
 
-- May `say` be refused for the sake of a slow reader? The ticket gives talk no limit, but a flood of
-  it would cut off a player who reads more slowly than it comes, and so cost them their seat, which
-  rule 8 forbids. So talk is slowed, but only while someone else in the room is behind. A flood can
-  still scroll the board away, or fill the reader's own machine's buffer, which the server can't
-  see, so that they learn of their turn late. A limit at all times would stop that too.
+- Is it right that a flood of `say` is refused? The ticket gives talk no limit, but a flood would
+  cut off a slower reader, or tell them of their turns too late, and so cost them their seat, which
+  rule 8 forbids. The server can't tell who is slow, since their own machine may take in 32 MB
+  unread. So there's a limit, below, which nobody who types by hand will meet.
 
 ## Rules that must always hold
 
@@ -63,8 +62,9 @@
 - TEXT is the rest of the line, without the spaces, tabs, carriage returns and form feeds at either
   end, and has to be 1 to 200 characters from the space to `~`. That's checked before whether the
   speaker is in a room, but a line over 1,024 bytes closes the connection, whatever its command.
-- While someone else in the room is over 16 KB behind, a `say` is refused within a second of that
-  seat's last one. Refused tries don't count, and nobody else is told of any refused `say`.
+- A `say` within a second of that seat's last one draws on the room's allowance, by the size of the
+  line that's heard, and is refused if too little is left. That's 24 KB at once, and then 256 bytes
+  a second. It's checked last. A refused `say` doesn't count, and nobody else is told of it.
 - The time that a reply takes may show how many costumes another player's rearrangement has.
 - A turn's clock starts at the deal, or when the turn passes to that player for any reason. Nothing
   else restarts or pauses it, and none runs between rounds.

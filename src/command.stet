@@ -7,7 +7,7 @@ const max_name_size = 16
 // Others see this, so it can't hold anything that would start a line or control their terminal.
 pub type Speech = Text where 1 <= it.size <= 200 and it.bytes.all(byte => byte is ' '..='~')
 
-pub type Command = help | spin(List<Ribbon>) | say(Speech) | request(Request)
+pub type Command = help | spin(List<Ribbon>) | request(Request)
 
 // A command that needs the shared state.
 pub type Request =
@@ -18,7 +18,7 @@ pub type Request =
   | quit
   | start
   | look
-  | say(speech: Speech, is_anyone_behind: Bool)
+  | say(Speech)
   | move(Move)
 
 pub type Mistake = unknown_command | not_a_ribbon | not_a_name | not_a_number | not_speech
@@ -66,7 +66,7 @@ pub fn parse(line: Str) -> Command? {
   match words {
     [] => none
     ["help"] => :help
-    ["say", ..] => :say(parse_speech(line))
+    ["say", ..] => :request(:say(parse_speech(line)))
     ["spin", _, ..] => :spin(parse_ribbons(words[1..]))
     else => :request(parse_request(words))
   }

@@ -41,16 +41,16 @@ test "a name may hold ASCII letters and digits, and nothing else" {
   }
 }
 
-expect parse("\tSay\t A  b \t\r") == :say("A  b")
-expect parse("say say") == :say("say")
-expect parse("say ~") == :say("~")
+expect parse("\tSay\t A  b \t\r") == :request(:say("A  b"))
+expect parse("say say") == :request(:say("say"))
+expect parse("say ~") == :request(:say("~"))
 expect parse(each("say hi\u{a0}", "say \u{b}hi", "say a\u{2028}b")) fails :not_speech
 
 test "what's said may hold the space to ~, and nothing else" {
   for code in 0..=255 {
     text = "a{Char(u8(code))}z"
     if 32 <= code <= 126 {
-      expect parse("say {text}") == :say(text)
+      expect parse("say {text}") == :request(:say(text))
     } else {
       expect parse("say {text}") fails :not_speech
     }

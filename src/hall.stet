@@ -1,6 +1,5 @@
 // The state that all connections share: the rooms, who is in them, and what each client is told.
 // A change runs on a copy, so if it fails or panics, the state stays as it was.
-import net
 import rate_limit { Bucket, BucketLimit }
 import shared_state { KeyQueue, SharedState, Table, Tx, Visitor }
 import ./alarms { Alarm, Alarms }
@@ -16,44 +15,45 @@ import ./view
 
 const max_rooms_listed = 20
 const max_away = 5000
-const time_between_says = 1s  // from each seat, while someone else in the room is behind
 
 // Play waits at a member's turn, so only joins, resumes and talk can bring them news without end.
-// Unchecked, those would overflow their outbox and cut them off. Resumes and talk are paced by the
-// seat. Each room has its own allowance of joins, since one for each connection could be renewed by
+// Unchecked, those would overflow their outbox and cut them off. A seat's lock paces its resumes.
+// Each room has its own allowance of joins, since one for each connection could be renewed by
 // reconnecting.
 pub const join_limit: BucketLimit = BucketLimit { n: 1, per: 1s, burst: 20 }
+
+// Each room also has an allowance, in bytes, for talk without a pause. It applies even when nobody
+// seems to be behind, since a slow reader's own machine may take in many turns' worth of reading.
+const talk_limit: BucketLimit = BucketLimit { n: 256, per: 1s, burst: 24 << 10 }
+const pause_in_talk = 1s
 
 pub shared port Shared = SharedState<Hall>
 
 // A room lasts only while it has a member, so `max_away` and the limit on connections bound this.
 pub type Hall {
   pub outboxes: Outboxes = Outboxes(),
-  sockets: Table<ClientId, net.ConnId> = Table(),
   seats: Table<ClientId, Seat> = Table(),
   locks: Table<Seat, Lock> = Table(),
   last_said: Table<Seat, MonotonicTime> = Table(),
   rooms: Table<Text, Room> = Table(),
   open_rooms: KeyQueue<Text> = KeyQueue(),    // those with space, longest waiting first
   joins_left: Table<Text, Bucket> = Table(),  // by room
+  talk_left: Table<Text, Bucket> = Table(),   // by room
   join_limit: BucketLimit = join_limit,
   pub alarms: Alarms,
 }
-
-// The two places where what a client is told can pile up.
-pub data Backlog { outbox_size: Size, socket: net.ConnId }
 
 pub type Refusal = not_in_a_room | already_in_a_room | too_many_joins | too_much_talk
 
 fn Hall.visit_tables(edit self, edit visitor: Visitor) {
   @outboxes.visit(edit visitor)
-  @sockets.visit(edit visitor)
   @seats.visit(edit visitor)
   @locks.visit(edit visitor)
   @last_said.visit(edit visitor)
   @rooms.visit(edit visitor)
   @open_rooms.visit(edit visitor)
   @joins_left.visit(edit visitor)
+  @talk_left.visit(edit visitor)
   @alarms.visit(edit visitor)
 }
 
@@ -78,16 +78,9 @@ pub fn Hall.handle(edit self, edit tx: Tx, client: ClientId, request: Request) {
     :quit => @quit(edit tx, client)
     :start => @start(edit tx, @seat_of(client))
     :look => @report(edit tx, @seat_of(client), :looked)
-    :say(speech, is_anyone_behind) =>
-      @say(edit tx, @seat_of(client), speech, is_anyone_behind, Clock.monotonic())
+    :say(speech) => @say(edit tx, @seat_of(client), speech, Clock.monotonic())
     :move(move) => @move(edit tx, @seat_of(client), move)
   }
-}
-
-pub fn Hall.connect(edit self, socket: net.ConnId) -> ClientId {
-  client = @outboxes.open()
-  @sockets.put(client, socket)
-  client
 }
 
 pub fn Hall.disconnect(edit self, edit tx: Tx, client: ClientId) {
@@ -95,16 +88,6 @@ pub fn Hall.disconnect(edit self, edit tx: Tx, client: ClientId) {
 
   if @seats.get(client) is some(seat) { @hold(edit tx, client, copy seat) }
   @outboxes.close(client)
-  @sockets.remove(client)
-}
-
-// Returns one for each other person who would hear `speaker`.
-pub fn Hall.hearers_backlogs(self, speaker: ClientId) -> List<Backlog> {
-  seat = @seats.get(speaker) else return []
-  @rooms.at(seat.room).members
-    .filter_map(member => member.client)
-    .filter(client => client != speaker)
-    .map(client => Backlog { outbox_size: @outboxes.size_of(client), socket: @sockets.at(client) })
 }
 
 pub fn Hall.ring(edit self, edit tx: Tx, alarm: Alarm) {
@@ -246,6 +229,7 @@ fn Hall.note_members(edit self, room_name: Str) {
     @rooms.remove(room_name)
     @open_rooms.remove(room_name)
     @joins_left.remove(room_name)
+    @talk_left.remove(room_name)
   } else if @rooms.at(room_name).has_space() {
     @open_rooms.push_back(room_name)
   } else {
@@ -270,17 +254,14 @@ fn Hall.move(edit self, edit tx: Tx, seat: Seat, move: Move) {
   @report(edit tx, seat, :moved(moved))
 }
 
-// Talk is slowed and never stopped, or someone who doesn't read could silence the room.
-fn Hall.say(
-  edit self,
-  edit tx: Tx,
-  seat: Seat,
-  speech: Speech,
-  is_anyone_behind: Bool,
-  now: MonotonicTime,
-) {
+fn Hall.say(edit self, edit tx: Tx, seat: Seat, speech: Speech, now: MonotonicTime) {
   // No game, seat, key or alarm changes.
-  claim identical(self, Hall { ..old self, outboxes: @outboxes, last_said: @last_said })
+  claim identical(self, Hall {
+    ..old self,
+    outboxes: @outboxes,
+    last_said: @last_said,
+    talk_left: @talk_left,
+  })
 
   // It's heard only in the speaker's room, and under their name.
   claim before Outboxes.tell(_, _, client, message) {
@@ -290,15 +271,26 @@ fn Hall.say(
   }
 
   // Nobody can keep someone else from saying a line a second.
-  claim fails == (is_anyone_behind and (old @last_said).get(seat) is some(last) and now < last + 1s)
-  claim if fails { identical(self, old self) }
+  claim if fails { (old @last_said).get(seat) is some(last) and now < last + 1s }
+  claim if fails {
+    identical(@outboxes, old @outboxes) and identical(@last_said, old @last_said)
+  }
 
-  if is_anyone_behind and @last_said.get(seat) is some(last) and now < last + time_between_says {
-    fail Refusal.too_much_talk
+  if @last_said.get(seat) is some(last) and now < last + pause_in_talk {
+    @count_talk(seat.room, news.quote(seat.name, speech), now)
   }
 
   @last_said.put(seat, now)
   @report(edit tx, seat, :said(speech))
+}
+
+fn Hall.count_talk(edit self, room_name: Str, line: Str, now: MonotonicTime) {
+  edit allowance = @talk_left.get_or_insert(room_name, Bucket.full(talk_limit, now))
+  decision = allowance.try_take_many(talk_limit, now, line.size + "\n".size) catch _ {
+    panic("a full allowance covers any line")
+  }
+
+  if decision is :wait(_) { fail Refusal.too_much_talk }
 }
 
 fn Hall.call_time(edit self, edit tx: Tx, seat: Seat) {

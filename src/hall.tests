@@ -1,6 +1,5 @@
 import random
 import tasks
-import server/scenarios
 import ./alarms { holds_nothing }
 import ./outboxes { count_open }
 
@@ -15,7 +14,7 @@ test "nothing is kept once everyone has been away too long, whatever they were d
   hall.handle(edit tx, clients[0], :start)
   hall.handle(edit tx, clients[2], :join("den", "cy"))
   hall.handle(edit tx, clients[3], :join("attic", "dee"))
-  for client in clients[..4] { hall.handle(edit tx, client, :say("hi", false)) }
+  for client in clients[..4] { hall.handle(edit tx, client, :say("hi")) }
   hall.handle(edit tx, clients[3], :leave)
   expect (count_open(hall.outboxes), hall.seats.size(), hall.rooms.size()) == (5, 3, 1)
 
@@ -26,15 +25,8 @@ test "nothing is kept once everyone has been away too long, whatever they were d
   later = Clock.monotonic() + 120s
   while hall.alarms.take_due(later) is some(alarm) { hall.ring(edit tx, alarm) }
   expect hall.rooms.is_empty()
-  expect hall.locks.is_empty() and hall.last_said.is_empty()
+  expect hall.locks.is_empty() and hall.last_said.is_empty() and hall.talk_left.is_empty()
   expect hall.joins_left.is_empty() and hall.open_rooms.is_empty() and holds_nothing(hall.alarms)
-}
-
-test "a socket is forgotten when its connection ends" with scenarios {
-  var hall = Hall { alarms: Alarms(180s, 120s) }, tx = Tx.for_test()
-  socket = net.listen("127.0.0.1", 8090)
-  hall.disconnect(edit tx, hall.connect(socket.id()))
-  expect hall.sockets.is_empty()
 }
 
 // Empties the client's outbox.
@@ -130,11 +122,11 @@ test "keeping and resuming a seat are cheap, however many are kept"
 
 test "talking is cheap, however many have talked" with Shared = hall_with_rooms(10_000) {
   shared_state.change(Shared, (hall, tx) => {
-    for client in 1..10_000 { hall.handle(edit tx, client, :say("hi", false)) }
+    for client in 1..10_000 { hall.handle(edit tx, client, :say("hi")) }
   })
 
   tasks.isolated(limits: cheap, () => {
-    shared_state.change(Shared, (hall, tx) => hall.handle(edit tx, 1, :say("bye", false)))
+    shared_state.change(Shared, (hall, tx) => hall.handle(edit tx, 1, :say("bye")))
   })
 
   outbox = shared_state.change(Shared, (hall, _) => hall.outboxes.collect(1))

@@ -348,11 +348,11 @@ test "a room takes 20 joins at once, and then one a second" with scenarios {
 
 // Has four strangers at once repeat a few random commands, and then some of them drop out.
 // Those whose seats are kept come back to them by their lines in `resume_lines`.
-fn pester(edit rng: random.Rng, edit resume_lines: [Text]) {
+fn pester(edit rng: random.Rng, edit resume_lines: [Text], also_typed: Str) {
   names = List.filled_by(4, i => "stranger{i}".pad_end(16, 'x'))
   scripts = names.map(name => {
     lines = rng.sample(["start", "draw", "dress r1", "undo", "done", "look", "rooms"], rng.below(4))
-    "join den {name}\n{lines.join("\n")}\n{if rng.chance(0.7) { "leave\n" } else { "" }}"
+    "join den {name}\n{also_typed}{lines.join("\n")}\n{if rng.chance(0.7) { "leave\n" } else { "" }}"
   })
 
   replies = tasks.map_index(4, i => send(names[i], resume_lines[i] + scripts[i].repeat(40)))
@@ -363,22 +363,26 @@ fn pester(edit rng: random.Rng, edit resume_lines: [Text]) {
   }
 }
 
-test "whatever others do, a player who waits is sent at most 32 KB, and 2 KB a second" (seed: u64)
-    with scenarios {
-  set_time_limit(120s)
+fn expect_bearable(seed: u64, also_typed: Str, most_at_once: Int) {
   with_server(() => {
     var rng = random.new(seed), bytes_sent = 0, resume_lines = List.filled(4, Text(""))
     deal(["ann", "bob"][..1 + rng.below(2)])
     since = checkpoint()
     for _ in 0..8 {
-      pester(edit rng, edit resume_lines)
+      pester(edit rng, edit resume_lines, also_typed)
       bytes_sent += receive("ann").size
       elapsed_ms = checkpoint().at - since.at
-      expect bytes_sent <= 32_000 + 2 * elapsed_ms
+      expect bytes_sent <= most_at_once + 2 * elapsed_ms
     }
 
     expect send("ann", "leave\n").contains("ann left.\n")
   })
+}
+
+test "whatever others do, a player who waits is sent at most 32 KB, and 2 KB a second" (seed: u64)
+    with scenarios {
+  set_time_limit(120s)
+  expect_bearable(seed, also_typed: "", most_at_once: 32_000)  // Talk has its own test, below.
 }
 
 test "someone who falls too far behind is told so, and cut off" with scenarios {
@@ -1017,20 +1021,21 @@ test "when everyone talks at once, they all hear it in the same order" with scen
   })
 }
 
-const too_much_talk = "No: someone here is still catching up. Try again in a second.\n"
-
-// What a simulated client's machine takes in before the server can tell that it isn't reading.
-const readers_buffer = 32 << 10
+const too_much_talk = "No: too much has just been said in this room. Try again in a second.\n"
 
 fn chatter(count: Size) -> Text { "say {"x".repeat(200)}\n".repeat(count) }
 
-test "talk has no limit while the others keep up" with scenarios {
+test "a room takes 24 KB of talk without a pause, and then 256 bytes a second" with scenarios {
   with_server(() => {
-    _ = gather()
-    for _ in 0..10 {
-      expect send("ann", chatter(70)).count("ann says: ") == 70
-      expect receive("bob").count("ann says: ") == 70
-    }
+    _ = gather() + send("cy", "join hall cy\n")
+    line = "say {"x".repeat(117)}\n"  // which is 128 bytes as ann is heard to say it
+    began = Clock.monotonic()
+    expect send("ann", line.repeat(200)).count("ann says: ") == 1 + 192
+    expect receive("bob").count("ann says: ") == 1 + 192
+    expect send("cy", line.repeat(100)).count("cy says: ") == 100
+
+    wait_until(began + 10.2s)
+    expect send("ann", line.repeat(200)).count("ann says: ") == 1 + 20
   })
 }
 
@@ -1044,42 +1049,48 @@ test "a flood of talk can't cut off a player, who hears all that was accepted" w
   })
 }
 
-test "while someone is behind, each of the others may say a line a second" with scenarios {
+test "however much has been said, each member may say a line a second" with scenarios {
   with_server(() => {
-    deal(["ann", "bob", "cy"])
+    _ = gather()
     flooded = Clock.monotonic()
-    expect send("bob", chatter(250)).ends_with(too_much_talk)
-    expect send("cy", "say Stop\nsay it\n").ends_with("x\ncy says: Stop\n{too_much_talk}")
+    expect send("bob", chatter(120) + "say x\n".repeat(20)).ends_with(too_much_talk)
+    expect send("ann", chatter(2)).ends_with("ann says: {"x".repeat(200)}\n{too_much_talk}")
 
-    wait_until(flooded + 950ms)
-    expect send("bob", "say a\n") == "cy says: Stop\n{too_much_talk}"
-    expect send("bob", "say b\nsay c\n") == "bob says: b\n{too_much_talk}"
-
-    _ = receive("ann")
-    expect send("bob", "say d\nsay e\n") == "bob says: d\nbob says: e\n"
+    wait_until(flooded + 1.05s)
+    expect send("bob", chatter(3)).count("bob says: ") == 2
+    expect send("ann", chatter(2)).count("ann says: ") == 1
   })
 }
 
-test "strangers who talk, come and go put a player at most 32 KB behind, and 2 KB a second"
+test "strangers who talk, come and go send a player at most 32 KB, and 2 KB a second"
     with scenarios {
   with_server(() => {
     _ = join_den("ann")
     names = List.filled_by(4, i => "stranger{i}".pad_end(16, 'x'))
     rejoiners = each(0, 1, 4)
     since = checkpoint()
+    var bytes_sent = 0
     for _ in 0..20 {
       _ = tasks.map_index(4, i => {
         leave = if i < rejoiners { "leave\n" } else { "" }
         send(names[i], "join den {names[i]}\n{chatter(5)}{leave}".repeat(10))
       })
 
-      wait(400ms)
+      wait(1s)
+      bytes_sent += receive("ann").size
+      elapsed_ms = checkpoint().at - since.at
+      expect bytes_sent <= 32_000 + 2 * elapsed_ms
     }
 
-    elapsed_ms = checkpoint().at - since.at
-    expect receive("ann").size - readers_buffer <= 32_000 + 2 * elapsed_ms
     expect send("ann", "leave\n") == "ann left.\n"
   })
+}
+
+test "whatever others do and say, a player who waits is sent at most 62 KB, and 2 KB a second" (
+  seed: u64,
+) with scenarios {
+  set_time_limit(120s)
+  expect_bearable(seed, also_typed: chatter(2), most_at_once: 62_000)
 }
 
 const connections = ["c1", "c2", "c3", "c4", "c5", "c6"]

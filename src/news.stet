@@ -39,7 +39,7 @@ pub fn of(room: Room, actor: Str, event: Event, reader: Str) -> Text? {
     }
     :dealt => "{actor} dealt a round.\n{view.board(room, reader)}"
     :looked => if is_actor { view.board(room, reader) } else { none }
-    :said(speech) => "{actor} says: {speech}"
+    :said(speech) => quote(actor, speech)
     :moved(:redrafted) => if is_actor { view.workspace(room, reader) } else { none }
     :moved(:played(added)) => "{actor} played {ribbon.codes(added)}.\n{view.board(room, reader)}"
     :moved(:drew(drawn)) if is_actor =>
@@ -50,3 +50,5 @@ pub fn of(room: Room, actor: Str, event: Event, reader: Str) -> Text? {
     :timed_out => "Time is up for {actor}."
   }
 }
+
+pub fn quote(speaker: Str, speech: Speech) -> Text { "{speaker} says: {speech}" }

@@ -53,8 +53,6 @@ pub fn Outboxes.is_dismissed(self, client: ClientId) -> Bool { @by_client.at(cli
 
 pub fn Outboxes.has_output(self, client: ClientId) -> Bool { @by_client.at(client).text != "" }
 
-pub fn Outboxes.size_of(self, client: ClientId) -> Size { @by_client.at(client).text.size }
-
 pub fn Outboxes.collect(edit self, client: ClientId) -> Outbox {
   replace(edit @by_client.at_to_edit(client), Outbox {})
 }

@@ -18,7 +18,7 @@ pub table of_hall(refusal: hall.Refusal) -> Str {
   :not_in_a_room     => "you aren't in a room. Type: join ROOM NAME"
   :already_in_a_room => "you're already in a room. Type leave first."
   :too_many_joins    => "too many people have just joined that room. Try again in a second."
-  :too_much_talk     => "someone here is still catching up. Try again in a second."
+  :too_much_talk     => "too much has just been said in this room. Try again in a second."
 }
 
 pub table of_room(refusal: room.Refusal) -> Str {

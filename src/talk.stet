@@ -12,8 +12,7 @@ import ./round
 import ./seat
 import ./view
 
-const max_line_size = 1024    // The whole deck fits in a third of this.
-const max_backlog = 16 << 10  // This leaves most of an outbox for other news.
+const max_line_size = 1024  // The whole deck fits in a third of this.
 
 pub const options: listener.Options = listener.Options {
   idle_timeout: 1h,  // A player may sit silent through four other players' turns.
@@ -31,10 +30,7 @@ fn disconnect(client: ClientId) {
 }
 
 pub fn handle_connection(edit connection: listener.Connection) {
-  client = Client {
-    id: shared_state.change(Shared, (state, _) => state.connect(connection.socket)),
-  }
-
+  client = Client { id: shared_state.change(Shared, (state, _) => state.outboxes.open()) }
   connection.send("Welcome to Spinning Ribbon Suits! Type help to learn how to play.\n")
   loop {
     outbox = shared_state.change(Shared, (state, _) => state.outboxes.collect(client.id))
@@ -57,7 +53,6 @@ pub fn handle_connection(edit connection: listener.Connection) {
     match (parsed else continue) {
       :help => reply(client.id, help())
       :spin(ribbons) => reply(client.id, view.spun(ribbons))
-      :say(speech) => handle_request(client.id, :say(speech, is_anyone_behind(client.id)))
       :request(request) => handle_request(client.id, request)
     }
   }
@@ -72,12 +67,6 @@ fn handle_request(client: ClientId, request: Request) {
       round.Refusal(why) => refuse(client, refusals.of_round(why))
     }
   }
-}
-
-// A socket takes megabytes before its outbox starts to fill, and by then a slow reader is lost.
-fn is_anyone_behind(speaker: ClientId) -> Bool {
-  backlogs = shared_state.read(Shared, state => state.hearers_backlogs(speaker))
-  backlogs.any(backlog => Net.unacked_bytes(backlog.socket) > max_backlog - backlog.outbox_size)
 }
 
 fn help() -> Text {

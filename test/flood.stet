@@ -1,14 +1,14 @@
-// Floods a room with talk on the built server, while a player reads slowly. A real socket holds
-// megabytes before a write waits, so only here does it matter that the server counts those.
+// Has four people flood a room with the longest talk on the built server, while a fifth reads
+// slowly.
 import exec
 import net
 import settings
 import tasks
 import server/listener { Connection }
 
-const flood_length = 5s
+const flood_length = 3s
 const lines_at_once = 100
-const most_behind = 1 << 20  // The reader's own buffer holds about 130 KB.
+const most_behind = 32 << 10
 
 type Person {
   socket: net.Conn,
