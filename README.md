@@ -30,11 +30,22 @@ widths left in the other hands.
 | `done` | have the table checked, and end your turn if it passes |
 | `undo` | put the table and your hand back as the turn began |
 | `draw` | undo, take a ribbon (or pass, if there are none) and end your turn |
+| `say One more round?` | talk to your room, at any time |
 | `look`, `rooms`, `leave`, `help`, `quit` | see the board, find a room, and so on |
 
 Say that the lantern festival requests orange (1 red : 1 yellow), teal (1 yellow : 2 blue) and
 magenta (2 red : 1 blue). The table has `r2 y2`, and you hold `b1` and `b4`, which fit nowhere as it
 stands. `pull 1`, `dress r2 b1`, `dress y2 b4` and `done` shed them both.
+
+## Talking
+
+`say One more round?` sends `ann says: One more round?` to everyone who is connected in your room,
+including you. Players and watchers may talk at any time, and someone who is away misses it. The
+text is 1 to 200 printable ASCII characters, and keeps its capitals and inner spaces.
+
+You can always say a line a second. Faster talk shares the room's allowance of 24 KB at once (over
+100 of the longest lines), and then 256 bytes a second. Beyond that it's refused, so that a flood
+can't cost a slow reader their seat.
 
 ## The clock
 
@@ -121,6 +132,14 @@ These hold for every input to the game's rules, whenever the call doesn't panic.
 - The alarm that ends a seat's time never goes off early. Setting it when the connection is lost,
   and calling it off, are only tested.
 
+**Talking**
+
+- What's said from a seat is sent only to connections in that seat's room, under that seat's name.
+  That all of them get it, in the same order, is only tested.
+- Talking changes no round, clock, seat, key, points or missed turns.
+- Plain text from a seat is refused only within a second of that seat's last accepted `say`, and
+  then the room is sent nothing. The size of the room's allowance is only tested.
+
 **Who sees what**
 
 - Someone who joined after the deal sees no hand and no rearrangement, whatever name they take.
@@ -143,8 +162,10 @@ These hold for every input to the game's rules, whenever the call doesn't panic.
   requests.
 - That shuffles are fair and every festival comes up, and who starts a round.
 - That keys are random, and that no other reply has one.
-- Clients that race, drop out or stop reading, and the limits on names, lines, joins and silence.
-- That strangers who come and go, or resume, can't flood a player until they fall behind.
+- Clients that race, drop out or stop reading, and the limits on names, lines, joins, talk and
+  silence.
+- That strangers who come and go, resume or talk can't flood a player who reads 2 KB a second until
+  they're cut off.
 - That a kept seat is lost only to its time or to missed turns, at most a second late, and that a
   resume which races that either keeps the seat or is refused. Also the limit of 5,000.
 - That a connection whose seat was resumed elsewhere can do nothing more, and is sent nothing more.
@@ -155,7 +176,8 @@ These hold for every input to the game's rules, whenever the call doesn't panic.
 src/model.tests is a plain model of the server. Crowds type at random, stall, drop out, resume and
 play whole rounds, and after each step, every connection has to have been sent exactly what the
 model says. Against the built server, test/play.stet plays 24 whole rounds at once, test/clock.stet
-lets 2,000 rooms run out of time together, and test/away.stet cuts off 5,200 players at once.
+lets 2,000 rooms run out of time together, test/away.stet cuts off 5,200 players at once, and
+test/flood.stet floods a slow reader with talk.
 
 Nothing checks whether the time that a reply takes gives anything away, and there's one small known
 leak. Each costume in another player's rearrangement slows a refusal by about 0.03 microseconds,
@@ -165,8 +187,8 @@ which a program on the server's own machine can measure.
 
 The server isn't proved never to panic. Its own indexes and sums are proved safe, apart from
 counters, and so is that the deck is large enough to deal. It checks as it runs that a seat's room,
-member and outbox exist, that there's a round to report on or call time in, and that points don't
-overflow. If such a check fails, the command changes nothing and its connection ends. If one fails
-as a connection closes, its seat stays taken, and the player isn't shown as away. If one fails as a
-turn's or a kept seat's time runs out, that's logged and it goes on without a clock, while the
-others keep theirs.
+member and outbox exist, that there's a round to report on or call time in, that a line of talk fits
+in a full allowance, and that points don't overflow. If such a check fails, the command changes
+nothing and its connection ends. If one fails as a connection closes, its seat stays taken, and the
+player isn't shown as away. If one fails as a turn's or a kept seat's time runs out, that's logged
+and it goes on without a clock, while the others keep theirs.
