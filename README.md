@@ -78,7 +78,11 @@ be resumed once a second. A server that's full turns away every new connection, 
 
 ## What's proved
 
-These hold for every input to the game's rules, whenever the call doesn't panic.
+These hold for every input to the game's rules, unless a check at run time fails (see below).
+
+The proofs stop short of the connections. They cover what each step of the game does, and whom each
+message is addressed to. That the server takes the right step for the right player, and that a
+message reaches only the connection that it's addressed to, are only tested.
 
 **Blends and turns**
 
@@ -110,9 +114,9 @@ These hold for every input to the game's rules, whenever the call doesn't panic.
 
 **The clock**
 
-- A room has a start time for its turn exactly while a round goes on. That's set at the deal and
-  when the turn passes to someone else, and no other move, join or leave changes it. Calling time
-  from it, on the right turn and at the right moment, is only tested.
+- Every turn has a start time, and there's none between rounds. It's set at the deal and when the
+  turn passes to someone else, and no other move, join or leave changes it. Ending the right turn
+  when its time is up is only tested.
 - A missed turn leaves the table as the turn began, and the player's hand too, but for the ribbon
   that's drawn. If they leave on their turn, the hand that they began it with goes under the pile.
 - Once a player has played, drawn, passed or been drawn for, it's no longer their turn.
@@ -125,39 +129,43 @@ These hold for every input to the game's rules, whenever the call doesn't panic.
 - A `resume` succeeds only with the key that's stored for that seat. The connection that had the
   seat then has none. Storing the key that was sent, and forgetting it with the seat, are only
   tested.
-- From someone who isn't in a room, that key is refused only within a second of the seat's last
-  resume. A refused try doesn't count, and a wrong key always gets the same refusal.
-- Being cut off while fewer than 5,000 are away, and coming back, change nothing in the round, the
-  time that its turn began, or anyone's place, points or missed turns.
+- If you aren't in a room, the right key can be refused only as too soon after the seat's last
+  resume. That you never have to wait more than a second is only tested.
+- The check of a key gives every wrong key the same refusal, and doesn't count a refused try.
+- Keeping a seat while fewer than 5,000 are away, and coming back to it, change nothing in the
+  round, the time that its turn began, or anyone's place, points or missed turns. That a lost
+  connection's seat is kept in the first place is only tested.
 - The alarm that ends a seat's time never goes off early. Setting it when the connection is lost,
   and calling it off, are only tested.
 
 **Talking**
 
-- What's said from a seat is sent only to connections in that seat's room, under that seat's name.
-  That all of them get it, in the same order, is only tested.
+- What's said is addressed only to people in the speaker's room, under the speaker's name. That all
+  of them get it, in the same order, is only tested.
 - Talking changes no round, clock, seat, key, points or missed turns.
-- Plain text from a seat is refused only within a second of that seat's last accepted `say`, and
-  then the room is sent nothing. The size of the room's allowance is only tested.
+- A member's `say` of 1 to 200 plain characters is refused only within a second of the time that's
+  recorded for their last one, and then the room is sent nothing. Recording that time, and the size
+  of the room's allowance, are only tested.
 
 **Who sees what**
 
 - Someone who joined after the deal sees no hand and no rearrangement, whatever name they take.
-- The boards and news that are worded for a member, and the refusals of their moves, are the same
-  whichever ribbons are in the other hands, the pile or another player's rearrangement. They do show
-  how many ribbons each hand and the pile have, and a winner's score is the other hands' total
-  width. Only the player who draws a ribbon is told which it is. See src/privacy.stet.
+- Your boards, your news and the refusals of your moves don't give away which ribbons are in the
+  other hands, the pile or another player's rearrangement. They do show how many ribbons each hand
+  and the pile have, and a winner's score is the other hands' total width. Only the player who draws
+  a ribbon is told which it is. See src/privacy.stet.
 - What the others are told of a join is the same whatever the joiner's key is.
-- When a room sends news, a member's connection gets only what was worded for that member.
-- What a player is to be shown as they rearrange has each ribbon of the table and of their hand
-  exactly once: in a costume, loose or in hand. Turning that into text is only tested.
+- A room addresses to each member only the news that was worded for them.
+- As you rearrange, your board has each ribbon of the table and of your hand exactly once: in a
+  costume, loose or in hand. Turning that board into text is only tested.
 
 ## What's only tested
 
 - **Getting a line to the rules:** reading commands, tying a connection to its seat, and handing the
   round the move that was typed and the deck that was shuffled.
-- **The text:** that it's complete and right, and that it arrives. Also that `rooms`, `help`, `spin`
-  and the refusals of anything but a move give no hand away.
+- **The text:** that it's complete and right, and that it arrives at the right connection and no
+  other. Also that `rooms`, `help`, `spin` and the refusals of anything but a move give no hand
+  away.
 - **The tables that the proofs take as given:** each color's proportions and each festival's
   requests.
 - That shuffles are fair and every festival comes up, and who starts a round.
