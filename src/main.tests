@@ -4,7 +4,8 @@ import sim
 import tasks
 import server/scenarios { checkpoint, close, send_sigterm, wait, write_bytes }
 import ./command
-import ./model { Mail, Model, is_requested }
+import ./festival { Festival }
+import ./model { Mail, Model, is_requested, small_costume }
 
 const arguments = ["--listen", "127.0.0.1:8090"]
 
@@ -1025,14 +1026,15 @@ const too_much_talk = "No: too much has just been said in this room. Try again i
 
 fn chatter(count: Size) -> Text { "say {"x".repeat(200)}\n".repeat(count) }
 
-test "a room takes 24 KB of talk without a pause, and then 256 bytes a second" with scenarios {
+test "a room takes 4 KB of talk without a pause, and then 256 bytes a second" with scenarios {
   with_server(() => {
     _ = gather() + send("cy", "join hall cy\n")
     line = "say {"x".repeat(117)}\n"  // which is 128 bytes as ann is heard to say it
     began = Clock.monotonic()
-    expect send("ann", line.repeat(200)).count("ann says: ") == 1 + 192
-    expect receive("bob").count("ann says: ") == 1 + 192
-    expect send("cy", line.repeat(100)).count("cy says: ") == 100
+    heard = "ann says: {"x".repeat(117)}\n".repeat(1 + 32)
+    expect send("ann", line.repeat(200)) == heard + too_much_talk.repeat(167)
+    expect receive("bob") == heard
+    expect send("cy", line.repeat(100)).count("cy says: ") == 1 + 32
 
     wait_until(began + 10.2s)
     expect send("ann", line.repeat(200)).count("ann says: ") == 1 + 20
@@ -1091,6 +1093,87 @@ test "whatever others do and say, a player who waits is sent at most 62 KB, and 
 ) with scenarios {
   set_time_limit(120s)
   expect_bearable(seed, also_typed: chatter(2), most_at_once: 62_000)
+}
+
+// A scene can only read all that has arrived, so what ann hasn't got to yet waits in `unread`.
+type SlowReader { bytes_a_second: Size, unread: Text = "", seen: Text = "" }
+
+// She types `draw` whenever she reads that it's her turn.
+fn SlowReader.read_for_a_second(edit self) {
+  ends = Clock.monotonic() + 1s
+  if @unread.size < @bytes_a_second { @unread += write_bytes("ann", "", 1ms).bytes().utf8_lossy() }
+  prompts = @seen.count("Your turn.\n")
+  size = min(@unread.size, @bytes_a_second)
+  @seen += @unread[..size]
+  @unread = @unread[size..]
+  for _ in prompts..@seen.count("Your turn.\n") { @unread += send("ann", "draw\n") }
+  wait_until(ends)
+}
+
+test "a burst of talk doesn't make a slow reader miss a short turn" with scenarios {
+  with_turns_of(3, () => {
+    _ = timed_deal(["bob", "ann"])
+    _ = send("bob", chatter(120) + "draw\n")
+    var ann = SlowReader { bytes_a_second: 2048 }, for_bob = ""
+    for _ in 0..12 {
+      ann.read_for_a_second()
+      for_bob += send("bob", "draw\n")
+    }
+
+    expect not for_bob.contains("ann left.") and not for_bob.contains("Time is up")
+  })
+}
+
+// The players draw until the pile is empty, and then play one small costume at a time, with two
+// passes between plays, until the round ends. Returns the replies to their plays.
+fn play_a_long_round(names: [Text], deal_news: Str) -> Text {
+  festival = Festival.all.first_where(one => deal_news.contains("The {one.name} festival"))
+    else panic("no festival")
+  var transcript = "", passes = 0
+  for turn in 0..1000 {
+    mover = names[turn % names.size]
+    board = send(mover, "look\n")
+    if not board.ends_with("Your turn.\n") { break }
+    if passes >= 2 and small_costume(festival, hand_in(board)) is some(costume) {
+      transcript += send(mover, "dress {costume.join(" ")}\ndone\n")
+      passes = 0
+    } else if send(mover, "draw\n").contains("passed") {
+      passes += 1
+    }
+  }
+
+  transcript
+}
+
+test "a watcher who reads 4 KB a second sees every play of a fast round, and keeps her seat"
+    with scenarios {
+  set_time_limit(120s)
+  with_turns_of(60, () => {
+    names = List.filled_by(4, i => "stranger{i}".pad_end(16, 'x'))
+    for name in names { _ = join_den(name) }
+    deal_news = send(names[0], "start\n")
+    _ = join_den("ann")
+
+    // She reads none of it yet, as if it took no time.
+    plays = plays_in(play_a_long_round(names, deal_news))
+    expect plays.size >= 20 and send(names[0], "start\n").contains("dealt a round")
+
+    var ann = SlowReader { bytes_a_second: 4096 }
+    for _ in 0..200 {
+      (_, replies) = tasks.all(
+        () => ann.read_for_a_second(),
+        () => tasks.map(names, name => send(name, chatter(6) + "draw\n")),
+      )
+      expect not replies.any(reply => reply.contains("ann left."))
+    }
+
+    expect plays_in(ann.seen) == plays and ann.seen.contains("You got ")
+    expect not ann.seen.contains("Time is up") and not ann.seen.contains("Goodbye")
+  })
+}
+
+fn plays_in(news: Str) -> List<Text> {
+  news.lines().filter(line => line.contains(" played ")).map(line => Text(line))
 }
 
 const connections = ["c1", "c2", "c3", "c4", "c5", "c6"]
