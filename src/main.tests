@@ -364,7 +364,7 @@ fn pester(edit rng: random.Rng, edit resume_lines: [Text], also_typed: Str) {
   }
 }
 
-fn expect_bearable(seed: u64, also_typed: Str, most_at_once: Int) {
+fn expect_bearable(seed: u64, also_typed: Str) {
   with_server(() => {
     var rng = random.new(seed), bytes_sent = 0, resume_lines = List.filled(4, Text(""))
     deal(["ann", "bob"][..1 + rng.below(2)])
@@ -373,7 +373,7 @@ fn expect_bearable(seed: u64, also_typed: Str, most_at_once: Int) {
       pester(edit rng, edit resume_lines, also_typed)
       bytes_sent += receive("ann").size
       elapsed_ms = checkpoint().at - since.at
-      expect bytes_sent <= most_at_once + 2 * elapsed_ms
+      expect bytes_sent <= 32_000 + 2 * elapsed_ms
     }
 
     expect send("ann", "leave\n").contains("ann left.\n")
@@ -383,7 +383,7 @@ fn expect_bearable(seed: u64, also_typed: Str, most_at_once: Int) {
 test "whatever others do, a player who waits is sent at most 32 KB, and 2 KB a second" (seed: u64)
     with scenarios {
   set_time_limit(120s)
-  expect_bearable(seed, also_typed: "", most_at_once: 32_000)  // Talk has its own test, below.
+  expect_bearable(seed, also_typed: "")  // Talk has its own test, below.
 }
 
 test "someone who falls too far behind is told so, and cut off" with scenarios {
@@ -1088,11 +1088,11 @@ test "strangers who talk, come and go send a player at most 32 KB, and 2 KB a se
   })
 }
 
-test "whatever others do and say, a player who waits is sent at most 62 KB, and 2 KB a second" (
+test "whatever others do and say, a player who waits is sent at most 32 KB, and 2 KB a second" (
   seed: u64,
 ) with scenarios {
   set_time_limit(120s)
-  expect_bearable(seed, also_typed: chatter(2), most_at_once: 62_000)
+  expect_bearable(seed, also_typed: chatter(2))
 }
 
 // A scene can only read all that has arrived, so what ann hasn't got to yet waits in `unread`.

@@ -601,15 +601,16 @@ pub fn is_requested(festival: Festival, ribbons: [Text]) -> Bool {
   hue_of(ribbons) is some(hue) and festival.requests().has(hue)
 }
 
-// Finds two ribbons in the hand that make a requested color, or failing that, three.
+// Finds two unlike ribbons in the hand that make a requested color, or failing that, three.
 pub fn small_costume(festival: Festival, hand: [Text]) -> List<Text>? {
+  kinds = Set.of(hand).keys()
   var larger: Ribbons? = none
-  for i, first in hand {
-    for j, second in hand[..i] {
+  for i, first in kinds {
+    for j, second in kinds[..i] {
       if is_requested(festival, [first, second]) { return [first, second] }
       if larger is not none { continue }
       third =
-        hand[..j].first_where(code => is_requested(festival, [first, second, code])) else continue
+        kinds[..j].first_where(code => is_requested(festival, [first, second, code])) else continue
       larger = [first, second, third]
     }
   }
