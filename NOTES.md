@@ -1,12 +1,5 @@
 # Notes
 
-## Open questions
-
-- Is it right that a flood of `say` is refused? The ticket gives talk no limit, but a flood would
-  cut off a slower reader, or tell them of their turns too late, and so cost them their seat, which
-  rule 8 forbids. The server can't tell who is slow, since their own machine may take in 32 MB
-  unread. So there's a limit, below, which nobody who types by hand will meet.
-
 ## Rules that must always hold
 
 1. My costume counts as a color only if its widths are in exactly that color's proportions. Close
@@ -20,8 +13,9 @@
 6. Only the player who runs out first scores, and only once for the round.
 7. A round ends as blocked only when the pile is empty and everyone who is still in it has passed,
    with no play and no player's leaving since.
-8. Nothing that people without my key type in my room can cost me my seat, as long as I keep
-   reading. Letting my own time run out three times running does, whoever dealt the round.
+8. Nothing that people without my key type in my room can cost me my seat, if I read at least 4 KB a
+   second, take my turns when I'm told of them, and turns last 60 seconds or more. Letting my own
+   time run out three times running does, whoever dealt the round.
 9. Nothing that anyone types makes my turn's clock longer or shorter, and one turn's clock never
    ends another turn.
 10. When my time is up, the table and my hand go back exactly to how the turn began before I draw or
@@ -63,7 +57,7 @@
   end, and has to be 1 to 200 characters from the space to `~`. That's checked before whether the
   speaker is in a room, but a line over 1,024 bytes closes the connection, whatever its command.
 - A `say` within a second of that seat's last one draws on the room's allowance, by the size of the
-  line that's heard, and is refused if too little is left. That's 24 KB at once, and then 256 bytes
+  line that's heard, and is refused if too little is left. That's 4,096 bytes at once, and then 256
   a second. It's checked last. A refused `say` doesn't count, and nobody else is told of it.
 - The time that a reply takes may show how many costumes another player's rearrangement has.
 - A turn's clock starts at the deal, or when the turn passes to that player for any reason. Nothing

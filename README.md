@@ -43,9 +43,8 @@ stands. `pull 1`, `dress r2 b1`, `dress y2 b4` and `done` shed them both.
 including you. Players and watchers may talk at any time, and someone who is away misses it. The
 text is 1 to 200 printable ASCII characters, and keeps its capitals and inner spaces.
 
-You can always say a line a second. Faster talk shares the room's allowance of 24 KB at once (over
-100 of the longest lines), and then 256 bytes a second. Beyond that it's refused, so that a flood
-can't cost a slow reader their seat.
+You can always say a line a second. Faster talk shares the room's allowance of 4 KB at once (18 of
+the longest lines), and then 256 bytes a second. Beyond that it's refused.
 
 ## The clock
 
@@ -75,6 +74,20 @@ most 5,000 players are away at once, and while that many are, a lost connection 
 Type your `resume` line on a new connection, and you're shown the board, but not the news that you
 missed. It works even if the server still has your old connection, which it then closes. A seat can
 be resumed once a second. A server that's full turns away every new connection, even yours.
+
+## What strangers can do
+
+Nothing that people without your key type in your room should cost you your seat, if you read at
+least 4 KB a second, take your turns when you're told of them, and turns last 60 seconds or more.
+Nothing is promised to a slower reader, or with shorter turns. Watchers are sent every play, and a
+very fast round can come to 70 KB or more at once.
+
+Since anyone who can reach the server may play, **a stranger can:**
+
+- use up the 5,000 kept seats, so that a lost connection gives up its seat at once, and crowd real
+  rooms out of `rooms`
+- use up a room's joins, by joining and leaving, and so keep everyone else out of it
+- deal to people who are taking a break, until they've missed three turns and lose their seats
 
 ## What's proved
 
@@ -172,8 +185,10 @@ message reaches only the connection that it's addressed to, are only tested.
 - That keys are random, and that no other reply has one.
 - Clients that race, drop out or stop reading, and the limits on names, lines, joins, talk and
   silence.
-- That strangers who come and go, resume or talk can't flood a player who reads 2 KB a second until
-  they're cut off.
+- That strangers who come and go, resume, deal, draw and talk send a player who waits at most 32 KB
+  at once. Their plays come on top of that.
+- That someone who reads 4 KB a second sees every play of a fast round, and keeps their seat with
+  60-second turns. Those tests take it that the network holds 64 KB for a reader.
 - That a kept seat is lost only to its time or to missed turns, at most a second late, and that a
   resume which races that either keeps the seat or is refused. Also the limit of 5,000.
 - That a connection whose seat was resumed elsewhere can do nothing more, and is sent nothing more.

@@ -24,7 +24,7 @@ pub const join_limit: BucketLimit = BucketLimit { n: 1, per: 1s, burst: 20 }
 
 // Each room also has an allowance, in bytes, for talk without a pause. It applies even when nobody
 // seems to be behind, since a slow reader's own machine may take in many turns' worth of reading.
-const talk_limit: BucketLimit = BucketLimit { n: 256, per: 1s, burst: 24 << 10 }
+const talk_limit: BucketLimit = BucketLimit { n: 256, per: 1s, burst: 4 << 10 }
 const pause_in_talk = 1s
 
 pub shared port Shared = SharedState<Hall>

@@ -74,7 +74,9 @@ fn main() {
   Console.print(
     "{people[0].speakers.size} lines were said, and left a reader {behind} bytes behind"
   )
-  if people[0].speakers.size < 50 { panic("hardly anything was said") }
+
+  // Each speaker's first line is free, and the room's allowance covers 18 more.
+  if people[0].speakers.size < 4 + 18 { panic("too little was said") }
   if behind > most_behind { panic("talk put a reader too far behind") }
   if people.any(person => person.speakers != people[0].speakers) {
     panic("not everyone heard the same speakers in the same order")
