@@ -23,15 +23,15 @@ data Options is cli.Cli {
 }
 
 // The exit code is 2 for a bad option, and 1 for any other failure.
-fn main() { serve(hall.join_limit) }
+fn main() { serve(hall.join_limit, talk.options) }
 
-fn serve(join_limit: BucketLimit) {
+fn serve(join_limit: BucketLimit, listener_options: listener.Options) {
   Options { listen: address, turn_seconds, hold_seconds } = cli.read<Options>("ribbons")
   with Shared = hall.new(join_limit, turn_seconds * 1s, hold_seconds * 1s) {
     has_listened = listener.serve(
       address.host,
       address.port,
-      talk.options,
+      listener_options,
       port => Console.line("listening on {address.line_with_port(port)}"),
       connection => talk.handle_connection(edit connection),
       talk.send_goodbye,

@@ -15,7 +15,7 @@ fn with_server(scenario: fn()) { scenarios.run(main, settings: arguments, scenar
 fn with_unlimited_joins(scenario: fn()) {
   limit = BucketLimit { n: 1, per: 1s, burst: 1_000_000 }
   scenarios.run(() => {
-    serve(limit)
+    serve(limit, talk.options)
     0
   }, settings: arguments, scenario)
 }
@@ -909,6 +909,41 @@ test "someone who keeps dropping out and resuming can't flood the room" with sce
 
     news = receive("bob")
     expect 9 <= news.count("ann is back.") <= 10 and news.lines().size <= 21
+  })
+}
+
+// The real server has as many places as its machine has room for.
+fn with_places(count: Int, scenario: fn()) {
+  scenarios.run(() => {
+    serve(hall.join_limit, listener.Options { ..talk.options, max_connections: count })
+    0
+  }, settings: arguments, scenario)
+}
+
+fn expect_turned_away(connection: Str) {
+  reply = write_bytes(connection, "", 1s)
+  expect reply.bytes().utf8_lossy() == "Goodbye: the server is full.\n" and reply.is_closed()
+  close(connection)
+}
+
+test "a full server turns strangers away, while someone it has welcomed is slow to resume"
+    with scenarios {
+  (typed, delay, silent_count, stranger_count) =
+    each(("", 6s, 0, 1), ("resume den ", 6s, 0, 1), ("", 0s, 8, 30))
+  with_places(12, () => {
+    (as_ann, _) = deal_with_keys()
+    board = send("ann", "look\n")
+    cut_off_ann()
+    for i in 0..10 {
+      connect("other{i}")
+      if i < 10 - silent_count { _ = send("other{i}", "rooms\n") }
+    }
+
+    expect send("ann", typed).starts_with("Welcome")
+    wait(delay)
+    _ = tasks.map_index(stranger_count, i => expect_turned_away("stranger{i}"))
+    expect send("ann", as_ann.trim_prefix(typed)) == "ann is back.\n{board}"
+    for i in 0..10 { expect send("other{i}", "rooms\n") == "den: ann, bob\n" }
   })
 }
 
