@@ -947,6 +947,43 @@ test "a full server turns strangers away, while someone it has welcomed is slow 
   })
 }
 
+test "whatever has or hasn't been typed, a full server closes only the newcomer" (seed: u64)
+    with scenarios {
+  with_places(8, () => {
+    var rng = random.new(seed), untyped = Map<Text, Text>()  // the rest of each one's next line
+    for _ in 0..60 {
+      name = "c{rng.below(12)}"
+      if untyped.get(name) is some(rest) {
+        match rng.below(5) {
+          0 => {
+            close(name)
+            _ = untyped.swap_remove(name)
+            wait(1ms)
+          }
+          1 => {
+            expect send(name, "{rest}\n").starts_with("No room is open.")
+            untyped[name] = "rooms"
+          }
+          2 if rest != "" => {
+            expect send(name, rest[..1]) == ""
+            untyped[name] = rest[1..]
+          }
+          else => wait(rng.below(10) * 1s)
+        }
+      } else if untyped.size < 8 {
+        connect(name)
+        untyped[name] = "rooms"
+      } else {
+        expect_turned_away(name)
+      }
+    }
+
+    for name, rest in untyped {
+      expect send(name, "{rest}\n").starts_with("No room is open.")
+    }
+  })
+}
+
 const not_speech = "No: say takes 1 to 200 plain characters.\n"
 
 // Seats ann and then bob, and returns the line with which he can resume.
