@@ -30,6 +30,7 @@
 15. What's said is heard only in the speaker's room, under the speaker's own name, and everyone
     there hears it in the same order.
 16. Talking changes nothing in the game.
+17. Once I've been welcomed, my connection is never closed to make room for another.
 
 ## Other rules
 

@@ -73,7 +73,8 @@ most 5,000 players are away at once, and while that many are, a lost connection 
 
 Type your `resume` line on a new connection, and you're shown the board, but not the news that you
 missed. It works even if the server still has your old connection, which it then closes. A seat can
-be resumed once a second. A server that's full turns away every new connection, even yours.
+be resumed once a second. A server that's full turns away every new connection, even yours, and
+never closes one that it has welcomed to make room.
 
 ## What strangers can do
 
@@ -189,6 +190,7 @@ message reaches only the connection that it's addressed to, are only tested.
   at once. Their plays come on top of that.
 - That someone who reads 4 KB a second sees every play of a fast round, and keeps their seat with
   60-second turns. Those tests take it that the network holds 64 KB for a reader.
+- That a full server turns away the newcomer, whatever the others have or haven't typed.
 - That a kept seat is lost only to its time or to missed turns, at most a second late, and that a
   resume which races that either keeps the seat or is refused. Also the limit of 5,000.
 - That a connection whose seat was resumed elsewhere can do nothing more, and is sent nothing more.

@@ -15,7 +15,8 @@ import ./view
 const max_line_size = 1024  // The whole deck fits in a third of this.
 
 pub const options: listener.Options = listener.Options {
-  idle_timeout: 1h,  // A player may sit silent through four other players' turns.
+  idle_timeout: 1h,         // A player may sit silent through four other players' turns.
+  evict_when_full: :never,  // Someone who has sent nothing yet may be typing their `resume` line.
   shutdown_timeout: 4s,
   files_per_connection: 0,
   memory_per_connection: 160 << 10,  // a full outbox, and another that's being sent
