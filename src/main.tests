@@ -984,6 +984,32 @@ test "whatever has or hasn't been typed, a full server closes only the newcomer"
   })
 }
 
+const too_silent = "Goodbye: you were silent for too long.\n"
+
+test "a watcher isn't closed for silence until an hour after the round ends" with scenarios {
+  half_typed = each("", "say Good lu")
+  with_server(() => {
+    names = ["ann", "bob"]
+    deal(names)
+    _ = join_den("cy") + send("cy", half_typed)
+    connect("dee")
+    var last_draw = Clock.monotonic()
+    for turn in 0..74 {
+      last_draw += 1m
+      wait_until(last_draw)
+      _ = send(names[turn % 2], "draw\n")
+      if turn is 58 | 60 {
+        expect receive("dee") == if turn == 58 { "" } else { too_silent }
+      }
+    }
+
+    expect receive("cy")
+      .ends_with("Everyone passed, so nobody scores. Type start for another round.\n")
+    wait(59m)
+    expect receive_at("cy", last_draw + 1h) == too_silent
+  })
+}
+
 const not_speech = "No: say takes 1 to 200 plain characters.\n"
 
 // Seats ann and then bob, and returns the line with which he can resume.
