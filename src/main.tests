@@ -1010,6 +1010,58 @@ test "a watcher isn't closed for silence until an hour after the round ends" wit
   })
 }
 
+type WatchEnd = player_leaves | dealt_again | hold_runs_out | watcher_leaves
+
+// Ends cy's watching of ann and bob, and returns when it ended.
+fn end_watch(how: WatchEnd) -> MonotonicTime {
+  now = Clock.monotonic()
+  match how {
+    :player_leaves => _ = send("bob", "leave\n")
+    :dealt_again => _ = send("bob", "leave\njoin den bob\nstart\n")
+    :watcher_leaves => _ = send("cy", "leave\n")
+    :hold_runs_out => {
+      close("bob")
+      return now + 120s
+    }
+  }
+
+  now
+}
+
+test "however a watch begins and ends, the hour runs from its end, or from any typing since"
+    with scenarios {
+  set_time_limit(120s)
+  (has_resumed, typed_while_watching) = each((false, ""), (false, " "), (true, ""))
+  typed_afterwards = each("", " ", "\n")
+  (turn_count, how) = (each(1, 8), each(WatchEnd.all))
+  with_turns_of(600, () => {
+    names = ["ann", "bob"]
+    deal(names)
+    as_cy = join_den("cy")
+    if has_resumed {
+      close("cy")
+      expect send("cy", as_cy).contains("cy is back.")
+    }
+
+    _ = send("cy", typed_while_watching)
+    for turn in 0..turn_count {
+      wait(9m)
+      _ = send(names[turn % 2], "draw\n")
+    }
+
+    var silent_since = end_watch(how)
+    if typed_afterwards != "" {
+      silent_since += 20m
+      wait_until(silent_since)
+      expect not send("cy", typed_afterwards).contains("Goodbye")
+    }
+
+    wait_until(silent_since + 59m + 50s)
+    expect not receive("cy").contains("Goodbye")
+    expect receive_at("cy", silent_since + 1h).ends_with(too_silent)
+  })
+}
+
 const not_speech = "No: say takes 1 to 200 plain characters.\n"
 
 // Seats ann and then bob, and returns the line with which he can resume.
