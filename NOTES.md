@@ -30,7 +30,8 @@
 15. What's said is heard only in the speaker's room, under the speaker's own name, and everyone
     there hears it in the same order.
 16. Talking changes nothing in the game.
-17. Once I've been welcomed, my connection is never closed to make room for another.
+17. Once I've been welcomed, my connection is never closed to make room for another, nor for silence
+    while I watch a round.
 
 ## Other rules
 
@@ -87,5 +88,5 @@
 - Costumes keep their numbers through a turn. `dress` reuses the number of one that's pulled apart.
 - Commands and names ignore case. A player's or a room's name is 1 to 16 ASCII letters or digits.
 - A refusal is one line that begins with `No:`, and the connection stays open.
-- A connection is closed after an hour of silence (a blank line resets that), a line over 1,024
-  bytes, or falling 64 KB behind or a minute without reading what it's sent.
+- A connection is closed after an hour of silence (but see rule 17), a line over 1,024 bytes, or
+  falling 64 KB behind or a minute without reading what it's sent.

@@ -56,6 +56,9 @@ When your time is up, the room is told, and it's as if you had typed `draw`, so 
 is abandoned, even a valid one. The third time running, it's as if you had typed `leave`, and you
 may join again. That count carries over from round to round, until you end a turn yourself.
 
+A connection that sends nothing for an hour is closed, and a blank line is enough to put that off.
+You're never closed for silence while you watch a round, and your hour starts afresh when it ends.
+
 ## Coming back
 
 When you join, you alone are sent a line such as `If you're cut off, type: resume den ann KEY`. That
@@ -191,6 +194,7 @@ message reaches only the connection that it's addressed to, are only tested.
 - That someone who reads 4 KB a second sees every play of a fast round, and keeps their seat with
   60-second turns. Those tests take it that the network holds 64 KB for a reader.
 - That a full server turns away the newcomer, whatever the others have or haven't typed.
+- That a watcher isn't closed for silence until an hour after the round ends.
 - That a kept seat is lost only to its time or to missed turns, at most a second late, and that a
   resume which races that either keeps the seat or is refused. Also the limit of 5,000.
 - That a connection whose seat was resumed elsewhere can do nothing more, and is sent nothing more.

@@ -34,6 +34,7 @@ pub fn help(turn_length: Duration, hold_length: Duration) -> Text {
     A turn lasts {in_seconds(turn_length)}. When your time is up, your rearrangement is undone and
     you draw (or pass). The third time running, you lose your seat instead.
     If you're cut off, your seat is kept for {in_seconds(hold_length)}, and your turns go on.
+    An hour of silence closes your connection, but not while you watch a round.
     Getting a game:
       rooms              list the rooms that have space
       join ROOM NAME     sit down in a room, which is made if it's new

@@ -100,6 +100,13 @@ pub fn Hall.ring(edit self, edit tx: Tx, alarm: Alarm) {
   }
 }
 
+// Returns whether a round is going on in the client's room, without them.
+pub fn Hall.is_watching(self, client: ClientId) -> Bool {
+  seat = @seats.get(client) else return false
+  here = @rooms.at(seat.room)
+  here.is_playing() and not here.is_dealt_in(seat.name)
+}
+
 fn Hall.movers_seat(self, room_name: Str) -> Seat {
   mover = @rooms.at(room_name).mover() else panic("a turn's alarms end with it")
   Seat { room: room_name, name: mover.name }

@@ -71,6 +71,7 @@ test "an endless line ends the connection, and so does an hour of silence" with 
   with_server(() => {
     connect("ann")
     connect("bob")
+    expect send("ann", "help\n").contains("An hour of silence closes your connection")
     expect send("ann", "x".repeat(2000)) == "Goodbye: that line was too long.\n"
     wait(59m)
     expect receive("bob") == ""
@@ -1005,7 +1006,9 @@ test "a watcher isn't closed for silence until an hour after the round ends" wit
 
     expect receive("cy")
       .ends_with("Everyone passed, so nobody scores. Type start for another round.\n")
-    wait(59m)
+    wait(30m)
+    for name in names { _ = send(name, "\n") }  // or he'd be told of their own hour's end
+    wait(29m)
     expect receive_at("cy", last_draw + 1h) == too_silent
   })
 }
@@ -1050,6 +1053,8 @@ test "however a watch begins and ends, the hour runs from its end, or from any t
     }
 
     var silent_since = end_watch(how)
+    wait(10m)
+    for name in names { _ = send(name, "quit\n") }  // or he'd be told of their own hour's end
     if typed_afterwards != "" {
       silent_since += 20m
       wait_until(silent_since)
@@ -1058,7 +1063,19 @@ test "however a watch begins and ends, the hour runs from its end, or from any t
 
     wait_until(silent_since + 59m + 50s)
     expect not receive("cy").contains("Goodbye")
-    expect receive_at("cy", silent_since + 1h).ends_with(too_silent)
+    expect receive_at("cy", silent_since + 1h) == too_silent
+  })
+}
+
+test "a shutdown doesn't wait for someone who is watching, or just was" with scenarios {
+  with_server(() => {
+    deal(["ann", "bob"])
+    _ = join_den("cy")
+    if each(false, true) { _ = end_watch(:player_leaves) }
+    since = checkpoint()
+    send_sigterm()
+    expect since.exit_codes() == [0] and checkpoint().at - since.at < 1000
+    expect receive("cy").ends_with("Goodbye: the server is shutting down.\n")
   })
 }
 
