@@ -1189,6 +1189,29 @@ test "when everyone talks at once, they all hear it in the same order" with scen
   })
 }
 
+const gives_key_away = "No: that would give away your key.\n"
+
+test "nobody can say their own key, even after resuming, but part of it is heard" with scenarios {
+  with_server(() => {
+    as_ann = join_den("ann")
+    _ = join_den("bob") + receive("ann")
+    ann = each("ann", "new")
+    if ann == "new" { _ = send(ann, as_ann) + receive("bob") }
+
+    key = as_ann.trim().last_bytes(16)
+    for text in [as_ann, as_ann.upper_ascii(), "x{key}x\n", "{key} says: hi\n"] {
+      expect send(ann, "say {text}") == gives_key_away and receive("bob") == ""
+    }
+
+    most = key.first_bytes(15)
+    expect send(ann, "say {most}\n") == "ann says: {most}\n"
+    expect receive("bob") == "ann says: {most}\n"
+
+    // Otherwise a refusal would confirm a guess at someone else's key.
+    expect send("bob", "say {key}\n") == "bob says: {key}\n"
+  })
+}
+
 const too_much_talk = "No: too much has just been said in this room. Try again in a second.\n"
 
 fn chatter(count: Size) -> Text { "say {"x".repeat(200)}\n".repeat(count) }
