@@ -66,6 +66,7 @@ pub fn new(limit: BucketLimit, turn_length: Duration, hold_length: Duration) -> 
 
 pub fn Hall.handle(edit self, edit tx: Tx, client: ClientId, request: Request) {
   claim never uses Outboxes.tell except [deliver, Hall.send_rooms]
+  claim never uses deliver except [Hall.report]
   claim never uses Room.hand_over except [Hall.resume]
 
   // A line can be read just after its connection is dismissed, and mustn't win the seat back.
@@ -310,6 +311,11 @@ fn Hall.call_time(edit self, edit tx: Tx, seat: Seat) {
 
 // Tells the room what the person in `seat` did.
 fn Hall.report(edit self, edit tx: Tx, seat: Seat, event: Event) {
+  // Nobody is sent talk that has its speaker's key in it, in any mix of capitals.
+  proved require if event is :said(speech) and @locks.get(seat) is some(lock) {
+    every key: Text { not (lock.fits(key) and speech.lower_ascii().contains(key)) }
+  }
+
   deliver(edit @outboxes, edit tx, @rooms.at(seat.room), seat.name, event)
 }
 
