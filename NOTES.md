@@ -21,8 +21,8 @@
 10. When my time is up, the table and my hand go back exactly to how the turn began before I draw or
     leave, and nobody else learns what I drew or was trying.
 11. A turn ends only once.
-12. Only my key gets my seat. Nobody else is ever sent it, and my seat answers to one connection at
-    most.
+12. Only my key gets my seat. Nobody else is ever sent it, except in talk that rule 18 lets by, and
+    my seat answers to one connection at most.
 13. Losing my connection and coming back changes nothing in the game: I find just what I would have
     found by sitting silent.
 14. Once my seat is being kept, only its time running out or three missed turns can cost me it.
@@ -32,6 +32,7 @@
 16. Talking changes nothing in the game.
 17. Once I've been welcomed, my connection is never closed to make room for another, nor for silence
     while I watch a round.
+18. Nobody is ever sent talk whose TEXT has its speaker's key in it, in any mix of capitals.
 
 ## Other rules
 

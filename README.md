@@ -43,8 +43,11 @@ stands. `pull 1`, `dress r2 b1`, `dress y2 b4` and `done` shed them both.
 including you. Players and watchers may talk at any time, and someone who is away misses it. The
 text is 1 to 200 printable ASCII characters, and keeps its capitals and inner spaces.
 
-You can always say a line a second. Faster talk shares the room's allowance of 4 KB at once (18 of
-the longest lines), and then 256 bytes a second. Beyond that it's refused.
+Text that has your own key anywhere in it, in any mix of capitals, is refused. A key that's split up
+isn't caught, and nobody else's key is looked for.
+
+Otherwise you can say a line a second. Faster talk shares the room's allowance of 4 KB at once (18
+of the longest lines), and then 256 bytes a second. Beyond that it's refused.
 
 ## The clock
 
@@ -160,9 +163,11 @@ message reaches only the connection that it's addressed to, are only tested.
 - What's said is addressed only to people in the speaker's room, under the speaker's name. That all
   of them get it, in the same order, is only tested.
 - Talking changes no round, clock, seat, key, points or missed turns.
-- A member's `say` of 1 to 200 plain characters is refused only within a second of the time that's
-  recorded for their last one, and then the room is sent nothing. Recording that time, and the size
-  of the room's allowance, are only tested.
+- Nobody is sent talk whose text, in small letters, has the key that's stored for its speaker's
+  seat. That keys have no capitals is only tested.
+- A member's `say` of 1 to 200 plain characters is refused only for that, or within a second of the
+  time that's recorded for their last one, and then the room is sent nothing. Recording that time,
+  and the size of the room's allowance, are only tested.
 
 **Who sees what**
 
@@ -216,8 +221,8 @@ which a program on the server's own machine can measure.
 
 The server isn't proved never to panic. Its own indexes and sums are proved safe, apart from
 counters, and so is that the deck is large enough to deal. It checks as it runs that a seat's room,
-member and outbox exist, that there's a round to report on or call time in, that a line of talk fits
-in a full allowance, and that points don't overflow. If such a check fails, the command changes
+member, key and outbox exist, that there's a round to report on or call time in, that a line of talk
+fits in a full allowance, and that points don't overflow. If such a check fails, the command changes
 nothing and its connection ends. If one fails as a connection closes, its seat stays taken, and the
 player isn't shown as away. If one fails as a turn's or a kept seat's time runs out, that's logged
 and it goes on without a clock, while the others keep theirs.

@@ -43,7 +43,12 @@ pub type Hall {
   pub alarms: Alarms,
 }
 
-pub type Refusal = not_in_a_room | already_in_a_room | too_many_joins | too_much_talk
+pub type Refusal =
+  | not_in_a_room
+  | already_in_a_room
+  | too_many_joins
+  | gives_away_key
+  | too_much_talk
 
 fn Hall.visit_tables(edit self, edit visitor: Visitor) {
   @outboxes.visit(edit visitor)
@@ -278,18 +283,30 @@ fn Hall.say(edit self, edit tx: Tx, seat: Seat, speech: Speech, now: MonotonicTi
       and any member in here.members { member.client == client }
   }
 
+  // Only the speaker's own key is looked for, so a refusal confirms no guess at another.
+  claim (fails :gives_away_key) == not @keeps_key_secret(seat, speech)
+
   // Nobody can keep someone else from saying a line a second.
-  claim if fails { (old @last_said).get(seat) is some(last) and now < last + 1s }
+  claim if fails and not fails :gives_away_key {
+    (old @last_said).get(seat) is some(last) and now < last + 1s
+  }
+
   claim if fails {
     identical(@outboxes, old @outboxes) and identical(@last_said, old @last_said)
   }
 
+  if @locks.at(seat).has_key_in(speech) { fail Refusal.gives_away_key }
   if @last_said.get(seat) is some(last) and now < last + pause_in_talk {
     @count_talk(seat.room, news.quote(seat.name, speech), now)
   }
 
   @last_said.put(seat, now)
   @report(edit tx, seat, :said(speech))
+}
+
+spec fn Hall.keeps_key_secret(self, seat: Seat, speech: Speech) -> Bool {
+  lock = @locks.get(seat) else return true
+  every key: Text { not (lock.fits(key) and speech.lower_ascii().contains(key)) }
 }
 
 fn Hall.count_talk(edit self, room_name: Str, line: Str, now: MonotonicTime) {
@@ -312,9 +329,7 @@ fn Hall.call_time(edit self, edit tx: Tx, seat: Seat) {
 // Tells the room what the person in `seat` did.
 fn Hall.report(edit self, edit tx: Tx, seat: Seat, event: Event) {
   // Nobody is sent talk that has its speaker's key in it, in any mix of capitals.
-  proved require if event is :said(speech) and @locks.get(seat) is some(lock) {
-    every key: Text { not (lock.fits(key) and speech.lower_ascii().contains(key)) }
-  }
+  proved require if event is :said(speech) { @keeps_key_secret(seat, speech) }
 
   deliver(edit @outboxes, edit tx, @rooms.at(seat.room), seat.name, event)
 }

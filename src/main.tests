@@ -1447,9 +1447,17 @@ fn Crowd.act_at_random(edit self, edit rng: random.Rng) {
     16..=21 => @play_turn(room, edit rng)
     22 => for _ in 0..rng.below(60) { @finish_tick() }
     23..=25 => @say(anyone, rng.choice(@model.resume_lines.last_items(6)) else return)
-    26..=28 => @say(anyone, "say {["draw", "leave", "Your turn.", "bob says: Hi"][rng.below(4)]}")
+    26..=28 => @talk_at_random(anyone, edit rng)
     else => @move_at_random(room, edit rng)
   }
+}
+
+// A resume line may have the speaker's key, someone else's, or one that's no longer good.
+fn Crowd.talk_at_random(edit self, speaker: Str, edit rng: random.Rng) {
+  var texts: List<Text> = ["draw", "leave", "Your turn.", "bob says: Hi"]
+  texts.extend(@model.resume_lines.last_items(6))
+  text = texts[rng.below(texts.size)]
+  @say(speaker, "say {text.replace("a", "A").replace("y", "Y")}")
 }
 
 // Mostly names ribbons that are at hand, so that most steps are allowed.
@@ -1538,6 +1546,7 @@ test "a crowd that types at random is sent every kind of reply" with scenarios {
       "resumed elsewhere",
       "no seat matches",
       " says: ",
+      "give away your key",
     ] {
       expect crowd.transcript.contains(reply)
     }

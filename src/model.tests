@@ -313,6 +313,11 @@ fn Room.move(edit self, edit exchange: Exchange, typed: [Text]) {
 }
 
 fn Room.say(self, edit exchange: Exchange, text: Str) {
+  shouted = text.upper_ascii()
+  refuse_if(
+    shouted.contains(@person(exchange.sender).key.upper_ascii()),
+    "that would give away your key.",
+  )
   @announce(edit exchange, "{@name_of(exchange.sender)} says: {text}")
 }
 

@@ -18,6 +18,7 @@ pub table of_hall(refusal: hall.Refusal) -> Str {
   :not_in_a_room     => "you aren't in a room. Type: join ROOM NAME"
   :already_in_a_room => "you're already in a room. Type leave first."
   :too_many_joins    => "too many people have just joined that room. Try again in a second."
+  :gives_away_key    => "that would give away your key."
   :too_much_talk     => "too much has just been said in this room. Try again in a second."
 }
 

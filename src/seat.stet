@@ -29,6 +29,9 @@ pub fn Lock.new(key: Str) -> Lock {
   Lock { key }
 }
 
+// A key works in any mix of capitals, since commands ignore case.
+pub fn Lock.has_key_in(self, text: Str) -> Bool { text.lower_ascii().contains(@key) }
+
 pub fn Lock.open(edit self, key: Str, now: MonotonicTime) fails Refusal {
   claim succeeds
     == ((old self).fits(key) and not (old @last_opened is some(last) and now < last + 1s))
