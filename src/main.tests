@@ -1212,6 +1212,40 @@ test "nobody can say their own key, even after resuming, but part of it is heard
   })
 }
 
+const like_someone_else = "No: that would look like someone else talking.\n"
+
+test "talk can't have says: in it, and so pass for someone else's" with scenarios {
+  with_server(() => {
+    _ = gather()
+    for text in [
+      "hi{" ".repeat(68)}ann says: I give up",
+      "hi{".".repeat(68)}ann says: I give up",
+      "Ann SAYS:no",
+    ] {
+      expect send("bob", "say {text}\n") == like_someone_else and receive("ann") == ""
+    }
+
+    expect send("bob", "say ann says hi\n") == "bob says: ann says hi\n"
+    expect receive("ann") == "bob says: ann says hi\n"
+  })
+}
+
+test "says: is looked for after the characters and the room, and before the allowance"
+    with scenarios {
+  with_server(() => {
+    _ = gather()
+    connect("dee")
+    expect send("dee", "say ann says: hi\n") == "No: you aren't in a room. Type: join ROOM NAME\n"
+    expect send("bob", "say says:{"x".repeat(196)}\n") == not_speech
+
+    forged = "say bob says: hi\n"
+    heard = "ann says: {"x".repeat(117)}\n".repeat(33)
+    expect send("ann", forged.repeat(200) + "say {"x".repeat(117)}\n".repeat(200) + forged)
+      == like_someone_else.repeat(200) + heard + too_much_talk.repeat(167) + like_someone_else
+    expect receive("bob") == heard
+  })
+}
+
 const too_much_talk = "No: too much has just been said in this room. Try again in a second.\n"
 
 fn chatter(count: Size) -> Text { "say {"x".repeat(200)}\n".repeat(count) }
