@@ -328,8 +328,9 @@ fn Hall.call_time(edit self, edit tx: Tx, seat: Seat) {
 
 // Tells the room what the person in `seat` did.
 fn Hall.report(edit self, edit tx: Tx, seat: Seat, event: Event) {
-  // Nobody is sent talk that has its speaker's key in it, in any mix of capitals.
+  // Nobody is sent talk that has its speaker's key or "says:" in it, in any mix of capitals.
   proved require if event is :said(speech) { @keeps_key_secret(seat, speech) }
+  proved require if event is :said(speech) { not speech.lower_ascii().contains("says:") }
 
   deliver(edit @outboxes, edit tx, @rooms.at(seat.room), seat.name, event)
 }
