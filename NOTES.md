@@ -32,7 +32,8 @@
 16. Talking changes nothing in the game.
 17. Once I've been welcomed, my connection is never closed to make room for another, nor for silence
     while I watch a round.
-18. Nobody is ever sent talk whose TEXT has its speaker's key in it, in any mix of capitals.
+18. Nobody is ever sent talk whose TEXT has its speaker's key or `says:` in it, in any mix of
+    capitals.
 
 ## Other rules
 
@@ -57,11 +58,13 @@
 - `say TEXT` sends one line, `NAME says: TEXT`, to everyone who is connected in the room, the
   speaker too. Any member may talk at any time. Nothing is replayed to someone who was away.
 - TEXT is the rest of the line, without the spaces, tabs, carriage returns and form feeds at either
-  end, and has to be 1 to 200 characters from the space to `~`. That's checked before whether the
-  speaker is in a room, but a line over 1,024 bytes closes the connection, whatever its command.
+  end, and has to be 1 to 200 characters from the space to `~`. A line over 1,024 bytes closes the
+  connection, whatever its command.
+- A `say` is checked in this order: plain characters, being in a room, the speaker's key, `says:`,
+  and the allowance. One that's refused doesn't count, and nobody else is told of it.
 - A `say` within a second of that seat's last one draws on the room's allowance, by the size of the
   line that's heard, and is refused if too little is left. That's 4,096 bytes at once, and then 256
-  a second. It's checked last. A refused `say` doesn't count, and nobody else is told of it.
+  a second.
 - The time that a reply takes may show how many costumes another player's rearrangement has.
 - A turn's clock starts at the deal, or when the turn passes to that player for any reason. Nothing
   else restarts or pauses it, and none runs between rounds.

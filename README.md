@@ -43,8 +43,11 @@ stands. `pull 1`, `dress r2 b1`, `dress y2 b4` and `done` shed them both.
 including you. Players and watchers may talk at any time, and someone who is away misses it. The
 text is 1 to 200 printable ASCII characters, and keeps its capitals and inner spaces.
 
-Text that has your own key anywhere in it, in any mix of capitals, is refused. A key that's split up
-isn't caught, and nobody else's key is looked for.
+Text is refused if it has either of these anywhere in it, in any mix of capitals:
+
+- **Your own key.** A key that's split up isn't caught, and nobody else's key is looked for.
+- **`says:`,** which could pass for someone else's talk once a terminal wraps the line. A wrapped
+  line can still resemble other text, such as `Your turn.`
 
 Otherwise you can say a line a second. Faster talk shares the room's allowance of 4 KB at once (18
 of the longest lines), and then 256 bytes a second. Beyond that it's refused.
@@ -163,9 +166,9 @@ message reaches only the connection that it's addressed to, are only tested.
 - What's said is addressed only to people in the speaker's room, under the speaker's name. That all
   of them get it, in the same order, is only tested.
 - Talking changes no round, clock, seat, key, points or missed turns.
-- Nobody is sent talk whose text, in small letters, has the key that's stored for its speaker's
-  seat. That keys have no capitals is only tested.
-- A member's `say` of 1 to 200 plain characters is refused only for that, or within a second of the
+- Nobody is sent talk whose text, in small letters, has `says:` in it, or the key that's stored for
+  its speaker's seat. That keys have no capitals is only tested.
+- A member's `say` of 1 to 200 plain characters is refused only for those, or within a second of the
   time that's recorded for their last one, and then the room is sent nothing. Recording that time,
   and the size of the room's allowance, are only tested.
 

@@ -48,6 +48,7 @@ pub type Refusal =
   | already_in_a_room
   | too_many_joins
   | gives_away_key
+  | like_someone_else
   | too_much_talk
 
 fn Hall.visit_tables(edit self, edit visitor: Visitor) {
@@ -287,7 +288,9 @@ fn Hall.say(edit self, edit tx: Tx, seat: Seat, speech: Speech, now: MonotonicTi
   claim (fails :gives_away_key) == not @keeps_key_secret(seat, speech)
 
   // Nobody can keep someone else from saying a line a second.
-  claim if fails and not fails :gives_away_key {
+  claim if fails
+      and @keeps_key_secret(seat, speech)
+      and not speech.lower_ascii().contains("says:") {
     (old @last_said).get(seat) is some(last) and now < last + 1s
   }
 
@@ -296,6 +299,10 @@ fn Hall.say(edit self, edit tx: Tx, seat: Seat, speech: Speech, now: MonotonicTi
   }
 
   if @locks.at(seat).has_key_in(speech) { fail Refusal.gives_away_key }
+
+  // Wherever it is in the line, some width of terminal wraps it onto a row of its own.
+  if speech.lower_ascii().contains("says:") { fail Refusal.like_someone_else }
+
   if @last_said.get(seat) is some(last) and now < last + pause_in_talk {
     @count_talk(seat.room, news.quote(seat.name, speech), now)
   }

@@ -1581,6 +1581,7 @@ test "a crowd that types at random is sent every kind of reply" with scenarios {
       "no seat matches",
       " says: ",
       "give away your key",
+      "someone else talking",
     ] {
       expect crowd.transcript.contains(reply)
     }

@@ -318,6 +318,7 @@ fn Room.say(self, edit exchange: Exchange, text: Str) {
     shouted.contains(@person(exchange.sender).key.upper_ascii()),
     "that would give away your key.",
   )
+  refuse_if(shouted.contains("SAYS:"), "that would look like someone else talking.")
   @announce(edit exchange, "{@name_of(exchange.sender)} says: {text}")
 }
 

@@ -19,6 +19,7 @@ pub table of_hall(refusal: hall.Refusal) -> Str {
   :already_in_a_room => "you're already in a room. Type leave first."
   :too_many_joins    => "too many people have just joined that room. Try again in a second."
   :gives_away_key    => "that would give away your key."
+  :like_someone_else => "that would look like someone else talking."
   :too_much_talk     => "too much has just been said in this room. Try again in a second."
 }
 
