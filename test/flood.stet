@@ -9,6 +9,7 @@ import server/listener { Connection }
 const flood_length = 3s
 const lines_at_once = 100
 const most_behind = 32 << 10
+const fewest_heard = 4 + 18  // Each speaker's first line is free, and the allowance covers 18 more.
 
 type Person {
   socket: net.Conn,
@@ -46,10 +47,12 @@ fn Person.flood(edit self) {
   @catch_up()
 }
 
-// Reads about 5 KB a second.
+// Reads under 2 KB a second, and waits for no line that may never be said.
 fn Person.read_slowly(edit self) {
-  _ = @hear()
-  _ = tasks.sleep(45ms)
+  for _ in 0..fewest_heard {
+    _ = @hear()
+    _ = tasks.sleep(flood_length / fewest_heard)
+  }
 }
 
 fn main() {
@@ -63,9 +66,8 @@ fn main() {
   var people = List.filled_by(5, seat => join(port, "{seat}".repeat(16)))
   ends = Clock.monotonic() + flood_length
   tasks.each(edit people, (seat, person) => {
-    while Clock.monotonic() < ends {
-      if seat == 0 { person.read_slowly() } else { person.flood() }
-    }
+    if seat == 0 { return person.read_slowly() }
+    while Clock.monotonic() < ends { person.flood() }
   })
 
   read_in_time = people[0].bytes_read
@@ -74,9 +76,7 @@ fn main() {
   Console.print(
     "{people[0].speakers.size} lines were said, and left a reader {behind} bytes behind"
   )
-
-  // Each speaker's first line is free, and the room's allowance covers 18 more.
-  if people[0].speakers.size < 4 + 18 { panic("too little was said") }
+  if people[0].speakers.size < fewest_heard { panic("too little was said") }
   if behind > most_behind { panic("talk put a reader too far behind") }
   if people.any(person => person.speakers != people[0].speakers) {
     panic("not everyone heard the same speakers in the same order")
