@@ -1,5 +1,14 @@
 # Notes
 
+## Open questions
+
+- Should the pace of play have a limit? Without one, rule 8 has a gap. Four strangers who keep
+  leaving, joining, dealing and playing can send over 4 KB a second to someone who types `draw` at
+  every `Your turn.`, even one that's long past. With the usual network buffers, she falls about 100
+  seconds behind and keeps her seat. With a 4 MB buffer on her own machine, she falls behind without
+  the server's knowing, and they can unseat her in about 36 minutes. The server can't tell her from
+  a fast player, so a limit would slow fast games too, and the ticket gives none.
+
 ## Rules that must always hold
 
 1. My costume counts as a color only if its widths are in exactly that color's proportions. Close

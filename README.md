@@ -90,7 +90,8 @@ never closes one that it has welcomed to make room.
 Nothing that people without your key type in your room should cost you your seat, if you read at
 least 4 KB a second, take your turns when you're told of them, and turns last 60 seconds or more.
 Nothing is promised to a slower reader, or with shorter turns. Watchers are sent every play, and a
-very fast round can come to 70 KB or more at once.
+very fast round can come to 70 KB or more at once. There's one known gap in that promise, for a
+client that takes in megabytes unread and answers every stale `Your turn.` (see NOTES.md).
 
 Since anyone who can reach the server may play, **a stranger can:**
 
@@ -200,7 +201,7 @@ message reaches only the connection that it's addressed to, are only tested.
 - That strangers who come and go, resume, deal, draw and talk send a player who waits at most 32 KB
   at once. Their plays come on top of that.
 - That someone who reads 4 KB a second sees every play of a fast round, and keeps their seat with
-  60-second turns. Those tests take it that the network holds 64 KB for a reader.
+  60-second turns. Those tests assume that the network holds 64 KB for a reader.
 - That a full server turns away the newcomer, whatever the others have or haven't typed.
 - That a watcher isn't closed for silence until an hour after the round ends.
 - That a kept seat is lost only to its time or to missed turns, at most a second late, and that a
