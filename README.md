@@ -55,8 +55,8 @@ of the longest lines), and then 256 bytes a second. Beyond that it's refused.
 ## The clock
 
 A turn lasts 180 seconds. To change that, start the server with `--turn-seconds N`, a whole number
-from 1 to 600. Your clock starts when your turn does, and nothing restarts or pauses it. You're
-warned with 30 seconds to go, if turns are longer than that.
+from 1 to 600. Your clock starts when your turn does, and nothing restarts or pauses it. You alone
+are warned with 30 seconds to go, if turns are longer than that.
 
 When your time is up, the room is told, and it's as if you had typed `draw`, so your rearrangement
 is abandoned, even a valid one. The third time running, it's as if you had typed `leave`, and you
@@ -71,10 +71,11 @@ When you join, you alone are sent a line such as `If you're cut off, type: resum
 key is good until you give up the seat, and anyone who has it can take your place. **Keys travel
 unencrypted,** like everything else, so someone who can read your traffic can take your seat.
 
-`leave` and `quit` give up your seat at once. If your connection ends in any other way, you're away.
-The others are told, and boards list you under `Away:`. You keep your name, points, hand, place and
-rearrangement, and you're dealt in like anyone else. Your turns come and your clock runs, so three
-missed turns still cost you the seat. A room lasts even if everyone in it is away.
+`leave` and `quit` give up your seat and your points at once. If your connection ends in any other
+way, even because the server closed it, you're away. The others are told, and boards list you under
+`Away:`. You keep your name, points, hand, place and rearrangement, and you're dealt in like anyone
+else. Your turns come and your clock runs, so three missed turns still cost you the seat. A room
+lasts even if everyone in it is away.
 
 After 120 seconds away, it's as if you had typed `leave`. To change that, start the server with
 `--hold-seconds N`, a whole number from 1 to 600. Each lost connection starts that time afresh. At
@@ -90,8 +91,14 @@ never closes one that it has welcomed to make room.
 Nothing that people without your key type in your room should cost you your seat, if you read at
 least 4 KB a second, take your turns when you're told of them, and turns last 60 seconds or more.
 Nothing is promised to a slower reader, or with shorter turns. Watchers are sent every play, and a
-very fast round can come to 70 KB or more at once. There's one known gap in that promise, for a
-client that takes in megabytes unread and answers every stale `Your turn.` (see NOTES.md).
+very fast round can come to 70 KB or more at once.
+
+**That promise has one known gap,** because the pace of play has no limit. Four strangers who keep
+leaving, joining, dealing and playing can send you over 4 KB a second, if you type `draw` at every
+`Your turn.`, even one that's long past. With the usual network buffers, you fall about 100 seconds
+behind and keep your seat. With a 4 MB buffer on your own machine, you fall behind without the
+server's knowing, and they can unseat you in about 36 minutes. The server can't tell you from a fast
+player, so a limit would slow fast games too.
 
 Since anyone who can reach the server may play, **a stranger can:**
 

@@ -228,7 +228,7 @@ fn Siege.read_for_a_second(edit self) {
 }
 
 // Until she's cut off, she's at most 128 KB behind, which is about half of a 60-second turn.
-// Strangers who time their moves to her draws can do worse than these. See NOTES.md.
+// Strangers who time their moves to her draws can do worse than these. README.md has that gap.
 test "a fast round, and then talk and deals at random, don't cut off a slow reader" (seed: u64)
     with Shared = new(join_limit, 60s, 120s) {
   set_time_limit(120s)
