@@ -7,17 +7,28 @@ import ./command
 import ./festival { Festival }
 import ./model { Mail, Model, is_requested, small_costume }
 
-const arguments = ["--listen", "127.0.0.1:8090"]
+// Runs `scene` against a fresh server. Whatever is left out is as the real server has it.
+//
+// No flag sets the last two. The real server has as many `places` for connections as its machine
+// has room for, and a loose `join_limit` lets a test fill a member's outbox quickly.
+fn with_server(
+  turn_seconds: Int? = none,
+  hold_seconds: Int? = none,
+  places: Int? = none,
+  join_limit: BucketLimit? = none,
+  scene: fn(),
+) {
+  var flags: Text = "--listen 127.0.0.1:8090"
+  if turn_seconds is some(seconds) { flags += " --turn-seconds {seconds}" }
+  if hold_seconds is some(seconds) { flags += " --hold-seconds {seconds}" }
+  settings = flags.words().list()
+  if places is none and join_limit is none { return scenarios.run(main, settings: settings, scene) }
 
-fn with_server(scenario: fn()) { scenarios.run(main, settings: arguments, scenario) }
-
-// Lets a test fill a member's outbox quickly, which the real limit on joins is there to prevent.
-fn with_unlimited_joins(scenario: fn()) {
-  limit = BucketLimit { n: 1, per: 1s, burst: 1_000_000 }
+  options = listener.Options { ..talk.options, max_connections: places }
   scenarios.run(() => {
-    serve(limit, talk.options)
+    serve(join_limit else hall.join_limit, options)
     0
-  }, settings: arguments, scenario)
+  }, settings: settings, scene)
 }
 
 // Sends text on the named connection, which stays open, and returns what arrives within a second.
@@ -387,9 +398,11 @@ test "whatever others do, a player who waits is sent at most 32 KB, and 2 KB a s
   expect_bearable(seed, also_typed: "")  // Talk has its own test, below.
 }
 
+const unlimited_joins: BucketLimit = BucketLimit { n: 1, per: 1s, burst: 1_000_000 }
+
 test "someone who falls too far behind is told so, and cut off" with scenarios {
   set_time_limit(120s)
-  with_unlimited_joins(() => {
+  with_server(join_limit: unlimited_joins, () => {
     deal(["ann", "bob", "cy"])
     for _ in 0..20 {
       _ = send("dee", "join den dee\nleave\n".repeat(200))
@@ -407,7 +420,7 @@ test "someone who falls too far behind is told so, and cut off" with scenarios {
 
 test "someone who stops reading holds nobody up, and is cut off" with scenarios {
   set_time_limit(120s)
-  with_unlimited_joins(() => {
+  with_server(join_limit: unlimited_joins, () => {
     deal(["ann", "bob", "cy"])
 
     // Ann is told of each of these, and she reads none of it.
@@ -422,10 +435,6 @@ test "someone who stops reading holds nobody up, and is cut off" with scenarios 
     expect receive("bob").contains("ann left.\n")
     expect send("bob", "draw\n").starts_with("bob drew a ribbon.")
   })
-}
-
-fn with_turns_of(seconds: Int, scenario: fn()) {
-  scenarios.run(main, settings: arguments + ["--turn-seconds", "{seconds}"], scenario)
 }
 
 // Like `deal`, and returns when the round was dealt.
@@ -459,7 +468,7 @@ test "--turn-seconds is a whole number from 1 to 600, which help gives" with sce
 }
 
 test "when time is up, the rearrangement is undone and the player draws" with scenarios {
-  with_turns_of(2, () => {
+  with_server(turn_seconds: 2, () => {
     dealt = timed_deal(["ann", "bob"])
     hand = hand_in(send("ann", "look\n"))
     board = send("bob", "look\n")
@@ -480,7 +489,7 @@ test "when time is up, the rearrangement is undone and the player draws" with sc
 }
 
 test "no typing, joining or leaving changes when a player's time is up" with scenarios {
-  with_turns_of(3, () => {
+  with_server(turn_seconds: 3, () => {
     dealt = timed_deal(["ann", "bob", "cy"])
     fidgets = "\nlook\nundo\ndone\n"
     while Clock.monotonic() < dealt + 2s {
@@ -499,7 +508,7 @@ test "no typing, joining or leaving changes when a player's time is up" with sce
 
 test "however the turn passes, the next player has a whole turn" with scenarios {
   (player_count, line) = each((2, "draw\n"), (3, "leave\n"), (3, "quit\n"))
-  with_turns_of(3, () => {
+  with_server(turn_seconds: 3, () => {
     passed = timed_deal(["ann", "bob", "cy"][..player_count]) + 2s
     wait_until(passed)
     expect not (send("ann", line) + receive("bob")).contains("Time is up")
@@ -508,7 +517,7 @@ test "however the turn passes, the next player has a whole turn" with scenarios 
 }
 
 test "an old round's clock doesn't end a new round's turn" with scenarios {
-  with_turns_of(3, () => {
+  with_server(turn_seconds: 3, () => {
     dealt_again = timed_deal(["ann", "bob"]) + 2s
     wait_until(dealt_again)
     expect send("bob", "leave\njoin den bob\nstart\n").ends_with("Your turn.\n")
@@ -517,7 +526,7 @@ test "an old round's clock doesn't end a new round's turn" with scenarios {
 }
 
 test "with an empty pile, time up is a pass, and no clock runs after the round" with scenarios {
-  with_turns_of(2, () => {
+  with_server(turn_seconds: 2, () => {
     names = ["ann", "bob"]
     _ = timed_deal(names)
     for turn in 0..72 { _ = send(names[turn % 2], "draw\n") }
@@ -534,7 +543,7 @@ test "with an empty pile, time up is a pass, and no clock runs after the round" 
 
 test "a move that races the clock ends the turn, or the clock does, but not both" with scenarios {
   lead = each(1ms, 0ms, -1ms)
-  with_turns_of(2, () => {
+  with_server(turn_seconds: 2, () => {
     due = timed_deal(["ann", "bob"]) + 2s
     sim.set_max_delay(2ms)
     for_ann = simulate(only: [], () => {
@@ -559,7 +568,7 @@ test "a turn lasts 180 seconds, and its player is warned after 150" with scenari
 }
 
 test "only the player is warned, and only once" with scenarios {
-  with_turns_of(31, () => {
+  with_server(turn_seconds: 31, () => {
     dealt = timed_deal(["ann", "bob"])
     expect receive_at("ann", dealt + 1s) == "30 seconds left.\n"
     expect not send("ann", "undo\n").contains("seconds left")
@@ -569,7 +578,7 @@ test "only the player is warned, and only once" with scenarios {
 }
 
 test "a turn of 30 seconds has no warning" with scenarios {
-  with_turns_of(30, () => {
+  with_server(turn_seconds: 30, () => {
     _ = send("ann", "join den ann\n") + send("bob", "join den bob\n")
     dealt = Clock.monotonic()
     expect send("ann", "start\n").ends_with("Your turn.\n")
@@ -587,7 +596,7 @@ fn miss_two_turns() {
 }
 
 test "the third time running, a player loses their seat, and may join afresh" with scenarios {
-  with_turns_of(1, () => {
+  with_server(turn_seconds: 1, () => {
     _ = timed_deal(["ann", "bob"])
     miss_two_turns()
     _ = send("ann", "dress {hand_in(send("ann", "look\n"))[0]}\n")
@@ -606,7 +615,7 @@ test "the third time running, a player loses their seat, and may join afresh" wi
 }
 
 test "a player who ends a turn has three chances again" with scenarios {
-  with_turns_of(1, () => {
+  with_server(turn_seconds: 1, () => {
     _ = timed_deal(["ann", "bob"])
     miss_two_turns()
     _ = send("ann", "draw\n") + send("bob", "draw\n") + receive("ann")
@@ -616,7 +625,7 @@ test "a player who ends a turn has three chances again" with scenarios {
 }
 
 test "an abandoned game ends itself, and its news doesn't put off the hour's limit" with scenarios {
-  with_turns_of(600, () => {
+  with_server(turn_seconds: 600, () => {
     dealt = timed_deal(["ann", "bob"])
     for turn in 1..=5 { wait_until(dealt + turn * 600s) }
     expect receive("bob").contains("Time is up for ann.\nann left.\nToo few players")
@@ -691,12 +700,8 @@ test "a player who is cut off comes back to their hand and their rearrangement" 
   })
 }
 
-fn with_holds_of(seconds: Int, scenario: fn()) {
-  scenarios.run(main, settings: arguments + ["--hold-seconds", "{seconds}"], scenario)
-}
-
 test "a key takes a seat from a connection that's still open" with scenarios {
-  with_holds_of(2, () => {
+  with_server(hold_seconds: 2, () => {
     (as_ann, _) = deal_with_keys()
     board = send("ann", "look\n")
     connect("new")
@@ -791,7 +796,7 @@ const deserted = "Too few players are left, so nobody scores. Type start for ano
 
 test "a seat is given up when its time runs out, which each lost connection starts afresh"
     with scenarios {
-  with_holds_of(2, () => {
+  with_server(hold_seconds: 2, () => {
     (as_ann, _) = deal_with_keys()
     connect("new")
     var dropped = Clock.monotonic()
@@ -812,8 +817,7 @@ test "a seat is given up when its time runs out, which each lost connection star
 }
 
 test "someone who is away misses turns, and loses their seat the third time" with scenarios {
-  options = arguments[..] + ["--turn-seconds", "2", "--hold-seconds", "10"]
-  scenarios.run(main, settings: options, () => {
+  with_server(turn_seconds: 2, hold_seconds: 10, () => {
     (as_ann, _) = deal_with_keys()
     connect("new")
     cut_off_ann()
@@ -844,7 +848,7 @@ test "someone who is away misses turns, and loses their seat the third time" wit
 }
 
 test "someone who is away is dealt in, and a room lasts while everyone is away" with scenarios {
-  with_holds_of(3, () => {
+  with_server(hold_seconds: 3, () => {
     (as_ann, as_bob) = (join_den("ann"), join_den("bob"))
     connect("stranger")
     close("bob")
@@ -868,7 +872,7 @@ test "someone who is away is dealt in, and a room lasts while everyone is away" 
 
 test "a resume that races the end of its hold keeps the seat or is refused" with scenarios {
   lead = each(3ms, 1ms, 0ms, -1ms)
-  with_holds_of(2, () => {
+  with_server(hold_seconds: 2, () => {
     (as_ann, _) = deal_with_keys()
     connect("new")
     due = Clock.monotonic() + 2s
@@ -913,14 +917,6 @@ test "someone who keeps dropping out and resuming can't flood the room" with sce
   })
 }
 
-// The real server has as many places as its machine has room for.
-fn with_places(count: Int, scenario: fn()) {
-  scenarios.run(() => {
-    serve(hall.join_limit, listener.Options { ..talk.options, max_connections: count })
-    0
-  }, settings: arguments, scenario)
-}
-
 fn expect_turned_away(connection: Str) {
   reply = write_bytes(connection, "", 1s)
   expect reply.bytes().utf8_lossy() == "Goodbye: the server is full.\n" and reply.is_closed()
@@ -931,7 +927,7 @@ test "a full server turns strangers away, while someone it has welcomed is slow 
     with scenarios {
   (typed, delay, silent_count, stranger_count) =
     each(("", 6s, 0, 1), ("resume den ", 6s, 0, 1), ("", 0s, 8, 30))
-  with_places(12, () => {
+  with_server(places: 12, () => {
     (as_ann, _) = deal_with_keys()
     board = send("ann", "look\n")
     cut_off_ann()
@@ -950,7 +946,7 @@ test "a full server turns strangers away, while someone it has welcomed is slow 
 
 test "whatever has or hasn't been typed, a full server closes only the newcomer" (seed: u64)
     with scenarios {
-  with_places(8, () => {
+  with_server(places: 8, () => {
     var rng = random.new(seed), untyped = Map<Text, Text>()  // the rest of each one's next line
     for _ in 0..60 {
       name = "c{rng.below(12)}"
@@ -1037,7 +1033,7 @@ test "however a watch begins and ends, the hour runs from its end, or from any t
   (has_resumed, typed_while_watching) = each((false, ""), (false, " "), (true, ""))
   typed_afterwards = each("", " ", "\n")
   (turn_count, how) = (each(1, 8), each(WatchEnd.all))
-  with_turns_of(600, () => {
+  with_server(turn_seconds: 600, () => {
     names = ["ann", "bob"]
     deal(names)
     as_cy = join_den("cy")
@@ -1335,7 +1331,7 @@ fn SlowReader.read_for_a_second(edit self) {
 }
 
 test "a burst of talk doesn't make a slow reader miss a short turn" with scenarios {
-  with_turns_of(3, () => {
+  with_server(turn_seconds: 3, () => {
     _ = timed_deal(["bob", "ann"])
     _ = send("bob", chatter(120) + "draw\n")
     var ann = SlowReader { bytes_a_second: 2048 }, for_bob = ""
@@ -1372,7 +1368,7 @@ fn play_a_long_round(names: [Text], deal_news: Str) -> Text {
 test "a watcher who reads 4 KB a second sees every play of a fast round, and keeps her seat"
     with scenarios {
   set_time_limit(120s)
-  with_turns_of(60, () => {
+  with_server(turn_seconds: 60, () => {
     names = List.filled_by(4, i => "stranger{i}".pad_end(16, 'x'))
     for name in names { _ = join_den(name) }
     deal_news = send(names[0], "start\n")
