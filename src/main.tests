@@ -71,7 +71,7 @@ test "spin shows a blend, and a typo doesn't end the connection" with scenarios 
 
 test "help, a blend and a typo are answered to whoever typed them alone" with scenarios {
   with_server(() => {
-    deal(["ann", "bob"])
+    _ = deal(["ann", "bob"])
     expect send("ann", "help\n") == "{command.help(180s, 120s)}\n"
     expect send("ann", "spin r1\nspun\n").lines().size == 2
     expect receive("bob") == ""
@@ -146,7 +146,7 @@ test "a long list of rooms is cut short" with scenarios {
 
 test "a room is listed only while it has space" with scenarios {
   with_server(() => {
-    for i in 0..5 { _ = send("p{i}", "join den p{i}\n") }
+    _ = gather(["p0", "p1", "p2", "p3", "p4"])
     connect("ann")
     expect send("ann", "rooms\n").starts_with("No room is open.")
     _ = send("p2", "quit\n")
@@ -162,11 +162,28 @@ test "when seven people join at once, five get seats" with scenarios {
   })
 }
 
-// Seats the names in one room, and has the first, who then has the turn, deal a round.
-fn deal(names: [Str]) {
-  for name in names { _ = send(name, "join den {name}\n") }
+// Seats the people in den, in order, each on a connection of their own name and with nothing left
+// to read. Returns the line with which each can resume.
+fn gather(names: [Str]) -> Map<Text, Text> {
+  var resume_lines = Map<Text, Text>()
+  for name in names {
+    resume_lines[name] = "resume den {name} {key_in(send(name, "join den {name}\n"))}\n"
+  }
+
+  // The last has read everything, so would wait a whole second for more.
+  for name in names[..names.size - 1] { _ = receive(name) }
+  resume_lines
+}
+
+data Deal { time: MonotonicTime, resume_lines: Map<Text, Text> }
+
+// Gathers the people, and has the first, who then has the turn, deal a round.
+fn deal(names: [Str]) -> Deal {
+  resume_lines = gather(names)
+  time = Clock.monotonic()
   _ = send(names[0], "start\n")
-  for name in names { _ = receive(name) }
+  for name in names[1..] { _ = receive(name) }
+  Deal { time, resume_lines }
 }
 
 fn hand_in(board: Str) -> List<Text> {
@@ -179,7 +196,7 @@ test "a deal shows each player a hand, and a latecomer none" with scenarios {
     expect send("ann", "join den ann\nstart\n")
       .ends_with("No: a round needs at least two players.\n")
     expect send("ann", "look\n").starts_with("No round has been dealt")
-    _ = send("bob", "join den bob\n")
+    _ = gather(["bob"])
     for_ann = send("ann", "start\n")
     for_bob = receive("bob")
     expect for_ann.ends_with("Your turn.\n") and for_bob.ends_with("It's ann's turn.\n")
@@ -193,10 +210,10 @@ test "a deal shows each player a hand, and a latecomer none" with scenarios {
 
 test "a newcomer who takes a departed player's name isn't shown their hand" with scenarios {
   with_server(() => {
-    deal(["ann", "bob"])
+    _ = deal(["ann", "bob"])
     hand = hand_in(send("ann", "look\n"))
     _ = send("ann", "dress {hand[0]}\n")
-    _ = send("cy", "join den cy\n")
+    _ = gather(["cy"])
     _ = send("bob", "leave\n")
     _ = send("ann", "leave\n")
     _ = send("dee", "join den ann\n")
@@ -211,7 +228,7 @@ test "a newcomer who takes a departed player's name isn't shown their hand" with
 
 test "a seat that's lost passes the turn on, or ends a round of two" with scenarios {
   with_server(() => {
-    deal(["ann", "bob", "cy"])
+    _ = deal(["ann", "bob", "cy"])
     dropped = Clock.monotonic()
     close("ann")
     expect receive("cy") == "ann lost the connection.\n"
@@ -224,7 +241,7 @@ test "a seat that's lost passes the turn on, or ends a round of two" with scenar
 
 test "a watcher's leaving doesn't prompt the players again" with scenarios {
   with_server(() => {
-    deal(["ann", "bob"])
+    _ = deal(["ann", "bob"])
     _ = send("cy", "join den cy\nleave\n")
     for name in ["ann", "bob"] {
       expect receive(name) == "cy joined den: ann, bob, cy\ncy left.\n"
@@ -235,7 +252,7 @@ test "a watcher's leaving doesn't prompt the players again" with scenarios {
 test "every festival comes up, and every deal is different" with scenarios {
   with_server(() => {
     var titles = Set<Text>(), hands = Set<List<Text>>()
-    _ = send("ann", "join den ann\n")
+    _ = gather(["ann"])
     for _ in 0..100 {
       board = send("bob", "join den bob\nstart\nleave\n")
       titles.extend(board.lines().filter(line => line.starts_with("==")).map(line => Text(line)))
@@ -250,7 +267,7 @@ test "every festival comes up, and every deal is different" with scenarios {
 
 test "when everyone starts at once, one round is dealt" with scenarios {
   with_server(() => {
-    for i in 0..3 { _ = send("p{i}", "join den p{i}\n") }
+    _ = gather(["p0", "p1", "p2"])
     replies = simulate(only: [], () => tasks.map_index(3, i => send("p{i}", "start\n")))
     expect replies.all(reply => reply.count("dealt a round") == 1)
     expect replies.count(reply => reply.contains("No: a round is already being played.")) == 2
@@ -259,7 +276,7 @@ test "when everyone starts at once, one round is dealt" with scenarios {
 
 test "a rearrangement is private, survives a refusal, and is undone exactly" with scenarios {
   with_server(() => {
-    deal(["ann", "bob"])
+    _ = deal(["ann", "bob"])
     for_ann = send("ann", "look\n")
     for_bob = send("bob", "look\n")
     hand = hand_in(for_ann)
@@ -281,7 +298,7 @@ test "a rearrangement is private, survives a refusal, and is undone exactly" wit
 
 test "a rearrangement is put back when the last opponent leaves" with scenarios {
   with_server(() => {
-    deal(["ann", "bob"])
+    _ = deal(["ann", "bob"])
     hand = hand_in(send("ann", "look\n"))
     _ = send("ann", "dress {hand[0]}\n")
     close("bob")
@@ -293,7 +310,7 @@ test "a rearrangement is put back when the last opponent leaves" with scenarios 
 
 test "only the player who draws learns the ribbon" with scenarios {
   with_server(() => {
-    deal(["ann", "bob", "cy"])
+    _ = deal(["ann", "bob", "cy"])
     expect send("ann", "draw\n").starts_with("ann drew a ribbon.\nYou got ")
     expect receive("cy") == "ann drew a ribbon.\nIt's bob's turn.\n"
     for_bob = receive("bob")
@@ -305,7 +322,7 @@ test "only the player who draws learns the ribbon" with scenarios {
 test "when everyone draws at once, the turns still go in order" with scenarios {
   with_server(() => {
     names = ["ann", "bob", "cy"]
-    deal(names)
+    _ = deal(names)
     replies = simulate(only: [], () => tasks.map_index(3, i => send(names[i], "draw\n")))
     draws = replies.count(reply => reply.contains("You got"))
     sizes = List.filled_by(3, i => "{names[i]} {if i < draws { 13 } else { 12 }}").join(", ")
@@ -316,8 +333,8 @@ test "when everyone draws at once, the turns still go in order" with scenarios {
 
 test "when players leave as newcomers take their names, no newcomer sees a hand" with scenarios {
   with_server(() => {
-    deal(["ann", "bob"])
-    _ = send("cy", "join den cy\n")
+    _ = deal(["ann", "bob"])
+    _ = gather(["cy"])
     lines = [
       ("ann", "draw\nleave\n"),
       ("bob", "draw\nleave\n"),
@@ -336,7 +353,7 @@ test "when players leave as newcomers take their names, no newcomer sees a hand"
 
 test "a stranger who keeps joining and leaving can't cost a player their seat" with scenarios {
   with_server(() => {
-    deal(["ann", "bob"])
+    _ = deal(["ann", "bob"])
     _ = send("dee", "join den dee\nleave\n".repeat(500))
     expect not write_bytes("ann", "", 5s).is_closed()
     expect send("ann", "draw\n").starts_with("ann drew a ribbon.")
@@ -345,7 +362,7 @@ test "a stranger who keeps joining and leaving can't cost a player their seat" w
 
 test "a room takes 20 joins at once, and then one a second" with scenarios {
   with_server(() => {
-    _ = send("ann", "join den ann\n")
+    _ = gather(["ann"])
     wait(1m)
     expect send("bob", "join den ann\n".repeat(30)).count("has that name") == 30
     expect send("bob", "join den bob\nleave\n".repeat(21)).count("bob joined") == 20
@@ -379,7 +396,8 @@ fn pester(edit rng: random.Rng, edit resume_lines: [Text], also_typed: Str) {
 fn expect_bearable(seed: u64, also_typed: Str) {
   with_server(() => {
     var rng = random.new(seed), bytes_sent = 0, resume_lines = List.filled(4, Text(""))
-    deal(["ann", "bob"][..1 + rng.below(2)])
+    _ = deal(["ann", "bob"][..1 + rng.below(2)])
+    wait(2s)  // so that the strangers have the room's whole allowance of joins
     since = checkpoint()
     for _ in 0..8 {
       pester(edit rng, edit resume_lines, also_typed)
@@ -403,7 +421,7 @@ const unlimited_joins: BucketLimit = BucketLimit { n: 1, per: 1s, burst: 1_000_0
 test "someone who falls too far behind is told so, and cut off" with scenarios {
   set_time_limit(120s)
   with_server(join_limit: unlimited_joins, () => {
-    deal(["ann", "bob", "cy"])
+    _ = deal(["ann", "bob", "cy"])
     for _ in 0..20 {
       _ = send("dee", "join den dee\nleave\n".repeat(200))
       _ = receive("bob") + receive("cy")
@@ -421,7 +439,7 @@ test "someone who falls too far behind is told so, and cut off" with scenarios {
 test "someone who stops reading holds nobody up, and is cut off" with scenarios {
   set_time_limit(120s)
   with_server(join_limit: unlimited_joins, () => {
-    deal(["ann", "bob", "cy"])
+    _ = deal(["ann", "bob", "cy"])
 
     // Ann is told of each of these, and she reads none of it.
     for _ in 0..10 {
@@ -435,15 +453,6 @@ test "someone who stops reading holds nobody up, and is cut off" with scenarios 
     expect receive("bob").contains("ann left.\n")
     expect send("bob", "draw\n").starts_with("bob drew a ribbon.")
   })
-}
-
-// Like `deal`, and returns when the round was dealt.
-fn timed_deal(names: [Str]) -> MonotonicTime {
-  for name in names { _ = send(name, "join den {name}\n") }
-  dealt = Clock.monotonic()
-  _ = send(names[0], "start\n")
-  for name in names[1..] { _ = receive(name) }
-  dealt
 }
 
 fn wait_until(time: MonotonicTime) { wait(time - Clock.monotonic()) }
@@ -469,7 +478,7 @@ test "--turn-seconds is a whole number from 1 to 600, which help gives" with sce
 
 test "when time is up, the rearrangement is undone and the player draws" with scenarios {
   with_server(turn_seconds: 2, () => {
-    dealt = timed_deal(["ann", "bob"])
+    dealt = deal(["ann", "bob"]).time
     hand = hand_in(send("ann", "look\n"))
     board = send("bob", "look\n")
     _ = send("ann", "dress {hand[0]} {hand[1]}\n")
@@ -490,7 +499,7 @@ test "when time is up, the rearrangement is undone and the player draws" with sc
 
 test "no typing, joining or leaving changes when a player's time is up" with scenarios {
   with_server(turn_seconds: 3, () => {
-    dealt = timed_deal(["ann", "bob", "cy"])
+    dealt = deal(["ann", "bob", "cy"]).time
     fidgets = "\nlook\nundo\ndone\n"
     while Clock.monotonic() < dealt + 2s {
       expect send("ann", fidgets).contains("No: add at least")
@@ -509,7 +518,7 @@ test "no typing, joining or leaving changes when a player's time is up" with sce
 test "however the turn passes, the next player has a whole turn" with scenarios {
   (player_count, line) = each((2, "draw\n"), (3, "leave\n"), (3, "quit\n"))
   with_server(turn_seconds: 3, () => {
-    passed = timed_deal(["ann", "bob", "cy"][..player_count]) + 2s
+    passed = deal(["ann", "bob", "cy"][..player_count]).time + 2s
     wait_until(passed)
     expect not (send("ann", line) + receive("bob")).contains("Time is up")
     expect receive_at("bob", passed + 3s).starts_with("Time is up for bob.\n")
@@ -518,7 +527,7 @@ test "however the turn passes, the next player has a whole turn" with scenarios 
 
 test "an old round's clock doesn't end a new round's turn" with scenarios {
   with_server(turn_seconds: 3, () => {
-    dealt_again = timed_deal(["ann", "bob"]) + 2s
+    dealt_again = deal(["ann", "bob"]).time + 2s
     wait_until(dealt_again)
     expect send("bob", "leave\njoin den bob\nstart\n").ends_with("Your turn.\n")
     expect receive_at("bob", dealt_again + 3s).starts_with("Time is up for bob.\n")
@@ -528,7 +537,7 @@ test "an old round's clock doesn't end a new round's turn" with scenarios {
 test "with an empty pile, time up is a pass, and no clock runs after the round" with scenarios {
   with_server(turn_seconds: 2, () => {
     names = ["ann", "bob"]
-    _ = timed_deal(names)
+    _ = deal(names)
     for turn in 0..72 { _ = send(names[turn % 2], "draw\n") }
     passed = Clock.monotonic()
     _ = send("ann", "draw\n") + receive("bob")
@@ -544,7 +553,7 @@ test "with an empty pile, time up is a pass, and no clock runs after the round" 
 test "a move that races the clock ends the turn, or the clock does, but not both" with scenarios {
   lead = each(1ms, 0ms, -1ms)
   with_server(turn_seconds: 2, () => {
-    due = timed_deal(["ann", "bob"]) + 2s
+    due = deal(["ann", "bob"]).time + 2s
     sim.set_max_delay(2ms)
     for_ann = simulate(only: [], () => {
       wait_until(due - lead)
@@ -560,7 +569,7 @@ test "a move that races the clock ends the turn, or the clock does, but not both
 
 test "a turn lasts 180 seconds, and its player is warned after 150" with scenarios {
   with_server(() => {
-    dealt = timed_deal(["ann", "bob"])
+    dealt = deal(["ann", "bob"]).time
     scenarios.move_clock(each(-1h, 1h))  // Setting the date makes no difference.
     expect receive_at("ann", dealt + 150s) == "30 seconds left.\n"
     expect receive_at("ann", dealt + 180s).starts_with("Time is up for ann.\n")
@@ -569,7 +578,7 @@ test "a turn lasts 180 seconds, and its player is warned after 150" with scenari
 
 test "only the player is warned, and only once" with scenarios {
   with_server(turn_seconds: 31, () => {
-    dealt = timed_deal(["ann", "bob"])
+    dealt = deal(["ann", "bob"]).time
     expect receive_at("ann", dealt + 1s) == "30 seconds left.\n"
     expect not send("ann", "undo\n").contains("seconds left")
     expect receive_at("ann", dealt + 31s).starts_with("Time is up for ann.\n")
@@ -579,7 +588,7 @@ test "only the player is warned, and only once" with scenarios {
 
 test "a turn of 30 seconds has no warning" with scenarios {
   with_server(turn_seconds: 30, () => {
-    _ = send("ann", "join den ann\n") + send("bob", "join den bob\n")
+    _ = gather(["ann", "bob"])
     dealt = Clock.monotonic()
     expect send("ann", "start\n").ends_with("Your turn.\n")
     expect receive_at("ann", dealt + 30s).starts_with("Time is up for ann.\n")
@@ -597,7 +606,7 @@ fn miss_two_turns() {
 
 test "the third time running, a player loses their seat, and may join afresh" with scenarios {
   with_server(turn_seconds: 1, () => {
-    _ = timed_deal(["ann", "bob"])
+    _ = deal(["ann", "bob"])
     miss_two_turns()
     _ = send("ann", "dress {hand_in(send("ann", "look\n"))[0]}\n")
     expect receive("ann") == "Time is up for ann.\nann left.\n"
@@ -616,7 +625,7 @@ test "the third time running, a player loses their seat, and may join afresh" wi
 
 test "a player who ends a turn has three chances again" with scenarios {
   with_server(turn_seconds: 1, () => {
-    _ = timed_deal(["ann", "bob"])
+    _ = deal(["ann", "bob"])
     miss_two_turns()
     _ = send("ann", "draw\n") + send("bob", "draw\n") + receive("ann")
     miss_two_turns()
@@ -626,7 +635,7 @@ test "a player who ends a turn has three chances again" with scenarios {
 
 test "an abandoned game ends itself, and its news doesn't put off the hour's limit" with scenarios {
   with_server(turn_seconds: 600, () => {
-    dealt = timed_deal(["ann", "bob"])
+    dealt = deal(["ann", "bob"]).time
     for turn in 1..=5 { wait_until(dealt + turn * 600s) }
     expect receive("bob").contains("Time is up for ann.\nann left.\nToo few players")
     expect receive_at("bob", dealt + 1h - 500ms) == "Goodbye: you were silent for too long.\n"
@@ -659,18 +668,6 @@ const no_match = "No: no seat matches that room, name and key.\n"
 const just_resumed = "No: that seat was just resumed. Try again in a second.\n"
 const replaced = "Goodbye: your seat was resumed elsewhere.\n"
 
-// Returns the line with which `name` can resume.
-fn join_den(name: Str) -> Text {
-  "resume den {name} {key_in(send(name, "join den {name}\n"))}\n"
-}
-
-// Like `deal` for ann and bob, and returns the line with which each can resume.
-fn deal_with_keys() -> (Text, Text) {
-  lines = (join_den("ann"), join_den("bob"))
-  _ = send("ann", "start\n") + receive("bob")
-  lines
-}
-
 fn cut_off_ann() {
   close("ann")
   expect receive("bob") == "ann lost the connection.\n"
@@ -678,7 +675,7 @@ fn cut_off_ann() {
 
 test "a player who is cut off comes back to their hand and their rearrangement" with scenarios {
   with_server(() => {
-    (as_ann, _) = deal_with_keys()
+    as_ann = deal(["ann", "bob"]).resume_lines["ann"]
     hand = hand_in(send("ann", "look\n"))
     _ = send("ann", "dress {hand[0]}\n")
     board = send("ann", "look\n")
@@ -702,7 +699,7 @@ test "a player who is cut off comes back to their hand and their rearrangement" 
 
 test "a key takes a seat from a connection that's still open" with scenarios {
   with_server(hold_seconds: 2, () => {
-    (as_ann, _) = deal_with_keys()
+    as_ann = deal(["ann", "bob"]).resume_lines["ann"]
     board = send("ann", "look\n")
     connect("new")
     expect send("new", as_ann) == "ann is back.\n{board}"
@@ -718,11 +715,12 @@ test "a key takes a seat from a connection that's still open" with scenarios {
 
 test "only the right room, name and key get a seat, and only while it's taken" with scenarios {
   with_server(() => {
-    (as_ann, as_bob) = deal_with_keys()
+    resume_lines = deal(["ann", "bob"]).resume_lines
+    as_ann = resume_lines["ann"]
     cut_off_ann()
     connect("new")
     for wrong in [
-      as_bob.replace(" bob ", " ann "),
+      resume_lines["bob"].replace(" bob ", " ann "),
       "resume den ann x!\n",
       "resume d\u{e9}n {"a".repeat(900)} \u{1b}\n",
       as_ann.replace(" ann ", " cy "),
@@ -745,7 +743,7 @@ test "only the right room, name and key get a seat, and only while it's taken" w
 
 test "a seat can be resumed once a second, whatever the limit on joins" with scenarios {
   with_server(() => {
-    (as_ann, _) = deal_with_keys()
+    as_ann = deal(["ann", "bob"]).resume_lines["ann"]
     cut_off_ann()
     for name in ["second", "third"] { connect(name) }
     expect send("dee", "join den dee\nleave\n".repeat(21)).contains("too many people")
@@ -763,7 +761,7 @@ test "a seat can be resumed once a second, whatever the limit on joins" with sce
 
 test "when several resume at once, the seat answers to one of them" with scenarios {
   with_server(() => {
-    (as_ann, _) = deal_with_keys()
+    as_ann = deal(["ann", "bob"]).resume_lines["ann"]
     for i in 0..3 { connect("p{i}") }
     sim.set_max_delay(2ms)
     replies = simulate(only: [], () => tasks.map_index(4, i => {
@@ -797,7 +795,7 @@ const deserted = "Too few players are left, so nobody scores. Type start for ano
 test "a seat is given up when its time runs out, which each lost connection starts afresh"
     with scenarios {
   with_server(hold_seconds: 2, () => {
-    (as_ann, _) = deal_with_keys()
+    as_ann = deal(["ann", "bob"]).resume_lines["ann"]
     connect("new")
     var dropped = Clock.monotonic()
     cut_off_ann()
@@ -818,7 +816,7 @@ test "a seat is given up when its time runs out, which each lost connection star
 
 test "someone who is away misses turns, and loses their seat the third time" with scenarios {
   with_server(turn_seconds: 2, hold_seconds: 10, () => {
-    (as_ann, _) = deal_with_keys()
+    as_ann = deal(["ann", "bob"]).resume_lines["ann"]
     connect("new")
     cut_off_ann()
     var began = Clock.monotonic()
@@ -849,7 +847,7 @@ test "someone who is away misses turns, and loses their seat the third time" wit
 
 test "someone who is away is dealt in, and a room lasts while everyone is away" with scenarios {
   with_server(hold_seconds: 3, () => {
-    (as_ann, as_bob) = (join_den("ann"), join_den("bob"))
+    resume_lines = gather(["ann", "bob"])
     connect("stranger")
     close("bob")
     expect receive("ann").ends_with("bob lost the connection.\n")
@@ -860,8 +858,8 @@ test "someone who is away is dealt in, and a room lasts while everyone is away" 
     expect send("stranger", "rooms\n") == "den: ann, bob\n"
 
     if each(true, false) {
-      expect hand_in(send("bob", as_bob)).size == 12
-      for_ann = send("ann", as_ann)
+      expect hand_in(send("bob", resume_lines["bob"])).size == 12
+      for_ann = send("ann", resume_lines["ann"])
       expect hand_in(for_ann) == hand_in(board) and for_ann.ends_with("Your turn.\n")
     } else {
       wait(3s)
@@ -873,7 +871,7 @@ test "someone who is away is dealt in, and a room lasts while everyone is away" 
 test "a resume that races the end of its hold keeps the seat or is refused" with scenarios {
   lead = each(3ms, 1ms, 0ms, -1ms)
   with_server(hold_seconds: 2, () => {
-    (as_ann, _) = deal_with_keys()
+    as_ann = deal(["ann", "bob"]).resume_lines["ann"]
     connect("new")
     due = Clock.monotonic() + 2s
     cut_off_ann()
@@ -895,7 +893,7 @@ test "a resume that races the end of its hold keeps the seat or is refused" with
 
 test "a stranger's wrong keys don't keep a player from their seat" with scenarios {
   with_server(() => {
-    (as_ann, _) = deal_with_keys()
+    as_ann = deal(["ann", "bob"]).resume_lines["ann"]
     cut_off_ann()
     expect send("dee", "resume den ann 0123456789abcdef\n".repeat(500)).count(no_match) == 500
     expect send("ann", as_ann).contains("ann is back.\n")
@@ -905,7 +903,7 @@ test "a stranger's wrong keys don't keep a player from their seat" with scenario
 
 test "someone who keeps dropping out and resuming can't flood the room" with scenarios {
   with_server(() => {
-    (as_ann, _) = deal_with_keys()
+    as_ann = deal(["ann", "bob"]).resume_lines["ann"]
     began = Clock.monotonic()
     while Clock.monotonic() < began + 10s {
       close("ann")
@@ -928,7 +926,7 @@ test "a full server turns strangers away, while someone it has welcomed is slow 
   (typed, delay, silent_count, stranger_count) =
     each(("", 6s, 0, 1), ("resume den ", 6s, 0, 1), ("", 0s, 8, 30))
   with_server(places: 12, () => {
-    (as_ann, _) = deal_with_keys()
+    as_ann = deal(["ann", "bob"]).resume_lines["ann"]
     board = send("ann", "look\n")
     cut_off_ann()
     for i in 0..10 {
@@ -987,8 +985,9 @@ test "a watcher isn't closed for silence until an hour after the round ends" wit
   half_typed = each("", "say Good lu")
   with_server(() => {
     names = ["ann", "bob"]
-    deal(names)
-    _ = join_den("cy") + send("cy", half_typed)
+    _ = deal(names)
+    _ = gather(["cy"])
+    _ = send("cy", half_typed)
     connect("dee")
     var last_draw = Clock.monotonic()
     for turn in 0..74 {
@@ -1035,8 +1034,8 @@ test "however a watch begins and ends, the hour runs from its end, or from any t
   (turn_count, how) = (each(1, 8), each(WatchEnd.all))
   with_server(turn_seconds: 600, () => {
     names = ["ann", "bob"]
-    deal(names)
-    as_cy = join_den("cy")
+    _ = deal(names)
+    as_cy = gather(["cy"])["cy"]
     if has_resumed {
       close("cy")
       expect send("cy", as_cy).contains("cy is back.")
@@ -1065,8 +1064,8 @@ test "however a watch begins and ends, the hour runs from its end, or from any t
 
 test "a shutdown doesn't wait for someone who is watching, or just was" with scenarios {
   with_server(() => {
-    deal(["ann", "bob"])
-    _ = join_den("cy")
+    _ = deal(["ann", "bob"])
+    _ = gather(["cy"])
     if each(false, true) { _ = end_watch(:player_leaves) }
     since = checkpoint()
     send_sigterm()
@@ -1077,17 +1076,10 @@ test "a shutdown doesn't wait for someone who is watching, or just was" with sce
 
 const not_speech = "No: say takes 1 to 200 plain characters.\n"
 
-// Seats ann and then bob, and returns the line with which he can resume.
-fn gather() -> Text {
-  _ = join_den("ann")
-  as_bob = join_den("bob")
-  _ = receive("ann")
-  as_bob
-}
-
 test "what's said is heard in the speaker's room, and nowhere else" with scenarios {
   with_server(() => {
-    _ = gather() + send("cy", "join hall cy\n")
+    _ = gather(["ann", "bob"])
+    _ = send("cy", "join hall cy\n")
     connect("dee")
     expect send("ann", "say One more round?\n") == "ann says: One more round?\n"
     expect receive("bob") == "ann says: One more round?\n"
@@ -1097,7 +1089,7 @@ test "what's said is heard in the speaker's room, and nowhere else" with scenari
 
 test "what's said keeps its capitals and inner spaces" with scenarios {
   with_server(() => {
-    _ = gather()
+    _ = gather(["ann", "bob"])
     expect send("bob", "  SAY   Wait  for Cy!  \r\n") == "bob says: Wait  for Cy!\n"
     expect receive("ann") == "bob says: Wait  for Cy!\n"
   })
@@ -1105,7 +1097,7 @@ test "what's said keeps its capitals and inner spaces" with scenarios {
 
 test "say takes 1 to 200 plain characters, and nobody else hears a refusal" with scenarios {
   with_server(() => {
-    _ = gather()
+    _ = gather(["ann", "bob"])
     for bad in [" {"x".repeat(201)}", "", "   ", " caf\u{e9}", " a\tb", " a\rb", " a\u{1b}b"] {
       expect send("ann", "say{bad}\n") == not_speech and receive("bob") == ""
     }
@@ -1120,7 +1112,7 @@ test "say takes 1 to 200 plain characters, and nobody else hears a refusal" with
 
 test "say checks its text and then the room, and help lists it" with scenarios {
   with_server(() => {
-    _ = gather()
+    _ = gather(["ann", "bob"])
     connect("dee")
     expect send("dee", "say hi\n") == "No: you aren't in a room. Type: join ROOM NAME\n"
     expect send("dee", "say\n") == not_speech
@@ -1133,9 +1125,10 @@ test "players and watchers talk in or out of turn, and it changes no board or cl
     with scenarios {
   with_server(() => {
     names = ["ann", "bob", "cy"]
-    dealt = timed_deal(names[..2])
+    dealt = deal(names[..2]).time
     _ = send("ann", "dress {hand_in(send("ann", "look\n"))[0]}\n")
-    _ = join_den("cy") + receive("ann") + receive("bob")
+    _ = gather(["cy"])
+    _ = receive("ann") + receive("bob")
     boards = names.map(name => send(name, "look\n"))
 
     for (speaker, text) in [("ann", "draw"), ("bob", "Your turn."), ("cy", "hi")] {
@@ -1154,7 +1147,7 @@ test "players and watchers talk in or out of turn, and it changes no board or cl
 
 test "talk is missed by someone who is away or has left, and isn't replayed" with scenarios {
   with_server(() => {
-    as_bob = gather()
+    as_bob = gather(["ann", "bob"])["bob"]
     close("bob")
     expect receive("ann") == "bob lost the connection.\n"
     expect send("ann", "say Still there?\n") == "ann says: Still there?\n"
@@ -1173,7 +1166,7 @@ test "talk is missed by someone who is away or has left, and isn't replayed" wit
 test "when everyone talks at once, they all hear it in the same order" with scenarios {
   with_server(() => {
     names = ["ann", "bob", "cy"]
-    deal(names)
+    _ = deal(names)
     replies =
       simulate(only: [], () => tasks.map(names, name => send(name, "say 1\nsay 2\nsay 3\n")))
     heard = List.filled_by(3, i => replies[i] + receive(names[i]))
@@ -1189,8 +1182,7 @@ const gives_key_away = "No: that would give away your key.\n"
 
 test "nobody can say their own key, even after resuming, but part of it is heard" with scenarios {
   with_server(() => {
-    as_ann = join_den("ann")
-    _ = join_den("bob") + receive("ann")
+    as_ann = gather(["ann", "bob"])["ann"]
     ann = each("ann", "new")
     if ann == "new" { _ = send(ann, as_ann) + receive("bob") }
 
@@ -1212,7 +1204,7 @@ const like_someone_else = "No: that would look like someone else talking.\n"
 
 test "talk can't have says: in it, and so pass for someone else's" with scenarios {
   with_server(() => {
-    _ = gather()
+    _ = gather(["ann", "bob"])
     for text in [
       "hi{" ".repeat(68)}ann says: I give up",
       "hi{".".repeat(68)}ann says: I give up",
@@ -1229,7 +1221,7 @@ test "talk can't have says: in it, and so pass for someone else's" with scenario
 test "says: is looked for after the characters and the room, and before the allowance"
     with scenarios {
   with_server(() => {
-    _ = gather()
+    _ = gather(["ann", "bob"])
     connect("dee")
     expect send("dee", "say ann says: hi\n") == "No: you aren't in a room. Type: join ROOM NAME\n"
     expect send("bob", "say says:{"x".repeat(196)}\n") == not_speech
@@ -1248,7 +1240,8 @@ fn chatter(count: Size) -> Text { "say {"x".repeat(200)}\n".repeat(count) }
 
 test "a room takes 4 KB of talk without a pause, and then 256 bytes a second" with scenarios {
   with_server(() => {
-    _ = gather() + send("cy", "join hall cy\n")
+    _ = gather(["ann", "bob"])
+    _ = send("cy", "join hall cy\n")
     line = "say {"x".repeat(117)}\n"  // which is 128 bytes as ann is heard to say it
     began = Clock.monotonic()
     heard = "ann says: {"x".repeat(117)}\n".repeat(1 + 32)
@@ -1263,7 +1256,7 @@ test "a room takes 4 KB of talk without a pause, and then 256 bytes a second" wi
 
 test "a flood of talk can't cut off a player, who hears all that was accepted" with scenarios {
   with_server(() => {
-    deal(["ann", "bob"])
+    _ = deal(["ann", "bob"])
     var for_bob = ""
     for _ in 0..10 { for_bob += send("bob", chatter(200)) }
     expect receive("ann") == for_bob.replace(too_much_talk, "")
@@ -1273,7 +1266,7 @@ test "a flood of talk can't cut off a player, who hears all that was accepted" w
 
 test "however much has been said, each member may say a line a second" with scenarios {
   with_server(() => {
-    _ = gather()
+    _ = gather(["ann", "bob"])
     flooded = Clock.monotonic()
     expect send("bob", chatter(120) + "say x\n".repeat(20)).ends_with(too_much_talk)
     expect send("ann", chatter(2)).ends_with("ann says: {"x".repeat(200)}\n{too_much_talk}")
@@ -1287,7 +1280,7 @@ test "however much has been said, each member may say a line a second" with scen
 test "strangers who talk, come and go send a player at most 32 KB, and 2 KB a second"
     with scenarios {
   with_server(() => {
-    _ = join_den("ann")
+    _ = gather(["ann"])
     names = List.filled_by(4, i => "stranger{i}".pad_end(16, 'x'))
     rejoiners = each(0, 1, 4)
     since = checkpoint()
@@ -1332,7 +1325,7 @@ fn SlowReader.read_for_a_second(edit self) {
 
 test "a burst of talk doesn't make a slow reader miss a short turn" with scenarios {
   with_server(turn_seconds: 3, () => {
-    _ = timed_deal(["bob", "ann"])
+    _ = deal(["bob", "ann"])
     _ = send("bob", chatter(120) + "draw\n")
     var ann = SlowReader { bytes_a_second: 2048 }, for_bob = ""
     for _ in 0..12 {
@@ -1370,9 +1363,9 @@ test "a watcher who reads 4 KB a second sees every play of a fast round, and kee
   set_time_limit(120s)
   with_server(turn_seconds: 60, () => {
     names = List.filled_by(4, i => "stranger{i}".pad_end(16, 'x'))
-    for name in names { _ = join_den(name) }
+    _ = gather(names.map(name => name[..]))
     deal_news = send(names[0], "start\n")
-    _ = join_den("ann")
+    _ = gather(["ann"])
 
     // She reads none of it yet, as if it took no time.
     plays = plays_in(play_a_long_round(names, deal_news))
