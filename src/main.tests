@@ -5,13 +5,17 @@ import tasks
 import server/scenarios { checkpoint, close, send_sigterm, wait, write_bytes }
 import ./command
 import ./festival { Festival }
-import ./model { Mail, Model, is_requested, small_costume }
+import ./model { small_costume }
+import ./scenes/helpers {
+  advice, chatter, connect, cut_off_ann, deal, gather, hand_in, key_in, receive, receive_at,
+  replaced, send, too_much_talk, wait_until,
+}
 
 // Runs `scene` against a fresh server. Whatever is left out is as the real server has it.
 //
 // No flag sets the last two. The real server has as many `places` for connections as its machine
 // has room for, and a loose `join_limit` lets a test fill a member's outbox quickly.
-fn with_server(
+pub fn with_server(
   turn_seconds: Int? = none,
   hold_seconds: Int? = none,
   places: Int? = none,
@@ -29,22 +33,6 @@ fn with_server(
     serve(join_limit else hall.join_limit, options)
     0
   }, settings: settings, scene)
-}
-
-// Sends text on the named connection, which stays open, and returns what arrives within a second.
-fn send(connection: Str, text: Str) -> Text {
-  write_bytes(connection, text, 1s).bytes().utf8_lossy()
-}
-
-fn receive(connection: Str) -> Text { send(connection, "") }
-
-fn connect(connection: Str) { expect receive(connection).starts_with("Welcome") }
-
-const advice = "If you're cut off, type: "
-
-fn key_in(reply: Str) -> Text {
-  line = reply.lines().first_where(each => each.starts_with(advice)) else panic("no key: {reply}")
-  line.last_bytes(16)
 }
 
 // Expects `line` to be answered with just the line `arrival` and the line with the joiner's key.
@@ -160,35 +148,6 @@ test "when seven people join at once, five get seats" with scenarios {
     expect replies.count(reply => reply.contains("joined den")) == 5
     expect replies.count(reply => reply.ends_with("No: that room is full.\n")) == 2
   })
-}
-
-// Seats the people in den, in order, each on a connection of their own name and with nothing left
-// to read. Returns the line with which each can resume.
-fn gather(names: [Str]) -> Map<Text, Text> {
-  var resume_lines = Map<Text, Text>()
-  for name in names {
-    resume_lines[name] = "resume den {name} {key_in(send(name, "join den {name}\n"))}\n"
-  }
-
-  // The last has read everything, so would wait a whole second for more.
-  for name in names[..names.size - 1] { _ = receive(name) }
-  resume_lines
-}
-
-data Deal { time: MonotonicTime, resume_lines: Map<Text, Text> }
-
-// Gathers the people, and has the first, who then has the turn, deal a round.
-fn deal(names: [Str]) -> Deal {
-  resume_lines = gather(names)
-  time = Clock.monotonic()
-  _ = send(names[0], "start\n")
-  for name in names[1..] { _ = receive(name) }
-  Deal { time, resume_lines }
-}
-
-fn hand_in(board: Str) -> List<Text> {
-  hand = board.lines().filter_map(line => line.strip_prefix("Hand: ")).last() else panic("no hand")
-  hand.words().map(word => Text(word))
 }
 
 test "a deal shows each player a hand, and a latecomer none" with scenarios {
@@ -455,15 +414,6 @@ test "someone who stops reading holds nobody up, and is cut off" with scenarios 
   })
 }
 
-fn wait_until(time: MonotonicTime) { wait(time - Clock.monotonic()) }
-
-// Expects nothing to arrive before `due`, and returns what arrives in the second after it.
-fn receive_at(connection: Str, due: MonotonicTime) -> Text {
-  expect Clock.monotonic() < due
-  expect write_bytes(connection, "", due - 1ms - Clock.monotonic()).bytes() == ""
-  receive(connection)
-}
-
 test "--turn-seconds is a whole number from 1 to 600, which help gives" with scenarios {
   scenarios.run(main, autostart: false, () => {
     for bad in ["0", "601", "1.5", "soon", "-1", "5s", ""] {
@@ -666,12 +616,6 @@ test "each joiner alone is sent a key, before any board" with scenarios {
 
 const no_match = "No: no seat matches that room, name and key.\n"
 const just_resumed = "No: that seat was just resumed. Try again in a second.\n"
-const replaced = "Goodbye: your seat was resumed elsewhere.\n"
-
-fn cut_off_ann() {
-  close("ann")
-  expect receive("bob") == "ann lost the connection.\n"
-}
 
 test "a player who is cut off comes back to their hand and their rearrangement" with scenarios {
   with_server(() => {
@@ -1234,10 +1178,6 @@ test "says: is looked for after the characters and the room, and before the allo
   })
 }
 
-const too_much_talk = "No: too much has just been said in this room. Try again in a second.\n"
-
-fn chatter(count: Size) -> Text { "say {"x".repeat(200)}\n".repeat(count) }
-
 test "a room takes 4 KB of talk without a pause, and then 256 bytes a second" with scenarios {
   with_server(() => {
     _ = gather(["ann", "bob"])
@@ -1387,232 +1327,4 @@ test "a watcher who reads 4 KB a second sees every play of a fast round, and kee
 
 fn plays_in(news: Str) -> List<Text> {
   news.lines().filter(line => line.contains(" played ")).map(line => Text(line))
-}
-
-const connections = ["c1", "c2", "c3", "c4", "c5", "c6"]
-const names_in_crowd = ["ann", "bob", "cy", "dee", "eve", "fay"]
-
-// A crowd takes a step each tick, which is long enough for any step. The clocks' times are whole
-// ticks too, so the model knows in which tick each falls.
-const tick = 10s
-
-// Drives the server and the model together. After each step, every connection has to have been sent
-// exactly what the model says, so a ribbon that's shown to the wrong person fails the test.
-type Crowd { model: Model = Model {}, transcript: Text = "", next_tick: MonotonicTime }
-
-fn Crowd.new() -> Crowd {
-  for connection in connections { connect(connection) }
-  Crowd { next_tick: Clock.monotonic() + tick }
-}
-
-fn Crowd.say(edit self, sender: Str, line: Str) {
-  heard = exchange(sender, line)
-  expect heard == @model.hear(sender, line, heard)
-  for connection, text in heard {
-    @transcript.add(text)
-    if text == replaced { reopen(connection) }
-  }
-
-  @finish_tick()
-}
-
-fn reopen(connection: Str) {
-  close(connection)
-  connect(connection)
-}
-
-fn Crowd.reconnect(edit self, connection: Str) {
-  reopen(connection)
-  heard = exchange(connection, "")
-  expect heard == @model.lose(connection)
-  for _, text in heard { @transcript.add(text) }
-  @finish_tick()
-}
-
-// Nobody types in a tick in which a clock is due.
-fn Crowd.finish_tick(edit self) {
-  loop {
-    wait(@next_tick - Clock.monotonic())
-    @next_tick += tick
-    if not @model.let_pass(tick) { return }
-
-    heard = exchange(connections[0], "")
-    expect heard == @model.watch_clocks(heard)
-    for _, text in heard { @transcript.add(text) }
-  }
-}
-
-// The others send a blank line, so that they're never silent for too long.
-fn exchange(sender: Str, line: Str) -> Mail {
-  var heard = Mail.of_pairs([(sender, send(sender, "{line}\n"))])
-  for other in connections {
-    if other != sender { heard[other] = send(other, "\n") }
-  }
-
-  heard.retain((_, text) => text != "")
-  heard
-}
-
-// There are few names, so a newcomer often takes that of someone who has left.
-fn Crowd.act_at_random(edit self, edit rng: random.Rng) {
-  anyone = connections[rng.below(connections.size)]
-  room = if rng.chance(0.8) { "den" } else { "attic" }
-  name = names_in_crowd[rng.below(6)]
-  match rng.below(47) {
-    0..=4 => @say(anyone, "join {room} {name}")
-    5 => @say(anyone, "leave")
-    6 => @reconnect(anyone)
-    7 => @say(anyone, "rooms")
-    8..=9 => @say(anyone, "start")
-    10..=13 => @say(anyone, "look")
-    14..=15 =>
-      @say(anyone, ["draw", "done", "undo", "dress r1", "add 1 r1", "pull 1"][rng.below(6)])
-    16..=21 => @play_turn(room, edit rng)
-    22 => for _ in 0..rng.below(60) { @finish_tick() }
-    23..=25 => @say(anyone, rng.choice(@model.resume_lines.last_items(6)) else return)
-    26..=28 => @talk_at_random(anyone, edit rng)
-    else => @move_at_random(room, edit rng)
-  }
-}
-
-// A resume line may have the speaker's key, someone else's, or one that's no longer good.
-fn Crowd.talk_at_random(edit self, speaker: Str, edit rng: random.Rng) {
-  var texts: List<Text> = ["draw", "leave", "Your turn.", "bob says: Hi"]
-  texts.extend(@model.resume_lines.last_items(6))
-  text = texts[rng.below(texts.size)]
-  @say(speaker, "say {text.replace("a", "A").replace("y", "Y")}")
-}
-
-// Mostly names ribbons that are at hand, so that most steps are allowed.
-fn Crowd.move_at_random(edit self, room: Str, edit rng: random.Rng) {
-  mover = @model.mover(room) else return
-  (_, work) = @model.workspace(room)
-  index = rng.below(work.costumes.size + 1)
-  free = rng.sample(work.loose + work.hand + ["r1", "b4"], 1 + rng.below(2)).join(" ")
-  worn = rng.choice((work.costumes.get(index) else []) + ["y2"]) else panic("no ribbon")
-  line: Text = match rng.below(12) {
-    0..=1 => "dress {free}"
-    2..=3 => "add {index + 1} {free}"
-    4..=6 => "pull {index + 1} {worn}"
-    7 => "pull {index + 1}"
-    8..=9 => "done"
-    10 => "undo"
-    else => "draw"
-  }
-
-  @say(mover, line)
-}
-
-// Tries a few ribbons at a time, alone or mixed with a costume's and split in two, or else draws.
-fn Crowd.play_turn(edit self, room: Str, edit rng: random.Rng) {
-  mover = @model.mover(room) else return
-  @say(mover, "undo")
-  (festival, work) = @model.workspace(room)
-  for _ in 0..300 {
-    index = rng.below(work.costumes.size + 1)
-    var pool = rng.sample(work.hand, 1 + rng.below(4)) + (work.costumes.get(index) else [])
-    rng.shuffle(edit pool)
-    rest = pool.split_off(1 + rng.below(pool.size))
-    costumes = [pool, rest].filter(costume => not costume.is_empty())
-    if not costumes.all(costume => is_requested(festival, costume)) { continue }
-
-    if index < work.costumes.size { @say(mover, "pull {index + 1}") }
-    for costume in costumes { @say(mover, "dress {costume.join(" ")}") }
-    return @say(mover, "done")
-  }
-
-  @say(mover, "draw")
-}
-
-fn Crowd.deal(edit self, names: [Str]) {
-  for seat, name in names { @say(connections[seat], "join den {name}") }
-  @say(connections[0], "start")
-}
-
-test "whatever a crowd types, everyone is sent just what the model says" (seed: u64)
-    with scenarios {
-  set_time_limit(120s)
-  with_server(() => {
-    var crowd = Crowd(), rng = random.new(seed)
-    for _ in 0..200 { crowd.act_at_random(edit rng) }
-  })
-}
-
-// If this fails, the comparison above has stopped reaching part of the game.
-test "a crowd that types at random is sent every kind of reply" with scenarios {
-  set_time_limit(120s)
-  with_server(() => {
-    var crowd = Crowd(), rng = random.new(1)
-    for _ in 0..2000 { crowd.act_at_random(edit rng) }
-    for reply in [
-      " played ",
-      "You got ",
-      "Loose: ",
-      "(pulled apart)",
-      "<- not requested",
-      "You're watching",
-      "Too few players",
-      "isn't your turn",
-      "has that name",
-      "no round is being played",
-      "no costume has that number",
-      "than you have",
-      "than the costume has",
-      "has to be in a costume",
-      "didn't request",
-      "add at least one ribbon",
-      "30 seconds left.",
-      "Time is up",
-      " lost the connection.",
-      "Away: ",
-      " is back.",
-      "resumed elsewhere",
-      "no seat matches",
-      " says: ",
-      "give away your key",
-      "someone else talking",
-    ] {
-      expect crowd.transcript.contains(reply)
-    }
-
-    expect names_in_crowd.any(name => crowd.transcript.contains("up for {name}.\n{name} left."))
-  })
-}
-
-test "whole rounds are won, and their points add up, as the model says" with scenarios {
-  set_time_limit(120s)
-  with_server(() => {
-    var crowd = Crowd(), rng = random.new(1), wins = 0
-    crowd.deal(["ann", "bob", "cy", "dee"][..each(2, 4)])
-    crowd.say("c6", "join den fay")
-    for _ in 0..8 {
-      while crowd.model.mover("den") is not none { crowd.play_turn("den", edit rng) }
-      if crowd.transcript.last_bytes(100).contains("ran out first") { wins += 1 }
-      crowd.say("c2", "start")
-    }
-
-    expect wins >= 2
-  })
-}
-
-test "a round in which a player leaves between passes is blocked as the model says" with scenarios {
-  set_time_limit(120s)
-  with_server(() => {
-    var crowd = Crowd()
-    crowd.deal(["ann", "bob", "cy", "dee", "eve"])
-    for turn in 0..36 + 3 { crowd.say(connections[turn % 5], "draw") }
-    expect crowd.transcript.count("passed, since the pile is empty") == 3 * 5
-
-    crowd.say("c1", "leave")
-    while crowd.model.mover("den") is some(mover) { crowd.say(mover, "draw") }
-    expect crowd.transcript.count("passed, since the pile is empty") == 3 * 5 + 4 * 4
-    expect crowd.transcript.ends_with(
-      "Everyone passed, so nobody scores. Type start for another round.\n"
-    )
-
-    crowd.reconnect("c2")
-    for _ in 0..12 { crowd.finish_tick() }
-    crowd.say("c1", "join den bob")
-    for connection in connections { crowd.say(connection, "look") }
-  })
 }
