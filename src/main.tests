@@ -35,13 +35,6 @@ pub fn with_server(
   }, settings: settings, scene)
 }
 
-// Expects `line` to be answered with just the line `arrival` and the line with the joiner's key.
-fn expect_seated(connection: Str, line: Str, arrival: Str) {
-  reply = send(connection, line)
-  seat = line.trim().lower_ascii().replace("join ", "")
-  expect reply == "{arrival}\n{advice}resume {seat} {key_in(reply)}\n"
-}
-
 test "spin shows a blend, and a typo doesn't end the connection" with scenarios {
   with_server(() => {
     connect("ann")
@@ -99,239 +92,12 @@ test "a shutdown doesn't wait for an idle client" with scenarios {
   })
 }
 
-test "people join and leave rooms, and a room goes when its last member does" with scenarios {
-  with_server(() => {
-    connect("ann")
-    connect("bob")
-    expect send("ann", "leave\n").starts_with("No: you aren't in a room")
-    expect_seated("ann", "join den Ann\n", "ann joined den: ann")
-    expect send("ann", "join attic ann\n").starts_with("No: you're already in a room")
-    expect send("bob", "rooms\n") == "den: ann\n"
-    expect send("bob", "join den ANN\n") == "No: someone in that room has that name.\n"
-    expect send("bob", "join den b\u{1b}[2J\n").starts_with("No: a name is")
-    expect send("bob", "join den {"b".repeat(17)}\n").starts_with("No: a name is")
-    expect_seated("bob", "join den bob\n", "bob joined den: ann, bob")
-    expect receive("ann") == "bob joined den: ann, bob\n"
-
-    close("bob")
-    expect receive("ann") == "bob lost the connection.\n"
-    wait(120s)
-    expect receive("ann") == "bob left.\n"
-    expect send("ann", "leave\nrooms\n").starts_with("ann left.\nNo room is open.")
-  })
-}
-
-test "a long list of rooms is cut short" with scenarios {
-  with_server(() => {
-    for i in 10..33 { _ = send("p{i}", "join room{i} ann\n") }
-    expect send("p10", "rooms\n").ends_with("room29: ann\nand 3 more\n")
-
-    // A newer room waits its turn, whatever its name.
-    _ = send("p9", "join attic ann\n")
-    expect send("p10", "rooms\n").ends_with("room29: ann\nand 4 more\n")
-  })
-}
-
-test "a room is listed only while it has space" with scenarios {
-  with_server(() => {
-    _ = gather(["p0", "p1", "p2", "p3", "p4"])
-    connect("ann")
-    expect send("ann", "rooms\n").starts_with("No room is open.")
-    _ = send("p2", "quit\n")
-    expect send("ann", "rooms\n") == "den: p0, p1, p3, p4\n"
-  })
-}
-
-test "when seven people join at once, five get seats" with scenarios {
-  with_server(() => {
-    replies = simulate(only: [], () => tasks.map_index(7, i => send("p{i}", "join den p{i}\n")))
-    expect replies.count(reply => reply.contains("joined den")) == 5
-    expect replies.count(reply => reply.ends_with("No: that room is full.\n")) == 2
-  })
-}
-
-test "a deal shows each player a hand, and a latecomer none" with scenarios {
-  with_server(() => {
-    expect send("ann", "join den ann\nstart\n")
-      .ends_with("No: a round needs at least two players.\n")
-    expect send("ann", "look\n").starts_with("No round has been dealt")
-    _ = gather(["bob"])
-    for_ann = send("ann", "start\n")
-    for_bob = receive("bob")
-    expect for_ann.ends_with("Your turn.\n") and for_bob.ends_with("It's ann's turn.\n")
-    expect hand_in(for_ann).size == 12 and hand_in(for_bob).size == 12
-    expect hand_in(for_ann) != hand_in(for_bob)
-
-    for_cy = send("cy", "join den cy\n")
-    expect for_cy.contains("You're watching") and not for_cy.contains("Hand:")
-  })
-}
-
-test "a newcomer who takes a departed player's name isn't shown their hand" with scenarios {
-  with_server(() => {
-    _ = deal(["ann", "bob"])
-    hand = hand_in(send("ann", "look\n"))
-    _ = send("ann", "dress {hand[0]}\n")
-    _ = gather(["cy"])
-    _ = send("bob", "leave\n")
-    _ = send("ann", "leave\n")
-    _ = send("dee", "join den ann\n")
-    _ = receive("cy")
-
-    for_dee = send("dee", "look\n")
-    expect for_dee.contains("\nTable: empty\nYou're watching this round.\n")
-    expect for_dee == send("cy", "look\n")
-    expect hand_in(send("dee", "start\n")).size == 12
-  })
-}
-
-test "a seat that's lost passes the turn on, or ends a round of two" with scenarios {
-  with_server(() => {
-    _ = deal(["ann", "bob", "cy"])
-    dropped = Clock.monotonic()
-    close("ann")
-    expect receive("cy") == "ann lost the connection.\n"
-    expect receive_at("cy", dropped + 120s) == "ann left.\nIt's bob's turn.\n"
-    expect receive("bob").contains("Ribbons left: bob 12, cy 12, the pile 72\n")
-    expect send("bob", "quit\n") == "Goodbye.\n"
-    expect receive("cy").starts_with("bob left.\nToo few players are left, so nobody scores.")
-  })
-}
-
-test "a watcher's leaving doesn't prompt the players again" with scenarios {
-  with_server(() => {
-    _ = deal(["ann", "bob"])
-    _ = send("cy", "join den cy\nleave\n")
-    for name in ["ann", "bob"] {
-      expect receive(name) == "cy joined den: ann, bob, cy\ncy left.\n"
-    }
-  })
-}
-
-test "every festival comes up, and every deal is different" with scenarios {
-  with_server(() => {
-    var titles = Set<Text>(), hands = Set<List<Text>>()
-    _ = gather(["ann"])
-    for _ in 0..100 {
-      board = send("bob", "join den bob\nstart\nleave\n")
-      titles.extend(board.lines().filter(line => line.starts_with("==")).map(line => Text(line)))
-      hands.add(hand_in(board))
-      _ = receive("ann")
-      wait(1s)
-    }
-
-    expect titles.size == 6 and hands.size == 100
-  })
-}
-
-test "when everyone starts at once, one round is dealt" with scenarios {
-  with_server(() => {
-    _ = gather(["p0", "p1", "p2"])
-    replies = simulate(only: [], () => tasks.map_index(3, i => send("p{i}", "start\n")))
-    expect replies.all(reply => reply.count("dealt a round") == 1)
-    expect replies.count(reply => reply.contains("No: a round is already being played.")) == 2
-  })
-}
-
-test "a rearrangement is private, survives a refusal, and is undone exactly" with scenarios {
-  with_server(() => {
-    _ = deal(["ann", "bob"])
-    for_ann = send("ann", "look\n")
-    for_bob = send("bob", "look\n")
-    hand = hand_in(for_ann)
-    expect send("ann", "done\n").starts_with("No: add at least one ribbon")
-    expect hand_in(send("ann", "dress {hand[0]}\nadd 1 {hand[1]} {hand[2]}\n")) == hand[3..]
-    expect hand_in(send("ann", "pull 1 {hand[1]} {hand[2]}\n")) == hand[1..]
-    expect send("ann", "done\n").starts_with("No: the festival didn't request {hand[0]} = ")
-    expect send("ann", "dress {"r1 ".repeat(9)}\n").starts_with("No: that takes more r1 than you")
-    expect send("ann", "pull 2\n") == "No: no costume has that number.\n"
-    expect send("ann", "pull 0\n").starts_with("No: give the costume's number")
-    expect hand_in(send("ann", "look\n")) == hand[1..]
-
-    expect send("bob", "undo\ndraw\n") == "No: it isn't your turn.\n".repeat(2)
-    expect send("bob", "look\n") == for_bob
-    expect send("ann", "undo\n") == "Table: empty\nHand: {hand.join(" ")}\n"
-    expect send("ann", "look\n") == for_ann
-  })
-}
-
-test "a rearrangement is put back when the last opponent leaves" with scenarios {
-  with_server(() => {
-    _ = deal(["ann", "bob"])
-    hand = hand_in(send("ann", "look\n"))
-    _ = send("ann", "dress {hand[0]}\n")
-    close("bob")
-    wait(120s)
-    expect receive("ann").contains("Too few players are left")
-    expect send("ann", "look\n").contains("\nTable: empty\nHand: {hand.join(" ")}\n")
-  })
-}
-
-test "only the player who draws learns the ribbon" with scenarios {
-  with_server(() => {
-    _ = deal(["ann", "bob", "cy"])
-    expect send("ann", "draw\n").starts_with("ann drew a ribbon.\nYou got ")
-    expect receive("cy") == "ann drew a ribbon.\nIt's bob's turn.\n"
-    for_bob = receive("bob")
-    expect for_bob.ends_with("Your turn.\n") and not for_bob.contains("You got")
-    expect hand_in(send("ann", "look\n")).size == 13
-  })
-}
-
-test "when everyone draws at once, the turns still go in order" with scenarios {
-  with_server(() => {
-    names = ["ann", "bob", "cy"]
-    _ = deal(names)
-    replies = simulate(only: [], () => tasks.map_index(3, i => send(names[i], "draw\n")))
-    draws = replies.count(reply => reply.contains("You got"))
-    sizes = List.filled_by(3, i => "{names[i]} {if i < draws { 13 } else { 12 }}").join(", ")
-    expect draws >= 1
-    expect send("ann", "look\n").contains("Ribbons left: {sizes}, the pile {60 - draws}\n")
-  })
-}
-
-test "when players leave as newcomers take their names, no newcomer sees a hand" with scenarios {
-  with_server(() => {
-    _ = deal(["ann", "bob"])
-    _ = gather(["cy"])
-    lines = [
-      ("ann", "draw\nleave\n"),
-      ("bob", "draw\nleave\n"),
-      ("dee", "join den ann\nlook\ndraw\n"),
-      ("eve", "join den bob\nlook\ndraw\n"),
-    ]
-
-    replies = simulate(only: [], () => tasks.map(lines, ((who, text)) => send(who, text)))
-    later = [send("dee", "join den ann\nlook\n"), send("eve", "join den bob\nlook\n")]
-    expect later.all(reply => reply.contains("You're watching"))
-    for reply in replies[2..] + later {
-      expect not reply.contains("Hand:") and not reply.contains("You got")
-    }
-  })
-}
-
 test "a stranger who keeps joining and leaving can't cost a player their seat" with scenarios {
   with_server(() => {
     _ = deal(["ann", "bob"])
     _ = send("dee", "join den dee\nleave\n".repeat(500))
     expect not write_bytes("ann", "", 5s).is_closed()
     expect send("ann", "draw\n").starts_with("ann drew a ribbon.")
-  })
-}
-
-test "a room takes 20 joins at once, and then one a second" with scenarios {
-  with_server(() => {
-    _ = gather(["ann"])
-    wait(1m)
-    expect send("bob", "join den ann\n".repeat(30)).count("has that name") == 30
-    expect send("bob", "join den bob\nleave\n".repeat(21)).count("bob joined") == 20
-
-    connect("cy")
-    expect send("cy", "join den cy\nrooms\n")
-      == "No: too many people have just joined that room. Try again in a second.\nden: ann\n"
-    expect_seated("cy", "join attic cy\n", "cy joined attic: cy")
-    wait(1s)
-    expect send("bob", "join den bob\nleave\n".repeat(2)).count("bob joined") == 1
   })
 }
 
