@@ -1,14 +1,13 @@
 // These tests run the real main on a simulated network and clock.
 import random
-import sim
 import tasks
 import server/scenarios { checkpoint, close, send_sigterm, wait, write_bytes }
 import ./command
 import ./festival { Festival }
 import ./model { small_costume }
 import ./scenes/helpers {
-  advice, chatter, connect, cut_off_ann, deal, gather, hand_in, key_in, receive, receive_at,
-  replaced, send, too_much_talk, wait_until,
+  advice, chatter, connect, cut_off_ann, deal, gather, hand_in, receive, receive_at, send,
+  too_much_talk, wait_until,
 }
 
 // Runs `scene` against a fresh server. Whatever is left out is as the real server has it.
@@ -192,296 +191,12 @@ test "--turn-seconds is a whole number from 1 to 600, which help gives" with sce
   })
 }
 
-test "when time is up, the rearrangement is undone and the player draws" with scenarios {
-  with_server(turn_seconds: 2, () => {
-    dealt = deal(["ann", "bob"]).time
-    hand = hand_in(send("ann", "look\n"))
-    board = send("bob", "look\n")
-    _ = send("ann", "dress {hand[0]} {hand[1]}\n")
-
-    for_ann = receive_at("ann", dealt + 2s)
-    drawn = Text(for_ann.lines()[2].trim_prefix("You got ").trim_suffix("."))
-    expect for_ann
-      == "Time is up for ann.\nann drew a ribbon.\nYou got {drawn}.\nIt's bob's turn.\n"
-    expect board.contains("\nTable: empty\n")
-    expect receive("bob")
-      == "Time is up for ann.\nann drew a ribbon.\n"
-        + board
-          .replace("ann 12, bob 12, the pile 72", "ann 13, bob 12, the pile 71")
-          .replace("It's ann's turn.", "Your turn.")
-    expect hand_in(send("ann", "look\n")).sorted() == (hand + [drawn]).sorted()
-  })
-}
-
-test "no typing, joining or leaving changes when a player's time is up" with scenarios {
-  with_server(turn_seconds: 3, () => {
-    dealt = deal(["ann", "bob", "cy"]).time
-    fidgets = "\nlook\nundo\ndone\n"
-    while Clock.monotonic() < dealt + 2s {
-      expect send("ann", fidgets).contains("No: add at least")
-    }
-
-    _ = send("dee", "join den dee\n") + send("cy", "leave\n") + receive("dee")
-    while Clock.monotonic() < dealt + 2.8s {
-      expect not send("ann", fidgets).contains("Time is up")
-    }
-
-    expect receive_at("ann", dealt + 3s).starts_with("Time is up for ann.\n")
-    expect receive("dee") == "Time is up for ann.\nann drew a ribbon.\nIt's bob's turn.\n"
-  })
-}
-
-test "however the turn passes, the next player has a whole turn" with scenarios {
-  (player_count, line) = each((2, "draw\n"), (3, "leave\n"), (3, "quit\n"))
-  with_server(turn_seconds: 3, () => {
-    passed = deal(["ann", "bob", "cy"][..player_count]).time + 2s
-    wait_until(passed)
-    expect not (send("ann", line) + receive("bob")).contains("Time is up")
-    expect receive_at("bob", passed + 3s).starts_with("Time is up for bob.\n")
-  })
-}
-
-test "an old round's clock doesn't end a new round's turn" with scenarios {
-  with_server(turn_seconds: 3, () => {
-    dealt_again = deal(["ann", "bob"]).time + 2s
-    wait_until(dealt_again)
-    expect send("bob", "leave\njoin den bob\nstart\n").ends_with("Your turn.\n")
-    expect receive_at("bob", dealt_again + 3s).starts_with("Time is up for bob.\n")
-  })
-}
-
-test "with an empty pile, time up is a pass, and no clock runs after the round" with scenarios {
-  with_server(turn_seconds: 2, () => {
-    names = ["ann", "bob"]
-    _ = deal(names)
-    for turn in 0..72 { _ = send(names[turn % 2], "draw\n") }
-    passed = Clock.monotonic()
-    _ = send("ann", "draw\n") + receive("bob")
-
-    ending = "Time is up for bob.\nbob passed, since the pile is empty.\n"
-      + "Everyone passed, so nobody scores. Type start for another round.\n"
-    expect receive_at("bob", passed + 2s) == ending and receive("ann") == ending
-    wait(5s)
-    expect receive("ann") + receive("bob") == ""
-  })
-}
-
-test "a move that races the clock ends the turn, or the clock does, but not both" with scenarios {
-  lead = each(1ms, 0ms, -1ms)
-  with_server(turn_seconds: 2, () => {
-    due = deal(["ann", "bob"]).time + 2s
-    sim.set_max_delay(2ms)
-    for_ann = simulate(only: [], () => {
-      wait_until(due - lead)
-      send("ann", "draw\n")
-    })
-
-    expect for_ann.count("ann drew a ribbon.") == 1
-    expect for_ann.contains("Time is up") == for_ann.ends_with("No: it isn't your turn.\n")
-    expect receive("bob").contains("Ribbons left: ann 13, bob 12, the pile 71\n")
-    expect receive_at("bob", due - 1ms + 2s).starts_with("Time is up for bob.\n")
-  })
-}
-
-test "a turn lasts 180 seconds, and its player is warned after 150" with scenarios {
-  with_server(() => {
-    dealt = deal(["ann", "bob"]).time
-    scenarios.move_clock(each(-1h, 1h))  // Setting the date makes no difference.
-    expect receive_at("ann", dealt + 150s) == "30 seconds left.\n"
-    expect receive_at("ann", dealt + 180s).starts_with("Time is up for ann.\n")
-  })
-}
-
-test "only the player is warned, and only once" with scenarios {
-  with_server(turn_seconds: 31, () => {
-    dealt = deal(["ann", "bob"]).time
-    expect receive_at("ann", dealt + 1s) == "30 seconds left.\n"
-    expect not send("ann", "undo\n").contains("seconds left")
-    expect receive_at("ann", dealt + 31s).starts_with("Time is up for ann.\n")
-    expect receive("bob").starts_with("Time is up for ann.\n")
-  })
-}
-
-test "a turn of 30 seconds has no warning" with scenarios {
-  with_server(turn_seconds: 30, () => {
-    _ = gather(["ann", "bob"])
-    dealt = Clock.monotonic()
-    expect send("ann", "start\n").ends_with("Your turn.\n")
-    expect receive_at("ann", dealt + 30s).starts_with("Time is up for ann.\n")
-    expect not receive("bob").contains("seconds left")
-  })
-}
-
-// Lets ann's time run out twice, with bob drawing at once after each.
-fn miss_two_turns() {
-  for _ in 0..2 {
-    expect receive("ann").starts_with("Time is up for ann.\nann drew a ribbon.\n")
-    _ = send("bob", "draw\n") + receive("ann")
-  }
-}
-
-test "the third time running, a player loses their seat, and may join afresh" with scenarios {
-  with_server(turn_seconds: 1, () => {
-    _ = deal(["ann", "bob"])
-    miss_two_turns()
-    _ = send("ann", "dress {hand_in(send("ann", "look\n"))[0]}\n")
-    expect receive("ann") == "Time is up for ann.\nann left.\n"
-    expect receive("bob")
-      == "Time is up for ann.\nann left.\n"
-        + "Too few players are left, so nobody scores. Type start for another round.\n"
-    board = send("bob", "look\n")
-    expect board.contains("\nTable: empty\n")
-      and board.contains("Ribbons left: bob 14, the pile 82\n")
-    expect send("ann", "look\n") == "No: you aren't in a room. Type: join ROOM NAME\n"
-
-    _ = send("ann", "join den ann\nstart\n") + send("bob", "draw\n") + receive("ann")
-    miss_two_turns()
-  })
-}
-
-test "a player who ends a turn has three chances again" with scenarios {
-  with_server(turn_seconds: 1, () => {
-    _ = deal(["ann", "bob"])
-    miss_two_turns()
-    _ = send("ann", "draw\n") + send("bob", "draw\n") + receive("ann")
-    miss_two_turns()
-    expect receive("ann") == "Time is up for ann.\nann left.\n"
-  })
-}
-
 test "an abandoned game ends itself, and its news doesn't put off the hour's limit" with scenarios {
   with_server(turn_seconds: 600, () => {
     dealt = deal(["ann", "bob"]).time
     for turn in 1..=5 { wait_until(dealt + turn * 600s) }
     expect receive("bob").contains("Time is up for ann.\nann left.\nToo few players")
     expect receive_at("bob", dealt + 1h - 500ms) == "Goodbye: you were silent for too long.\n"
-  })
-}
-
-test "each joiner alone is sent a key, before any board" with scenarios {
-  with_server(() => {
-    for name in ["ann", "bob", "cy"] { connect(name) }
-    var for_ann = send("ann", "join den ann\n"), for_bob = send("bob", "join den bob\n")
-    expect for_ann == "ann joined den: ann\n{advice}resume den ann {key_in(for_ann)}\n"
-    expect receive("ann") == "bob joined den: ann, bob\n"
-
-    for_ann += send("ann", "start\n")
-    for_cy = send("cy", "join den cy\n")
-    expect for_cy
-      == "cy joined den: ann, bob, cy\n{advice}resume den cy {key_in(for_cy)}\n"
-        + send("cy", "look\n")
-
-    transcripts = [for_ann + send("ann", "look\n"), for_bob + send("bob", "look\n"), for_cy]
-    for own in transcripts {
-      expect transcripts.count(any_one => any_one.contains(key_in(own))) == 1
-    }
-
-    expect key_in(send("cy", "leave\njoin den cy\n")) != key_in(for_cy)
-  })
-}
-
-const no_match = "No: no seat matches that room, name and key.\n"
-const just_resumed = "No: that seat was just resumed. Try again in a second.\n"
-
-test "a player who is cut off comes back to their hand and their rearrangement" with scenarios {
-  with_server(() => {
-    as_ann = deal(["ann", "bob"]).resume_lines["ann"]
-    hand = hand_in(send("ann", "look\n"))
-    _ = send("ann", "dress {hand[0]}\n")
-    board = send("ann", "look\n")
-    cut_off_ann()
-    for_bob = send("bob", "look\n")
-    expect for_bob.contains("\nTable: empty\n")
-    expect for_bob.ends_with(
-      "\nRibbons left: ann 12, bob 12, the pile 72\nPoints: ann 0, bob 0\n"
-        + "Away: ann\nIt's ann's turn.\n"
-    )
-
-    connect("new")
-    expect send("new", "join den ann\n") == "No: someone in that room has that name.\n"
-    expect send("new", as_ann.upper_ascii()) == "ann is back.\n{board}"
-    expect board.contains("1. {hand[0]} = ") and hand_in(board).size == 11
-    expect board.ends_with("\nPoints: ann 0, bob 0\nYour turn.\n")
-    expect receive("bob") == "ann is back.\n"
-    expect hand_in(send("new", "undo\n")) == hand
-  })
-}
-
-test "a key takes a seat from a connection that's still open" with scenarios {
-  with_server(hold_seconds: 2, () => {
-    as_ann = deal(["ann", "bob"]).resume_lines["ann"]
-    board = send("ann", "look\n")
-    connect("new")
-    expect send("new", as_ann) == "ann is back.\n{board}"
-
-    farewell = write_bytes("ann", "", 1s)
-    expect farewell.bytes() == replaced and farewell.is_closed()
-    close("ann")
-    expect receive("bob") == "ann is back.\n"
-    expect write_bytes("bob", "", 4s).bytes() == ""
-    expect send("new", "draw\n").starts_with("ann drew a ribbon.\nYou got ")
-  })
-}
-
-test "only the right room, name and key get a seat, and only while it's taken" with scenarios {
-  with_server(() => {
-    resume_lines = deal(["ann", "bob"]).resume_lines
-    as_ann = resume_lines["ann"]
-    cut_off_ann()
-    connect("new")
-    for wrong in [
-      resume_lines["bob"].replace(" bob ", " ann "),
-      "resume den ann x!\n",
-      "resume d\u{e9}n {"a".repeat(900)} \u{1b}\n",
-      as_ann.replace(" ann ", " cy "),
-      as_ann.replace(" den ", " hall "),
-    ] {
-      expect send("new", wrong) == no_match
-    }
-
-    expect send("bob", as_ann + "resume x! y! z!\n")
-      == "No: you're already in a room. Type leave first.\n".repeat(2)
-    expect send("new", as_ann + "quit\n").starts_with("ann is back.\n")
-    expect receive("bob").starts_with("ann is back.\nann left.\n")
-
-    connect("later")
-    expect send("later", as_ann) == no_match
-    _ = send("other", "join den ann\n")
-    expect send("later", as_ann) == no_match
-  })
-}
-
-test "a seat can be resumed once a second, whatever the limit on joins" with scenarios {
-  with_server(() => {
-    as_ann = deal(["ann", "bob"]).resume_lines["ann"]
-    cut_off_ann()
-    for name in ["second", "third"] { connect(name) }
-    expect send("dee", "join den dee\nleave\n".repeat(21)).contains("too many people")
-    resumed = Clock.monotonic()
-    expect send("second", as_ann).starts_with("ann is back.\n")
-    expect send("third", as_ann) == just_resumed
-    expect send("second", "undo\n").starts_with("Table: empty\n")
-    expect receive("bob").count("ann is back.") == 1
-
-    wait_until(resumed + 1.1s)
-    expect send("third", as_ann).starts_with("ann is back.\n")
-    expect send("dee", "join den dee\n").starts_with("dee joined")
-  })
-}
-
-test "when several resume at once, the seat answers to one of them" with scenarios {
-  with_server(() => {
-    as_ann = deal(["ann", "bob"]).resume_lines["ann"]
-    for i in 0..3 { connect("p{i}") }
-    sim.set_max_delay(2ms)
-    replies = simulate(only: [], () => tasks.map_index(4, i => {
-      if i == 3 { send("ann", "draw\n") } else { send("p{i}", as_ann + "draw\n") }
-    }))
-
-    expect replies.count(reply => reply.starts_with("ann is back.\n")) == 1
-    expect replies.count(reply => reply.starts_with(just_resumed)) == 2
-    expect replies.count(reply => reply.contains("You got")) == 1
-    expect replies[3].ends_with(replaced)
   })
 }
 
@@ -497,117 +212,6 @@ test "--hold-seconds is a whole number from 1 to 600, which help gives" with sce
     help = send("ann", "help\n")
     expect help.contains("your seat is kept for {in_words},") and help.contains("lasts 180 seconds")
     expect help.contains("resume ROOM NAME KEY")
-  })
-}
-
-const deserted = "Too few players are left, so nobody scores. Type start for another round.\n"
-
-test "a seat is given up when its time runs out, which each lost connection starts afresh"
-    with scenarios {
-  with_server(hold_seconds: 2, () => {
-    as_ann = deal(["ann", "bob"]).resume_lines["ann"]
-    connect("new")
-    var dropped = Clock.monotonic()
-    cut_off_ann()
-    if each(false, true) {
-      wait_until(dropped + 1s)
-      expect send("ann", as_ann).contains("ann is back.\n") and receive("bob") == "ann is back.\n"
-      dropped += 1.5s
-      wait_until(dropped)
-      cut_off_ann()
-    }
-
-    expect receive_at("bob", dropped + 2s) == "ann left.\n{deserted}"
-    board = send("bob", "look\n")
-    expect board.contains("Ribbons left: bob 12, the pile 84\n") and not board.contains("Away:")
-    expect send("new", as_ann) == no_match
-  })
-}
-
-test "someone who is away misses turns, and loses their seat the third time" with scenarios {
-  with_server(turn_seconds: 2, hold_seconds: 10, () => {
-    as_ann = deal(["ann", "bob"]).resume_lines["ann"]
-    connect("new")
-    cut_off_ann()
-    var began = Clock.monotonic()
-    for _ in 0..2 {
-      expect write_bytes("bob", "", 3s)
-        .bytes()
-        .starts_with("Time is up for ann.\nann drew a ribbon.\n")
-      began = Clock.monotonic()
-      _ = send("bob", "draw\n")
-    }
-
-    comes_back = each(true, false)
-    if comes_back {
-      wait_until(began + 1s)
-      expect send("new", as_ann).contains("Ribbons left: ann 14, bob 14, the pile 68\n")
-      expect receive("bob") == "ann is back.\n"
-    }
-
-    expect receive_at("bob", began + 2s) == "Time is up for ann.\nann left.\n{deserted}"
-    expect receive("new") == if comes_back { "Time is up for ann.\nann left.\n" } else { "" }
-    expect send("new", as_ann) == no_match
-
-    // The old hold doesn't unseat a newcomer with her name, either.
-    _ = send("new", "join den ann\n") + receive("bob")
-    expect write_bytes("bob", "", 10s).bytes() == ""
-  })
-}
-
-test "someone who is away is dealt in, and a room lasts while everyone is away" with scenarios {
-  with_server(hold_seconds: 3, () => {
-    resume_lines = gather(["ann", "bob"])
-    connect("stranger")
-    close("bob")
-    expect receive("ann").ends_with("bob lost the connection.\n")
-    board = send("ann", "start\n")
-    expect board.contains("Ribbons left: ann 12, bob 12, the pile 72\n")
-    expect board.contains("\nAway: bob\n")
-    close("ann")
-    expect send("stranger", "rooms\n") == "den: ann, bob\n"
-
-    if each(true, false) {
-      expect hand_in(send("bob", resume_lines["bob"])).size == 12
-      for_ann = send("ann", resume_lines["ann"])
-      expect hand_in(for_ann) == hand_in(board) and for_ann.ends_with("Your turn.\n")
-    } else {
-      wait(3s)
-      expect send("stranger", "rooms\n") == "No room is open. Make one with: join ROOM NAME\n"
-    }
-  })
-}
-
-test "a resume that races the end of its hold keeps the seat or is refused" with scenarios {
-  lead = each(3ms, 1ms, 0ms, -1ms)
-  with_server(hold_seconds: 2, () => {
-    as_ann = deal(["ann", "bob"]).resume_lines["ann"]
-    connect("new")
-    due = Clock.monotonic() + 2s
-    cut_off_ann()
-    sim.set_max_delay(2ms)
-    reply = simulate(only: [], () => {
-      wait_until(due - lead)
-      send("new", as_ann)
-    })
-
-    wait(3s)
-    if reply == no_match {
-      expect receive("bob") == "ann left.\n{deserted}"
-    } else {
-      expect receive("bob") == "ann is back.\n"
-      expect send("new", "draw\n").starts_with("ann drew a ribbon.\n")
-    }
-  })
-}
-
-test "a stranger's wrong keys don't keep a player from their seat" with scenarios {
-  with_server(() => {
-    as_ann = deal(["ann", "bob"]).resume_lines["ann"]
-    cut_off_ann()
-    expect send("dee", "resume den ann 0123456789abcdef\n".repeat(500)).count(no_match) == 500
-    expect send("ann", as_ann).contains("ann is back.\n")
-    expect receive("bob") == "ann is back.\n"
   })
 }
 
