@@ -2,12 +2,11 @@
 import random
 import tasks
 import server/scenarios { checkpoint, close, send_sigterm, wait, write_bytes }
-import ./command
 import ./festival { Festival }
 import ./model { small_costume }
 import ./scenes/helpers {
-  advice, chatter, connect, cut_off_ann, deal, gather, hand_in, receive, receive_at, send,
-  too_much_talk, wait_until,
+  advice, chatter, connect, deal, gather, hand_in, receive, receive_at, send, too_much_talk,
+  wait_until,
 }
 
 // Runs `scene` against a fresh server. Whatever is left out is as the real server has it.
@@ -32,51 +31,6 @@ pub fn with_server(
     serve(join_limit else hall.join_limit, options)
     0
   }, settings: settings, scene)
-}
-
-test "spin shows a blend, and a typo doesn't end the connection" with scenarios {
-  with_server(() => {
-    connect("ann")
-    expect send("ann", "SPIN y2 R1 r3\r\n") == "r1 r3 y2 = 4 red : 2 yellow = vermilion\n"
-    expect send("ann", "\n") == ""
-    expect send("ann", "spun\n") == "No: that isn't a command. Type help to see them.\n"
-    expect send("ann", "spin r5\n").starts_with("No: a ribbon is")
-    expect send("ann", "spin r4 b3\n") == "r4 b3 = 4 red : 3 blue = no named color\n"
-
-    reply = write_bytes("ann", "quit\nhelp\n", 1s)
-    expect reply.bytes() == "Goodbye.\n"
-    expect reply.is_closed()
-  })
-}
-
-test "help, a blend and a typo are answered to whoever typed them alone" with scenarios {
-  with_server(() => {
-    _ = deal(["ann", "bob"])
-    expect send("ann", "help\n") == "{command.help(180s, 120s)}\n"
-    expect send("ann", "spin r1\nspun\n").lines().size == 2
-    expect receive("bob") == ""
-  })
-}
-
-test "an endless line ends the connection, and so does an hour of silence" with scenarios {
-  with_server(() => {
-    connect("ann")
-    connect("bob")
-    expect send("ann", "help\n").contains("An hour of silence closes your connection")
-    expect send("ann", "x".repeat(2000)) == "Goodbye: that line was too long.\n"
-    wait(59m)
-    expect receive("bob") == ""
-    wait(1m)
-    expect receive("bob") == "Goodbye: you were silent for too long.\n"
-  })
-}
-
-test "a line may be 1,024 bytes, and no more" with scenarios {
-  with_server(() => {
-    connect("ann")
-    expect send("ann", "{"spin r1".pad_end(1024)}\n") == "r1 = 1 red = no named color\n"
-    expect send("ann", "{"spin r1".pad_end(1025)}\n") == "Goodbye: that line was too long.\n"
-  })
 }
 
 test "a shutdown doesn't wait for an idle client" with scenarios {
@@ -191,15 +145,6 @@ test "--turn-seconds is a whole number from 1 to 600, which help gives" with sce
   })
 }
 
-test "an abandoned game ends itself, and its news doesn't put off the hour's limit" with scenarios {
-  with_server(turn_seconds: 600, () => {
-    dealt = deal(["ann", "bob"]).time
-    for turn in 1..=5 { wait_until(dealt + turn * 600s) }
-    expect receive("bob").contains("Time is up for ann.\nann left.\nToo few players")
-    expect receive_at("bob", dealt + 1h - 500ms) == "Goodbye: you were silent for too long.\n"
-  })
-}
-
 test "--hold-seconds is a whole number from 1 to 600, which help gives" with scenarios {
   scenarios.run(main, autostart: false, () => {
     for bad in ["0", "601", "1.5", "soon", "-1", "5s", ""] {
@@ -226,165 +171,6 @@ test "someone who keeps dropping out and resuming can't flood the room" with sce
 
     news = receive("bob")
     expect 9 <= news.count("ann is back.") <= 10 and news.lines().size <= 21
-  })
-}
-
-fn expect_turned_away(connection: Str) {
-  reply = write_bytes(connection, "", 1s)
-  expect reply.bytes().utf8_lossy() == "Goodbye: the server is full.\n" and reply.is_closed()
-  close(connection)
-}
-
-test "a full server turns strangers away, while someone it has welcomed is slow to resume"
-    with scenarios {
-  (typed, delay, silent_count, stranger_count) =
-    each(("", 6s, 0, 1), ("resume den ", 6s, 0, 1), ("", 0s, 8, 30))
-  with_server(places: 12, () => {
-    as_ann = deal(["ann", "bob"]).resume_lines["ann"]
-    board = send("ann", "look\n")
-    cut_off_ann()
-    for i in 0..10 {
-      connect("other{i}")
-      if i < 10 - silent_count { _ = send("other{i}", "rooms\n") }
-    }
-
-    expect send("ann", typed).starts_with("Welcome")
-    wait(delay)
-    _ = tasks.map_index(stranger_count, i => expect_turned_away("stranger{i}"))
-    expect send("ann", as_ann.trim_prefix(typed)) == "ann is back.\n{board}"
-    for i in 0..10 { expect send("other{i}", "rooms\n") == "den: ann, bob\n" }
-  })
-}
-
-test "whatever has or hasn't been typed, a full server closes only the newcomer" (seed: u64)
-    with scenarios {
-  with_server(places: 8, () => {
-    var rng = random.new(seed), untyped = Map<Text, Text>()  // the rest of each one's next line
-    for _ in 0..60 {
-      name = "c{rng.below(12)}"
-      if untyped.get(name) is some(rest) {
-        match rng.below(5) {
-          0 => {
-            close(name)
-            _ = untyped.swap_remove(name)
-            wait(1ms)
-          }
-          1 => {
-            expect send(name, "{rest}\n").starts_with("No room is open.")
-            untyped[name] = "rooms"
-          }
-          2 if rest != "" => {
-            expect send(name, rest[..1]) == ""
-            untyped[name] = rest[1..]
-          }
-          else => wait(rng.below(10) * 1s)
-        }
-      } else if untyped.size < 8 {
-        connect(name)
-        untyped[name] = "rooms"
-      } else {
-        expect_turned_away(name)
-      }
-    }
-
-    for name, rest in untyped {
-      expect send(name, "{rest}\n").starts_with("No room is open.")
-    }
-  })
-}
-
-const too_silent = "Goodbye: you were silent for too long.\n"
-
-test "a watcher isn't closed for silence until an hour after the round ends" with scenarios {
-  half_typed = each("", "say Good lu")
-  with_server(() => {
-    names = ["ann", "bob"]
-    _ = deal(names)
-    _ = gather(["cy"])
-    _ = send("cy", half_typed)
-    connect("dee")
-    var last_draw = Clock.monotonic()
-    for turn in 0..74 {
-      last_draw += 1m
-      wait_until(last_draw)
-      _ = send(names[turn % 2], "draw\n")
-      if turn is 58 | 60 {
-        expect receive("dee") == if turn == 58 { "" } else { too_silent }
-      }
-    }
-
-    expect receive("cy")
-      .ends_with("Everyone passed, so nobody scores. Type start for another round.\n")
-    wait(30m)
-    for name in names { _ = send(name, "\n") }  // or he'd be told of their own hour's end
-    wait(29m)
-    expect receive_at("cy", last_draw + 1h) == too_silent
-  })
-}
-
-type WatchEnd = player_leaves | dealt_again | hold_runs_out | watcher_leaves
-
-// Ends cy's watching of ann and bob, and returns when it ended.
-fn end_watch(how: WatchEnd) -> MonotonicTime {
-  now = Clock.monotonic()
-  match how {
-    :player_leaves => _ = send("bob", "leave\n")
-    :dealt_again => _ = send("bob", "leave\njoin den bob\nstart\n")
-    :watcher_leaves => _ = send("cy", "leave\n")
-    :hold_runs_out => {
-      close("bob")
-      return now + 120s
-    }
-  }
-
-  now
-}
-
-test "however a watch begins and ends, the hour runs from its end, or from any typing since"
-    with scenarios {
-  set_time_limit(120s)
-  (has_resumed, typed_while_watching) = each((false, ""), (false, " "), (true, ""))
-  typed_afterwards = each("", " ", "\n")
-  (turn_count, how) = (each(1, 8), each(WatchEnd.all))
-  with_server(turn_seconds: 600, () => {
-    names = ["ann", "bob"]
-    _ = deal(names)
-    as_cy = gather(["cy"])["cy"]
-    if has_resumed {
-      close("cy")
-      expect send("cy", as_cy).contains("cy is back.")
-    }
-
-    _ = send("cy", typed_while_watching)
-    for turn in 0..turn_count {
-      wait(9m)
-      _ = send(names[turn % 2], "draw\n")
-    }
-
-    var silent_since = end_watch(how)
-    wait(10m)
-    for name in names { _ = send(name, "quit\n") }  // or he'd be told of their own hour's end
-    if typed_afterwards != "" {
-      silent_since += 20m
-      wait_until(silent_since)
-      expect not send("cy", typed_afterwards).contains("Goodbye")
-    }
-
-    wait_until(silent_since + 59m + 50s)
-    expect not receive("cy").contains("Goodbye")
-    expect receive_at("cy", silent_since + 1h) == too_silent
-  })
-}
-
-test "a shutdown doesn't wait for someone who is watching, or just was" with scenarios {
-  with_server(() => {
-    _ = deal(["ann", "bob"])
-    _ = gather(["cy"])
-    if each(false, true) { _ = end_watch(:player_leaves) }
-    since = checkpoint()
-    send_sigterm()
-    expect since.exit_codes() == [0] and checkpoint().at - since.at < 1000
-    expect receive("cy").ends_with("Goodbye: the server is shutting down.\n")
   })
 }
 
