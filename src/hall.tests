@@ -5,7 +5,7 @@ import ./model { small_costume }
 import ./outboxes { count_open }
 import ./round { Player }
 
-// No client could see such a leak, so the scenes in main.tests wouldn't.
+// No client could see such a leak, so the scenes wouldn't.
 test "nothing is kept once everyone has been away too long, whatever they were doing" {
   var hall = Hall { alarms: Alarms(180s, 120s) }, tx = Tx.for_test(), clients = List<ClientId>()
   for _ in 0..5 { clients.push(hall.outboxes.open()) }
