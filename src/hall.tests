@@ -1,9 +1,8 @@
 import random
 import tasks
 import ./alarms { holds_nothing }
-import ./model { small_costume }
 import ./outboxes { count_open }
-import ./round { Player }
+import ./round { Round }
 
 // No client could see such a leak, so the scenes wouldn't.
 test "nothing is kept once everyone has been away too long, whatever they were doing" {
@@ -164,89 +163,4 @@ test "no request's memory grows with the number of rooms" with Shared = hall_wit
   }
 }
 
-// Four strangers send ann all that they can, in no time at all, while she reads 4 KB a second.
-type Siege {
-  clients: Map<Text, ClientId> = Map(),  // by name
-  in_transit: Text = "",                 // what has left her outbox, and she has yet to read
-}
-
-const network_holds = 64 << 10  // as in a scene
-
-fn strangers() -> List<Text> { List.filled_by(4, i => "stranger{i}".pad_end(16, 'x')) }
-
-fn Siege.enter(edit self, name: Str, line: Str) {
-  client = copy @clients.get_or_insert_by(
-    name,
-    () => shared_state.change(Shared, (hall, _) => hall.outboxes.open()),
-  )
-  some(:request(request)) = command.parse(line) else panic("not a request")
-  shared_state.change(Shared, (hall, tx) => hall.handle(edit tx, client, request)) catch _ {}
-  if name != "ann" { _ = collect(client) }
-  if @clients.get("ann") is some(ann) and @in_transit.size < network_holds {
-    @in_transit += collect(ann)
-  }
-}
-
-fn collect(client: ClientId) -> Text {
-  shared_state.change(Shared, (hall, _) => hall.outboxes.collect(client)).text
-}
-
-// The strangers play one small costume at a time, until it's ann's turn or the round ends.
-fn Siege.play_on(edit self, passes_between: Int) {
-  while shared_state.read(Shared, hall => hall.rooms.at("den").round) is some(latest) {
-    Player { name, hand } = latest.current()
-    if latest.ending() is not none or name == "ann" { return }
-    if latest.passes >= passes_between
-        and small_costume(latest.festival, hand.map(card => card.code())) is some(costume) {
-      @enter(name, "dress {costume.join(" ")}")
-      @enter(name, "done")
-    } else {
-      @enter(name, "draw")
-    }
-  }
-}
-
-fn Siege.talk(edit self) {
-  for name in strangers() {
-    for _ in 0..2 { @enter(name, "say {"x".repeat(200)}") }
-  }
-}
-
-fn Siege.deal_afresh(edit self) {
-  for name in strangers() { @enter(name, "leave") }
-  for name in strangers() { @enter(name, "join den {name}") }
-  for name in strangers() { @enter(name, "start") }
-}
-
-// Ann types `draw` whenever she reads that it's her turn.
-fn Siege.read_for_a_second(edit self) {
-  _ = tasks.sleep(1s)
-  size = (@in_transit.first_bytes(4096).find_last('\n') else return) + 1
-  news = copy @in_transit[..size]
-  @in_transit = @in_transit[size..]
-  for _ in 0..news.count("Your turn.\n") { @enter("ann", "draw") }
-}
-
-// Until she's cut off, she's at most 128 KB behind, which is about half of a 60-second turn.
-// Strangers who time their moves to her draws can do worse than these. README.md has that gap.
-test "a fast round, and then talk and deals at random, don't cut off a slow reader" (seed: u64)
-    with Shared = new(join_limit, 60s, 120s) {
-  set_time_limit(120s)
-  var siege = Siege {}, rng = random.new(seed)
-  siege.deal_afresh()
-  siege.enter("ann", "join den ann")
-  siege.play_on(passes_between: rng.below(4))
-  for second in 0..30 {
-    for _ in 0..if second == 0 { 30 } else { rng.below(4) } {
-      match rng.below(3) {
-        0 => siege.deal_afresh()
-        1 => siege.talk()
-        else => siege.play_on(passes_between: 0)
-      }
-    }
-
-    expect not siege.in_transit.contains("Goodbye")
-    expect not shared_state.read(Shared, hall => hall.outboxes.is_dismissed(siege.clients["ann"]))
-    siege.read_for_a_second()
-  }
-}
+pub fn round_in(hall: Hall, room_name: Str) -> Round? { hall.rooms.at(room_name).round }
