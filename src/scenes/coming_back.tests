@@ -4,11 +4,10 @@ import tasks
 import server/scenarios { close, wait, write_bytes }
 import ../main { with_server }
 import ./helpers {
-  advice, connect, cut_off_ann, deal, gather, hand_in, key_in, receive, receive_at, replaced, send,
-  wait_until,
+  advice, connect, cut_off_ann, deal, gather, hand_in, key_in, no_match, not_speech, receive,
+  receive_at, replaced, send, wait_until,
 }
 
-const no_match = "No: no seat matches that room, name and key.\n"
 const just_resumed = "No: that seat was just resumed. Try again in a second.\n"
 const deserted = "Too few players are left, so nobody scores. Type start for another round.\n"
 
@@ -58,6 +57,21 @@ test "a player who is cut off comes back to their hand and their rearrangement" 
   })
 }
 
+test "a player who is closed for too long a line comes back to the same board" with scenarios {
+  with_server(() => {
+    as_ann = deal(["ann", "bob"]).resume_lines["ann"]
+    _ = send("ann", "dress {hand_in(send("ann", "look\n"))[0]}\n")
+    board = send("ann", "look\n")
+    expect send("ann", "say {"x".repeat(1020)}\n") == not_speech
+
+    farewell = write_bytes("ann", "say {"x".repeat(1021)}\n", 1s)
+    expect farewell.bytes() == "Goodbye: that line was too long.\n" and farewell.is_closed()
+    expect receive("bob") == "ann lost the connection.\n"
+    connect("new")
+    expect send("new", as_ann) == "ann is back.\n{board}" and board.contains("Table:\n   1. ")
+  })
+}
+
 test "a key takes a seat from a connection that's still open" with scenarios {
   with_server(hold_seconds: 2, () => {
     as_ann = deal(["ann", "bob"]).resume_lines["ann"]
@@ -99,6 +113,18 @@ test "only the right room, name and key get a seat, and only while it's taken" w
     expect send("later", as_ann) == no_match
     _ = send("other", "join den ann\n")
     expect send("later", as_ann) == no_match
+  })
+}
+
+test "a resume line with a word too many isn't a command, and doesn't count" with scenarios {
+  with_server(() => {
+    as_ann = gather(["ann", "bob"])["ann"]
+    connect("new")
+    expect send("new", "{as_ann.trim()} now\n")
+      == "No: that isn't a command. Type help to see them.\n"
+    for name in ["ann", "bob"] { expect write_bytes(name, "", 10ms).bytes() == "" }
+    expect send("new", as_ann)
+      == "ann is back.\nNo round has been dealt yet. With two players or more, type start.\n"
   })
 }
 

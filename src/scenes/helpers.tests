@@ -3,6 +3,8 @@
 import server/scenarios { close, wait, write_bytes }
 
 pub const advice = "If you're cut off, type: "
+pub const no_match = "No: no seat matches that room, name and key.\n"
+pub const not_speech = "No: say takes 1 to 200 plain characters.\n"
 pub const replaced = "Goodbye: your seat was resumed elsewhere.\n"
 pub const too_much_talk = "No: too much has just been said in this room. Try again in a second.\n"
 

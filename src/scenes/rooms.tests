@@ -77,3 +77,19 @@ test "a long list of rooms is cut short" with scenarios {
     expect send("p10", "rooms\n").ends_with("room29: ann\nand 4 more\n")
   })
 }
+
+test "the rooms that are listed are the 20 that have had space for longest" with scenarios {
+  with_server(() => {
+    for i in 10..30 { _ = send("p{i}", "join room{i} ann\n") }
+    connect("fay")
+    middle = List.filled_by(19, i => "room{11 + i}: ann\n").join("")
+    expect send("fay", "rooms\n") == "room10: ann\n{middle}"
+
+    _ = send("p30", "join room30 ann\n") + send("bob", "join room10 bob\n")
+    expect send("fay", "rooms\n") == "room10: ann, bob\n{middle}and 1 more\n"
+    for name in ["cy", "dee", "eve"] { _ = send(name, "join room10 {name}\n") }
+    expect send("fay", "rooms\n") == "{middle}room30: ann\n"
+    _ = send("eve", "leave\n")
+    expect send("fay", "rooms\n") == "{middle}room30: ann\nand 1 more\n"
+  })
+}

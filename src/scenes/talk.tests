@@ -3,10 +3,10 @@ import tasks
 import server/scenarios { close, write_bytes }
 import ../main { with_server }
 import ./helpers {
-  chatter, connect, deal, gather, hand_in, receive, receive_at, send, too_much_talk, wait_until,
+  chatter, connect, deal, gather, hand_in, key_in, no_match, not_speech, receive, receive_at, send,
+  too_much_talk, wait_until,
 }
 
-const not_speech = "No: say takes 1 to 200 plain characters.\n"
 const gives_key_away = "No: that would give away your key.\n"
 const like_someone_else = "No: that would look like someone else talking.\n"
 
@@ -86,6 +86,15 @@ test "what's said keeps its capitals and inner spaces" with scenarios {
   })
 }
 
+test "a form feed is dropped from either end of what's said, and refused inside it" with scenarios {
+  with_server(() => {
+    _ = gather(["ann", "bob"])
+    expect send("ann", "say \u{c}hi\u{c}\n") == "ann says: hi\n"
+    expect receive("bob") == "ann says: hi\n"
+    expect send("ann", "say h\u{c}i\n") == not_speech and receive("bob") == ""
+  })
+}
+
 test "say takes 1 to 200 plain characters, and nobody else hears a refusal" with scenarios {
   with_server(() => {
     _ = gather(["ann", "bob"])
@@ -129,6 +138,21 @@ test "nobody can say their own key, even after resuming, but part of it is heard
 
     // Otherwise a refusal would confirm a guess at someone else's key.
     expect send("bob", "say {key}\n") == "bob says: {key}\n"
+  })
+}
+
+test "someone who leaves and joins again may say their old key, which is no good" with scenarios {
+  with_server(() => {
+    as_ann = gather(["ann", "bob"])["ann"]
+    new_key = key_in(send("ann", "leave\njoin den ann\n"))
+    _ = receive("bob")
+    expect send("ann", "say {new_key}\n") == gives_key_away and receive("bob") == ""
+
+    old_key = as_ann.trim().last_bytes(16)
+    expect send("ann", "say {old_key}\n") == "ann says: {old_key}\n"
+    expect receive("bob") == "ann says: {old_key}\n"
+    connect("new")
+    expect send("new", as_ann) == no_match
   })
 }
 
@@ -177,6 +201,20 @@ test "a room takes 4 KB of talk without a pause, and then 256 bytes a second" wi
 
     wait_until(began + 10.2s)
     expect send("ann", line.repeat(200)).count("ann says: ") == 1 + 20
+  })
+}
+
+test "resuming doesn't count as a pause in talk" with scenarios {
+  with_server(() => {
+    as_ann = gather(["ann", "bob"])["ann"]
+    began = Clock.monotonic()
+    text = "x".repeat(117)
+    expect send("ann", "say {text}\n".repeat(33)) == "ann says: {text}\n".repeat(33)
+    expect send("new", as_ann).contains("ann is back.\n")
+    expect send("new", "say {text}\n") == too_much_talk
+    expect send("bob", "say {text}\n").ends_with("ann is back.\nbob says: {text}\n")
+    expect Clock.monotonic() < began + 500ms
+    expect receive("new") == "bob says: {text}\n"
   })
 }
 
