@@ -11,7 +11,7 @@ import tasks
 import server/listener
 import ./hall { Shared }
 import ./privacy
-import ./talk
+import ./session
 import ./timekeeper
 
 type Seconds = Int where 1 <= it <= 600
@@ -23,7 +23,7 @@ data Options is cli.Cli {
 }
 
 // The exit code is 2 for a bad option, and 1 for any other failure.
-fn main() { serve(hall.join_limit, talk.options) }
+fn main() { serve(hall.join_limit, session.options) }
 
 fn serve(join_limit: BucketLimit, listener_options: listener.Options) {
   Options { listen: address, turn_seconds, hold_seconds } = cli.read<Options>("ribbons")
@@ -33,8 +33,8 @@ fn serve(join_limit: BucketLimit, listener_options: listener.Options) {
       address.port,
       listener_options,
       port => Console.line("listening on {address.line_with_port(port)}"),
-      connection => talk.handle_connection(edit connection),
-      talk.send_goodbye,
+      connection => session.handle_connection(edit connection),
+      session.send_goodbye,
       background: timekeeper.run,
     )
     if not has_listened { tasks.quit(1) }

@@ -20,7 +20,7 @@ pub fn with_server(
   settings = flags.words().list()
   if places is none and join_limit is none { return scenarios.run(main, settings: settings, scene) }
 
-  options = listener.Options { ..talk.options, max_connections: places }
+  options = listener.Options { ..session.options, max_connections: places }
   scenarios.run(() => {
     serve(join_limit else hall.join_limit, options)
     0
