@@ -5,24 +5,28 @@ const max_away = 5000
 
 // Keeps the seat of a client whose connection has ended, unless too many are kept already.
 fn Hall.hold(edit self, edit tx: Tx, client: ClientId, seat: Seat) {
-  claim if (old @alarms).hold_count() < 5000 and (old @rooms).get(seat.room) is some(before) {
-    @rooms.get(seat.room) is some(here)
+  claim if (old @alarms).hold_count() < 5000
+      and (old @venues).get(seat.room)?.room is some(before) {
+    @venues.get(seat.room)?.room is some(here)
       and is_same_game(here, before)
-      and identical(@locks, old @locks)
+      and identical(@occupants, old @occupants)
   }
 
   if @alarms.hold_count() >= max_away { return @leave(edit tx, seat) }
   @seats.remove(client)
-  _ = @rooms.at_to_edit(seat.room).hand_over(seat.name, none)
+  _ = @venues.at_to_edit(seat.room).room.hand_over(seat.name, none)
   @alarms.begin_hold(seat, Clock.monotonic())
   @report(edit tx, seat, :cut_off)
 }
 
 fn Hall.resume(edit self, edit tx: Tx, client: ClientId, claimed: Seat, key: Str) {
   // It takes that very seat's key, and the connection that had the seat no longer does.
-  claim if succeeds { (old @locks).get(claimed) is some(lock) and lock.fits(key) }
+  claim if succeeds {
+    (old @occupants).get(claimed)?.lock is some(lock) and lock.fits(key)
+  }
+
   claim if succeeds { @seats.get(client) == claimed }
-  claim if succeeds and (old @rooms).get(claimed.room) is some(here) {
+  claim if succeeds and (old @venues).get(claimed.room)?.room is some(here) {
     every member in here.members {
       if member.name == claimed.name and member.client is some(previous) and previous != client {
         not @seats.has(previous)
@@ -32,20 +36,20 @@ fn Hall.resume(edit self, edit tx: Tx, client: ClientId, claimed: Seat, key: Str
 
   // Whatever else has happened, the key is refused only if it has just been used.
   claim if not (old @seats).has(client)
-      and (old @locks).get(claimed) is some(lock)
+      and (old @occupants).get(claimed)?.lock is some(lock)
       and lock.fits(key) {
     succeeds or fails :just_resumed
   }
 
-  claim if (old @rooms).get(claimed.room) is some(before) {
-    @rooms.get(claimed.room) is some(here) and is_same_game(here, before)
+  claim if (old @venues).get(claimed.room)?.room is some(before) {
+    @venues.get(claimed.room)?.room is some(here) and is_same_game(here, before)
   }
 
   if @seats.has(client) { fail Refusal.already_in_a_room }
-  edit lock = @locks.get_to_edit(claimed) else fail seat.Refusal.no_match
-  lock.open(key, Clock.monotonic())
+  edit occupant = @occupants.get_to_edit(claimed) else fail seat.Refusal.no_match
+  occupant.lock.open(key, Clock.monotonic())
 
-  if @rooms.at_to_edit(claimed.room).hand_over(claimed.name, client) is some(previous) {
+  if @venues.at_to_edit(claimed.room).room.hand_over(claimed.name, client) is some(previous) {
     @seats.remove(previous)
     @outboxes.dismiss(edit tx, previous, :replaced)
   }

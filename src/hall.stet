@@ -24,15 +24,19 @@ pub shared port Shared = SharedState<Hall>
 pub type Hall {
   pub outboxes: Outboxes = Outboxes(),
   seats: Table<ClientId, Seat> = Table(),
-  locks: Table<Seat, Lock> = Table(),
-  last_said: Table<Seat, MonotonicTime> = Table(),
-  rooms: Table<Text, Room> = Table(),
-  open_rooms: KeyQueue<Text> = KeyQueue(),    // those with space, longest waiting first
-  joins_left: Table<Text, Bucket> = Table(),  // by room
-  talk_left: Table<Text, Bucket> = Table(),   // by room
+  occupants: Table<Seat, Occupant> = Table(),
+  venues: Table<Text, Venue> = Table(),     // by the room's name
+  open_rooms: KeyQueue<Text> = KeyQueue(),  // those with space, longest waiting first
   join_limit: BucketLimit = join_limit,
   pub alarms: Alarms,
 }
+
+// A room, with all else that lasts as long as it does.
+type Venue { room: Room = Room(), joins_left: Bucket, talk_left: Bucket }
+
+// All that lasts as long as a seat is taken, and that the room isn't to know. News is worded from
+// the Room alone, so it can't give away a key that's kept here.
+type Occupant { lock: Lock, last_said: MonotonicTime? = none }
 
 pub type Refusal =
   | not_in_a_room
@@ -45,12 +49,9 @@ pub type Refusal =
 fn Hall.visit_tables(edit self, edit visitor: Visitor) {
   @outboxes.visit(edit visitor)
   @seats.visit(edit visitor)
-  @locks.visit(edit visitor)
-  @last_said.visit(edit visitor)
-  @rooms.visit(edit visitor)
+  @occupants.visit(edit visitor)
+  @venues.visit(edit visitor)
   @open_rooms.visit(edit visitor)
-  @joins_left.visit(edit visitor)
-  @talk_left.visit(edit visitor)
   @alarms.visit(edit visitor)
 }
 
@@ -101,12 +102,14 @@ pub fn Hall.ring(edit self, edit tx: Tx, alarm: Alarm) {
 // Returns whether a round is going on in the client's room, without them.
 pub fn Hall.is_watching(self, client: ClientId) -> Bool {
   seat = @seats.get(client) else return false
-  here = @rooms.at(seat.room)
+  here = @room(seat.room)
   here.is_playing() and not here.is_dealt_in(seat.name)
 }
 
+fn Hall.room(self, name: Str) -> read Room { @venues.at(name).room }
+
 fn Hall.movers_seat(self, room_name: Str) -> Seat {
-  mover = @rooms.at(room_name).mover() else panic("a turn's alarms end with it")
+  mover = @room(room_name).mover() else panic("a turn's alarms end with it")
   Seat { room: room_name, name: mover.name }
 }
 
@@ -115,26 +118,26 @@ fn Hall.seat_of(self, client: ClientId) -> Seat {
 }
 
 fn Hall.note_turn(edit self, room_name: Str) {
-  @alarms.follow_turn(room_name, @rooms.at(room_name).turn_began)
+  @alarms.follow_turn(room_name, @room(room_name).turn_began)
 }
 
 fn Hall.start(edit self, edit tx: Tx, seat: Seat) {
   festival = Festival.all[Random.below(Festival.all.size)]
-  @rooms.at_to_edit(seat.room).start(festival, ribbon.shuffled_deck(), Clock.monotonic())
+  @venues.at_to_edit(seat.room).room.start(festival, ribbon.shuffled_deck(), Clock.monotonic())
   @note_turn(seat.room)
   @report(edit tx, seat, :dealt)
 }
 
 fn Hall.move(edit self, edit tx: Tx, seat: Seat, move: Move) {
-  moved = @rooms.at_to_edit(seat.room).move(seat.name, move, Clock.monotonic())
+  moved = @venues.at_to_edit(seat.room).room.move(seat.name, move, Clock.monotonic())
   @note_turn(seat.room)
   @report(edit tx, seat, :moved(moved))
 }
 
 fn Hall.call_time(edit self, edit tx: Tx, seat: Seat) {
   @report(edit tx, seat, :timed_out)
-  moved =
-    @rooms.at_to_edit(seat.room).miss_turn(Clock.monotonic()) else return @leave(edit tx, seat)
+  moved = @venues.at_to_edit(seat.room).room.miss_turn(Clock.monotonic())
+    else return @leave(edit tx, seat)
   @note_turn(seat.room)
   @report(edit tx, seat, :moved(moved))
 }
@@ -145,5 +148,5 @@ fn Hall.report(edit self, edit tx: Tx, seat: Seat, event: Event) {
   proved require if event is :said(speech) { @keeps_key_secret(seat, speech) }
   proved require if event is :said(speech) { not speech.lower_ascii().contains("says:") }
 
-  deliver(edit @outboxes, edit tx, @rooms.at(seat.room), seat.name, event)
+  deliver(edit @outboxes, edit tx, @room(seat.room), seat.name, event)
 }

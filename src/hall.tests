@@ -17,17 +17,16 @@ test "nothing is kept once everyone has been away too long, whatever they were d
   hall.handle(edit tx, clients[3], :join("attic", "dee"))
   for client in clients[..4] { hall.handle(edit tx, client, :say("hi")) }
   hall.handle(edit tx, clients[3], :leave)
-  expect (count_open(hall.outboxes), hall.seats.size(), hall.rooms.size()) == (5, 3, 1)
+  expect (count_open(hall.outboxes), hall.seats.size(), hall.venues.size()) == (5, 3, 1)
 
   first = each(0..5)
   for client in clients[first..] + clients[..first] { hall.disconnect(edit tx, client) }
-  expect (count_open(hall.outboxes), hall.seats.size(), hall.rooms.size()) == (0, 0, 1)
+  expect (count_open(hall.outboxes), hall.seats.size(), hall.venues.size()) == (0, 0, 1)
 
   later = Clock.monotonic() + 120s
   while hall.alarms.take_due(later) is some(alarm) { hall.ring(edit tx, alarm) }
-  expect hall.rooms.is_empty()
-  expect hall.locks.is_empty() and hall.last_said.is_empty() and hall.talk_left.is_empty()
-  expect hall.joins_left.is_empty() and hall.open_rooms.is_empty() and holds_nothing(hall.alarms)
+  expect hall.venues.is_empty() and hall.occupants.is_empty()
+  expect hall.open_rooms.is_empty() and holds_nothing(hall.alarms)
 }
 
 // Empties the client's outbox.
@@ -69,7 +68,7 @@ test "while 5,000 are away, a lost connection gives up its seat, and no kept sea
   too_late = hall.join_and_drop(edit tx, "room1", "cy")
   expect hall.outboxes.collect(watcher).text.ends_with("ann, bob, cy\ncy left.\n")
   expect hall.handle(edit tx, returner, :resume("room1", "cy", too_late)) fails :no_match
-  expect hall.rooms.count((_, room) => room.client_of("ann") is none) == 5000
+  expect hall.venues.count((_, venue) => venue.room.client_of("ann") is none) == 5000
 
   // Someone's coming back makes room for one more.
   hall.handle(edit tx, returner, :resume("room0", "ann", keys[0]))
@@ -163,4 +162,4 @@ test "no request's memory grows with the number of rooms" with Shared = hall_wit
   }
 }
 
-pub fn round_in(hall: Hall, room_name: Str) -> Round? { hall.rooms.at(room_name).round }
+pub fn round_in(hall: Hall, room_name: Str) -> Round? { hall.room(room_name).round }

@@ -22,26 +22,27 @@ fn Hall.list_rooms(self) -> Text {
   var unlisted = copy @open_rooms, names = List<Text>()
   while names.size < max_rooms_listed and unlisted.pop_front() is some(name) { names.push(name) }
 
-  var lines = names.sorted().map(name => view.listing(name, @rooms.at(name)))
+  var lines = names.sorted().map(name => view.listing(name, @room(name)))
   if not unlisted.is_empty() { lines.push("and {unlisted.size()} more") }
   lines.join("\n")
 }
 
 fn Hall.join(edit self, edit tx: Tx, client: ClientId, seat: Seat) {
   if @seats.has(client) { fail Refusal.already_in_a_room }
-  @rooms.get_or_insert(seat.room, Room()).join(client, seat.name)
-  @count_join(seat.room)
-  @seats.put(client, seat)
+  now = Clock.monotonic()
+  edit venue = @venues.get_or_insert(seat.room, Venue {
+    joins_left: Bucket.full(@join_limit, now),
+    talk_left: Bucket.full(talk_limit, now),
+  })
+
+  venue.room.join(client, seat.name)
+  if venue.joins_left.try_take(@join_limit, now) is :wait(_) { fail Refusal.too_many_joins }
+
   key = new_key()
-  @locks.put(seat, Lock(key))
+  @seats.put(client, seat)
+  @occupants.put(seat, Occupant { lock: Lock(key) })
   @note_members(seat.room)
   @report(edit tx, seat, :joined(seat.room, key))
-}
-
-fn Hall.count_join(edit self, room_name: Str) {
-  now = Clock.monotonic()
-  edit allowance = @joins_left.get_or_insert(room_name, Bucket.full(@join_limit, now))
-  if allowance.try_take(@join_limit, now) is :wait(_) { fail Refusal.too_many_joins }
 }
 
 fn Hall.quit(edit self, edit tx: Tx, client: ClientId) {
@@ -51,13 +52,12 @@ fn Hall.quit(edit self, edit tx: Tx, client: ClientId) {
 
 fn Hall.leave(edit self, edit tx: Tx, seat: Seat) {
   @report(edit tx, seat, :leaving)
-  here = @rooms.at(seat.room)
-  if here.client_of(seat.name) is some(client) { @seats.remove(client) }
-  @locks.remove(seat)
-  @last_said.remove(seat)
-  @alarms.end_hold(seat)
+  here = @room(seat.room)
   was_playing = here.is_playing() and here.is_dealt_in(seat.name)
-  @rooms.at_to_edit(seat.room).leave(seat.name, Clock.monotonic())
+  if here.client_of(seat.name) is some(client) { @seats.remove(client) }
+  @occupants.remove(seat)
+  @alarms.end_hold(seat)
+  @venues.at_to_edit(seat.room).room.leave(seat.name, Clock.monotonic())
   @note_turn(seat.room)
   if was_playing { @report(edit tx, seat, :left_round) }
   @note_members(seat.room)
@@ -65,12 +65,10 @@ fn Hall.leave(edit self, edit tx: Tx, seat: Seat) {
 
 // Closes, lists or unlists a room whose members have changed.
 fn Hall.note_members(edit self, room_name: Str) {
-  if @rooms.at(room_name).members.is_empty() {
-    @rooms.remove(room_name)
+  if @room(room_name).members.is_empty() {
+    @venues.remove(room_name)
     @open_rooms.remove(room_name)
-    @joins_left.remove(room_name)
-    @talk_left.remove(room_name)
-  } else if @rooms.at(room_name).has_space() {
+  } else if @room(room_name).has_space() {
     @open_rooms.push_back(room_name)
   } else {
     @open_rooms.remove(room_name)

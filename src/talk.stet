@@ -11,14 +11,23 @@ fn Hall.say(edit self, edit tx: Tx, seat: Seat, speech: Speech, now: MonotonicTi
   claim identical(self, Hall {
     ..old self,
     outboxes: @outboxes,
-    last_said: @last_said,
-    talk_left: @talk_left,
+    occupants: @occupants,
+    venues: @venues,
   })
+
+  claim every name: Text {
+    identical(@venues.get(name)?.room, (old @venues).get(name)?.room)
+      and identical(@venues.get(name)?.joins_left, (old @venues).get(name)?.joins_left)
+  }
+
+  claim every other: Seat {
+    identical(@occupants.get(other)?.lock, (old @occupants).get(other)?.lock)
+  }
 
   // It's heard only in the speaker's room, and under their name.
   claim before Outboxes.tell(_, _, client, message) {
     message == "{seat.name} says: {speech}"
-      and (old @rooms).get(seat.room) is some(here)
+      and (old @venues).get(seat.room)?.room is some(here)
       and any member in here.members { member.client == client }
   }
 
@@ -29,36 +38,39 @@ fn Hall.say(edit self, edit tx: Tx, seat: Seat, speech: Speech, now: MonotonicTi
   claim if fails
       and @keeps_key_secret(seat, speech)
       and not speech.lower_ascii().contains("says:") {
-    (old @last_said).get(seat) is some(last) and now < last + 1s
+    (old @occupants).get(seat)?.last_said is some(last) and now < last + 1s
   }
 
   claim if fails {
-    identical(@outboxes, old @outboxes) and identical(@last_said, old @last_said)
+    identical(@outboxes, old @outboxes) and identical(@occupants, old @occupants)
   }
 
-  if @locks.at(seat).has_key_in(speech) { fail Refusal.gives_away_key }
+  speaker = @occupants.at(seat)
+  if speaker.lock.has_key_in(speech) { fail Refusal.gives_away_key }
 
   // Wherever it is in the line, some width of terminal wraps it onto a row of its own.
   if speech.lower_ascii().contains("says:") { fail Refusal.like_someone_else }
 
-  if @last_said.get(seat) is some(last) and now < last + pause_in_talk {
+  if speaker.last_said is some(last) and now < last + pause_in_talk {
     @count_talk(seat.room, news.quote(seat.name, speech), now)
   }
 
-  @last_said.put(seat, now)
+  @occupants.at_to_edit(seat).last_said = now
   @report(edit tx, seat, :said(speech))
 }
 
 spec fn Hall.keeps_key_secret(self, seat: Seat, speech: Speech) -> Bool {
-  lock = @locks.get(seat) else return true
+  lock = @occupants.get(seat)?.lock else return true
   every key: Text { not (lock.fits(key) and speech.lower_ascii().contains(key)) }
 }
 
 fn Hall.count_talk(edit self, room_name: Str, line: Str, now: MonotonicTime) {
-  edit allowance = @talk_left.get_or_insert(room_name, Bucket.full(talk_limit, now))
+  // Editing the venue copies its room, which a flood of refused lines shouldn't cost.
+  var allowance = @venues.at(room_name).talk_left
   decision = allowance.try_take_many(talk_limit, now, line.size + "\n".size) catch _ {
     panic("a full allowance covers any line")
   }
 
   if decision is :wait(_) { fail Refusal.too_much_talk }
+  @venues.at_to_edit(room_name).talk_left = allowance
 }
