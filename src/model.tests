@@ -399,8 +399,8 @@ fn Game.finish(edit self, exchange: Exchange) -> Ribbons {
 
 // The hand that's shown has to have each ribbon that they were known to hold.
 fn Game.learn_hand(edit self, connection: Str, exchange: Exchange) {
-  seat = @hands.find_where(hand => hand.owner == connection) else return
-  var unmatched = copy @hands[seat].ribbons
+  position = @hands.find_where(hand => hand.owner == connection) else return
+  var unmatched = copy @hands[position].ribbons
   if not unmatched.has(unseen) { return }
 
   shown = exchange.words_after(connection, "Hand: ")
@@ -409,7 +409,7 @@ fn Game.learn_hand(edit self, connection: Str, exchange: Exchange) {
   }
 
   expect unmatched.is_empty()
-  @hands[seat].ribbons = shown
+  @hands[position].ribbons = shown
 }
 
 // Takes out an unseen ribbon that has turned out to be `code`, or returns false if none could be.
@@ -449,13 +449,13 @@ fn Game.pass(edit self) {
 }
 
 fn Game.leave(edit self, connection: Str) {
-  seat = @hands.find_where(hand => hand.owner == connection) else return
+  position = @hands.find_where(hand => hand.owner == connection) else return
   if @ending is not none {
-    @hands[seat].owner = none
+    @hands[position].owner = none
     return
   }
 
-  hand = @hands.remove(seat)
+  hand = @hands.remove(position)
   if hand.name == @queue[0] { @end_turn() }
   @queue.retain(name => name != hand.name)
   @pile.push(hand.ribbons)

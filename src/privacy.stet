@@ -27,15 +27,16 @@ spec fn have_same_public_parts(a: Round, b: Round) -> Bool {
     and a.passes == b.passes
     and a.pile.size == b.pile.size
     and a.players.size == b.players.size
-    and (every seat, player in a.players {
-      player.name == b.players[seat].name and player.hand.size == b.players[seat].hand.size
+    and (every position, player in a.players {
+      player.name == b.players[position].name and player.hand.size == b.players[position].hand.size
     })
     and (not a.players.any(player => player.hand.is_empty()) or width_held(a) == width_held(b))
 }
 
 spec fn have_same_own_parts(a: Round, b: Round, reader: Str) -> Bool {
-  (a.players[a.turn].name != reader or a.draft == b.draft)
-    and every seat, player in a.players { player.name != reader or b.players.get(seat) == player }
+  (a.players[a.turn].name != reader or a.draft == b.draft) and every position, player in a.players {
+    player.name != reader or b.players.get(position) == player
+  }
 }
 
 spec fn width_held(round: Round) -> Int {

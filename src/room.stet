@@ -21,7 +21,7 @@ pub data Member {
 pub type Room {
   pub readonly members: List<Member> = [],
   pub readonly round: Round? = none,  // the latest one, which stays on show after it ends
-  next_first: Size = 0,  // the seat after the one that last went first
+  next_first: Size = 0,  // the position after the one that last went first
   pub readonly turn_began: MonotonicTime? = none,  // none between rounds
 }
   claim @members.size <= max_players
@@ -62,13 +62,17 @@ pub fn Room.mover(self) -> read Member? {
   claim (result is not none) == @is_playing()
   claim if result is some(member) { @members.has(member) and @has_turn(member.name) }
 
-  if @is_playing() { @members[@movers_seat()] } else { none }
+  if @is_playing() { @members[@movers_position()] } else { none }
 }
 
-fn Room.movers_seat(self) -> Size {
+fn Room.movers_position(self) -> Size {
   latest = @round else panic("a room that's playing has a round")
-  @members.find_where(member => member.name == latest.current().name)
-    else panic("a player who leaves the room leaves the round")
+  @position_of(latest.current().name)
+}
+
+// Returns an index into `members`.
+fn Room.position_of(self, name: Str) -> Size {
+  @members.find_where(member => member.name == name) else panic("only a member has a position")
 }
 
 // Someone who joins during a round watches it, and is dealt into the next.
@@ -88,7 +92,7 @@ pub fn Room.join(edit self, client: ClientId, name: Str) fails Refusal {
   @members.push(Member { client, name })
 }
 
-pub fn Room.client_of(self, name: Str) -> ClientId? { @members[@seat_of(name)].client }
+pub fn Room.client_of(self, name: Str) -> ClientId? { @members[@position_of(name)].client }
 
 // Gives a member's seat to another connection or to none, and returns the one that had it.
 pub fn Room.hand_over(edit self, name: Str, client: ClientId?) -> ClientId? {
@@ -96,17 +100,13 @@ pub fn Room.hand_over(edit self, name: Str, client: ClientId?) -> ClientId? {
   // order.
   claim identical(self, Room { ..old self, members: @members })
   claim @members.size == (old @members).size
-  claim every seat, was in old @members {
-    @members[seat] == if was.name == name { Member { ..was, client } } else { was }
+  claim every position, was in old @members {
+    @members[position] == if was.name == name { Member { ..was, client } } else { was }
   }
 
   claim any was in old @members { was.name == name and was.client == result }
 
-  replace(edit @members[@seat_of(name)].client, client)
-}
-
-fn Room.seat_of(self, name: Str) -> Size {
-  @members.find_where(member => member.name == name) else panic("only a member has a seat")
+  replace(edit @members[@position_of(name)].client, client)
 }
 
 pub fn Room.leave(edit self, name: Str, now: MonotonicTime) {
@@ -129,7 +129,7 @@ pub fn Room.leave(edit self, name: Str, now: MonotonicTime) {
       and latest.pile == before.current().hand + before.pile
   }
 
-  seat = @members.find_where(member => member.name == name) else panic("only a member leaves")
+  position = @position_of(name)
   if @is_playing() and edit @round is some(latest) {
     had_turn = latest.current().name == name
     latest.leave(name)
@@ -137,8 +137,8 @@ pub fn Room.leave(edit self, name: Str, now: MonotonicTime) {
     if latest.ending() is not none { @turn_began = none }
   }
 
-  _ = @members.remove(seat)
-  if seat < @next_first { @next_first -= 1 }
+  _ = @members.remove(position)
+  if position < @next_first { @next_first -= 1 }
 }
 
 // The members take turns to go first.
@@ -179,10 +179,10 @@ pub fn Room.move(edit self, name: Str, move: Move, now: MonotonicTime) -> Moved 
   }
 
   claim @members.size == (old @members).size
-  claim every seat, was in old @members {
+  claim every position, was in old @members {
     ended_turn = succeeds and was.name == name and move is (:finish | :draw)
     missed_turns: Size = if ended_turn { 0 } else { was.missed_turns }
-    @members[seat] == Member { ..was, points: @members[seat].points, missed_turns }
+    @members[position] == Member { ..was, points: @members[position].points, missed_turns }
   }
 
   // The clock restarts just when the turn passes to someone else.
@@ -192,17 +192,19 @@ pub fn Room.move(edit self, name: Str, move: Move, now: MonotonicTime) -> Moved 
   }
 
   claim if succeeds {
-    every seat, was in old @members { @members[seat].points == was.points + @winnings(was.name) }
+    every position, was in old @members {
+      @members[position].points == was.points + @winnings(was.name)
+    }
   }
 
   // Nobody's points change by another player's move, and none are ever lost.
-  claim every seat, was in old @members {
-    @members[seat].points >= was.points
-      and (was.name == name or @members[seat].points == was.points)
+  claim every position, was in old @members {
+    @members[position].points >= was.points
+      and (was.name == name or @members[position].points == was.points)
   }
 
   if not @is_playing() { fail Refusal.not_playing }
-  mover = @movers_seat()
+  mover = @movers_position()
   edit latest = @round else panic("a room that's playing has a round")
   moved = latest.move(name, move)
   ending = latest.ending()
@@ -212,9 +214,8 @@ pub fn Room.move(edit self, name: Str, move: Move, now: MonotonicTime) -> Moved 
   }
 
   if ending is some(:ran_out(winner, points)) {
-    seat = @members.find_where(member => member.name == winner)
-      else panic("a player who leaves the room leaves the round")
-    @members[seat].points = @members[seat].points.checked_add(points)
+    position = @position_of(winner)
+    @members[position].points = @members[position].points.checked_add(points)
       else panic("nobody wins enough rounds to overflow their points")
   }
 
@@ -229,9 +230,9 @@ pub fn Room.miss_turn(edit self, now: MonotonicTime) -> Moved? {
   claim if result is none { identical(self, old self) }
   claim @members.size == (old @members).size
   claim if result is not none {
-    every seat, was in old @members {
-      @members[seat] == Member { ..was, missed_turns: @members[seat].missed_turns }
-        and @members[seat].missed_turns - was.missed_turns
+    every position, was in old @members {
+      @members[position] == Member { ..was, missed_turns: @members[position].missed_turns }
+        and @members[position].missed_turns - was.missed_turns
           == if (old self).has_turn(was.name) { 1 } else { 0 }
     }
   }
@@ -254,15 +255,15 @@ pub fn Room.miss_turn(edit self, now: MonotonicTime) -> Moved? {
   }
 
   if not @is_playing() { panic("no clock runs between rounds") }
-  seat = @movers_seat()
-  late = @members[seat]
+  position = @movers_position()
+  late = @members[position]
   if late.missed_turns >= missed_turns_allowed { return none }
 
   moved = @move(late.name, :draw, now) catch _ {
     panic("the player whose turn it is can always draw")
   }
 
-  @members[seat].missed_turns = late.missed_turns + 1
+  @members[position].missed_turns = late.missed_turns + 1
   moved
 }
 

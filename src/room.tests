@@ -88,8 +88,8 @@ test "nobody misses going first because someone left" {
   expect room.pass_round() == "bob"
 }
 
-type Seat = Int where 0 <= it < 5
-type Change = arrive | depart(Seat) | play
+type Position = Int where 0 <= it < 5
+type Change = arrive | depart(Position) | play
 
 test "whoever comes and goes, the first turn goes round in order of arrival" (
   changes: List<Change>,
@@ -98,7 +98,7 @@ test "whoever comes and goes, the first turn goes round in order of arrival" (
   for step, change in changes {
     match change {
       :arrive => room.join(step + 2, "p{step + 2}") catch :full {}
-      :depart(seat) => room.leave(room.members.get(seat)?.name else continue, noon)
+      :depart(position) => room.leave(room.members.get(position)?.name else continue, noon)
       :play if room.members.size < 2 => {}
       :play => {
         arrivals = room.members.filter_map(member => member.client).sorted()

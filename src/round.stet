@@ -72,17 +72,17 @@ pub fn deal(festival: Festival, names: [Text], deck: [Ribbon]) -> Round {
 
   claim result.players.size == names.size and result.turn == 0 and result.costumes.is_empty()
   claim result.festival == festival and result.draft.is_empty()
-  claim every seat, player in result.players {
-    player.name == names[seat] and player.hand.size == 12
+  claim every position, player in result.players {
+    player.name == names[position] and player.hand.size == 12
   }
 
   claim every kind: Ribbon { result.copies(kind) == deck.count_of(kind) }
   claim result.nobody_has_passed()
 
   var pile = copy deck, players = List<Player>()
-  for seat, name in names {
-    invariant players.size == seat
-    invariant every i in 0..seat {
+  for position, name in names {
+    invariant players.size == position
+    invariant every i in 0..position {
       players[i].name == names[i] and players[i].hand.size == hand_size
     }
 
@@ -115,14 +115,14 @@ pub fn Round.move(edit self, name: Str, move: Move) -> Moved fails Refusal {
   claim if succeeds { (result is :redrafted) == (move is not (:finish | :draw)) }
   claim if succeeds { (result is :played(_)) == (move is :finish) }
 
-  // The turn goes to the next seat, with nothing rearranged, and only the mover's hand changes.
+  // The turn goes to the next player, with nothing rearranged, and only the mover's hand changes.
   claim if succeeds and move is (:finish | :draw) {
     @turn == (old @turn + 1) % @players.size and @draft == @costumes
   }
 
   claim @festival == old @festival and @players.size == (old @players).size
-  claim every seat, was in old @players {
-    @players[seat].name == was.name and (seat == old @turn or @players[seat] == was)
+  claim every position, was in old @players {
+    @players[position].name == was.name and (position == old @turn or @players[position] == was)
   }
 
   // What's reported as played or drawn is what really moved.
@@ -145,8 +145,8 @@ pub fn Round.move(edit self, name: Str, move: Move) -> Moved fails Refusal {
 
   claim if succeeds and result is (:played(_) | :drew(_)) { @nobody_has_passed() }
   claim if succeeds and result is :passed {
-    every seat in 0..@players.size {
-      @has_passed(seat) == (seat == old @turn or (old self).has_passed(seat))
+    every position in 0..@players.size {
+      @has_passed(position) == (position == old @turn or (old self).has_passed(position))
     }
   }
 
@@ -173,8 +173,8 @@ fn Round.play(edit self, name: Str, arrangement: [Costume]) fails Refusal {
   claim if fails { identical(self, old self) }
   claim if succeeds { @costumes == arrangement and @draft == arrangement }
   claim @pile == old @pile and @players.size == (old @players).size
-  claim every seat in 0..@players.size {
-    seat == old @turn or @players[seat] == (old @players)[seat]
+  claim every position in 0..@players.size {
+    position == old @turn or @players[position] == (old @players)[position]
   }
 
   @check_turn(name)
@@ -231,22 +231,23 @@ pub fn Round.leave(edit self, name: Str) {
   }
 
   // The others keep their order, and if it was the leaver's turn, it's now the next player's.
-  claim every seat, was in old @players {
+  claim every position, was in old @players {
     if was.name == name {
-      @players == (old @players)[..seat] + (old @players)[seat + 1..]
+      @players == (old @players)[..position] + (old @players)[position + 1..]
         and @pile == was.hand + old @pile
-        and (seat != old @turn or @current() == (old @players)[(seat + 1) % (old @players).size])
+        and (position != old @turn
+          or @current() == (old @players)[(position + 1) % (old @players).size])
     }
   }
 
   // There's something to draw again, so the passes so far no longer count.
   claim if (old self).has_player(name) { @nobody_has_passed() } else { identical(self, old self) }
 
-  seat = @players.find_where(player => player.name == name) else return
+  position = @players.find_where(player => player.name == name) else return
   if name == @current().name or @players.size == min_players { @draft = @costumes }
-  @pile = @players.remove(seat).hand + @pile
+  @pile = @players.remove(position).hand + @pile
   @passes = 0
-  if seat < @turn { @turn -= 1 } else if @turn == @players.size { @turn = 0 }
+  if position < @turn { @turn -= 1 } else if @turn == @players.size { @turn = 0 }
 }
 
 // Returns none while play goes on.
@@ -332,17 +333,17 @@ pub spec fn Round.has_player(self, name: Str) -> Bool {
 }
 
 // The passes were made by the players just before the current one.
-spec fn Round.has_passed(self, seat: Int) -> Bool {
-  turns_ago = if seat < @turn { @turn - seat } else { @turn - seat + @players.size }
+spec fn Round.has_passed(self, position: Int) -> Bool {
+  turns_ago = if position < @turn { @turn - position } else { @turn - position + @players.size }
   turns_ago <= @passes
 }
 
 spec fn Round.everyone_has_passed(self) -> Bool {
-  every seat in 0..@players.size { @has_passed(seat) }
+  every position in 0..@players.size { @has_passed(position) }
 }
 
 spec fn Round.nobody_has_passed(self) -> Bool {
-  every seat in 0..@players.size { not @has_passed(seat) }
+  every position in 0..@players.size { not @has_passed(position) }
 }
 
 pub spec fn Round.copies(self, kind: Ribbon) -> Int {

@@ -141,7 +141,7 @@ fn Crowd.play_turn(edit self, room: Str, edit rng: random.Rng) {
 }
 
 fn Crowd.deal(edit self, names: [Str]) {
-  for seat, name in names { @enter(connections[seat], "join den {name}") }
+  for position, name in names { @enter(connections[position], "join den {name}") }
   @enter(connections[0], "start")
 }
 
