@@ -10,13 +10,13 @@ import ./refusals
 import ./room { ClientId }
 import ./round
 import ./seat
+import ./silence { Watch }
 import ./view
 
 const max_line_size = 1024  // The whole deck fits in a third of this.
-const max_silence = 1h      // A player may sit silent through four other players' turns.
 
 pub const options: listener.Options = listener.Options {
-  idle_timeout: max_silence,
+  idle_timeout: silence.max_silence,  // silence.stet sets this afresh for each read.
   evict_when_full: :never,  // Someone who has sent nothing yet may be typing their `resume` line.
   shutdown_timeout: 4s,
   files_per_connection: 0,
@@ -31,19 +31,6 @@ fn disconnect(client: ClientId) {
   shared_state.change(Shared, (state, tx) => state.disconnect(edit tx, client))
 }
 
-// Whether a client is watching a round, or has been within the hour. A round's end is always news,
-// so their connection's task notices it.
-type Watch = going_on | ended(hour_ends: MonotonicTime) | not_lately
-
-fn Watch.next(self, is_watching: Bool, now: MonotonicTime) -> Watch {
-  if is_watching { return :going_on }
-  match self {
-    :going_on => :ended(now + max_silence)
-    :ended(hour_ends) if now < hour_ends => self
-    :ended(_) | :not_lately => :not_lately
-  }
-}
-
 pub fn handle_connection(edit connection: listener.Connection) {
   client = Client { id: shared_state.change(Shared, (state, _) => state.outboxes.open()) }
   connection.send("Welcome to Spinning Ribbon Suits! Type help to learn how to play.\n")
@@ -53,9 +40,7 @@ pub fn handle_connection(edit connection: listener.Connection) {
     connection.send(outbox.text)
     if outbox.is_last { return }
 
-    is_watching = shared_state.read(Shared, state => state.is_watching(client.id))
-    watch = watch.next(is_watching, Clock.monotonic())
-    line = read_line(edit connection, client.id, watch) else continue
+    line = read_line(edit connection, client.id, edit watch) else continue
 
     // People make typos, so a bad line doesn't cost them their seat.
     parsed = command.parse(line.utf8_lossy()) catch mistake {
@@ -71,24 +56,21 @@ pub fn handle_connection(edit connection: listener.Connection) {
   }
 }
 
-// Returns none if there's news for the client first, or if `watch` has gone out of date.
-fn read_line(edit connection: listener.Connection, client: ClientId, watch: Watch) -> List<u8>? {
-  // The listener counts from the client's last input, so it's held off until an hour after a watch.
-  connection.idle_timeout = if watch is :not_lately { max_silence } else { forever }
+// Returns none if it's woken before a line arrives, as it is when there's news for the client.
+fn read_line(
+  edit connection: listener.Connection,
+  client: ClientId,
+  edit watch: Watch,
+) -> List<u8>? {
+  is_watching = shared_state.read(Shared, state => state.is_watching(client))
   connection.mark_idle()
-  key = outboxes.wake_key(client)
-  :ended(hour_ends) =
-    watch else return connection.read_line_or(max_line_size, key, () => has_output(client))
-  tasks.cancel_when(
-    () => connection.read_line_or(
-      max_line_size,
-      key,
-      () => has_output(client) or Clock.monotonic() >= hour_ends,
-    ),
-    () => if tasks.sleep(hour_ends - Clock.monotonic()) is :woke {
-      key.wake_all()
-      _ = tasks.sleep(forever)  // Returning would cancel the read, and so end the connection.
-    },
+  silence.read_line_or(
+    edit connection,
+    edit watch,
+    is_watching,
+    max_line_size,
+    outboxes.wake_key(client),
+    () => has_output(client),
   )
 }
 
