@@ -1,10 +1,8 @@
 // Has four people flood a room with the longest talk on the built server, while a fifth reads
 // slowly.
-import exec
 import net
-import settings
 import tasks
-import server/listener { Connection }
+import ./helpers { Player, join, with_server }
 
 const flood_length = 3s
 const lines_at_once = 100
@@ -12,22 +10,13 @@ const most_behind = 32 << 10
 const fewest_heard = 4 + 18  // Each speaker's first line is free, and the allowance covers 18 more.
 
 type Person {
-  socket: net.Conn,
-  connection: Connection,
+  player: Player,
   speakers: List<u8> = [],  // the first character of each line of talk that they've heard
   bytes_read: Int = 0,
 }
 
-fn join(port: net.Port, name: Str) -> Person {
-  socket = net.connect("127.0.0.1", port)
-  var connection = listener.wrap_outgoing(socket.id(), 60s)
-  connection.send("join den {name}\n")
-  while not connection.read_line(2000).starts_with("If you're cut off") {}
-  Person { socket, connection }
-}
-
 fn Person.hear(edit self) -> Text {
-  line = @connection.read_line(2000).utf8_lossy()
+  line = @player.read_line()
   if line.starts_with("Goodbye") or line.ends_with("lost the connection.") {
     panic("someone who kept reading was cut off")
   }
@@ -38,12 +27,12 @@ fn Person.hear(edit self) -> Text {
 }
 
 fn Person.catch_up(edit self) {
-  @connection.send("look\n")
+  @player.send("look\n")
   while not @hear().starts_with("No round has been dealt") {}
 }
 
 fn Person.flood(edit self) {
-  @connection.send("say {"x".repeat(200)}\n".repeat(lines_at_once))
+  @player.send("say {"x".repeat(200)}\n".repeat(lines_at_once))
   @catch_up()
 }
 
@@ -55,18 +44,11 @@ fn Person.read_slowly(edit self) {
   }
 }
 
-fn main() {
-  program = Env.get("PROGRAM") else panic("PROGRAM isn't set")
-  port = settings.port("PORT") else panic("PORT isn't set")
-  command = exec.any_program(program, ["--listen", "127.0.0.1:{port}"])
-  :started(server) = exec.start(command, exec.Start { output: :pipe, error: :inherit })
-    else panic("the server didn't start")
-  if Exec.stream(server, :output)?.next() is none { panic("the server didn't start") }
-
-  var people = List.filled_by(5, seat => join(port, "{seat}".repeat(16)))
+fn check_flood(port: net.Port) {
+  var people = List.filled_by(5, i => Person { player: join(port, "den", "{i}".repeat(16)) })
   ends = Clock.monotonic() + flood_length
-  tasks.each(edit people, (seat, person) => {
-    if seat == 0 { return person.read_slowly() }
+  tasks.each(edit people, (i, person) => {
+    if i == 0 { return person.read_slowly() }
     while Clock.monotonic() < ends { person.flood() }
   })
 
@@ -81,6 +63,6 @@ fn main() {
   if people.any(person => person.speakers != people[0].speakers) {
     panic("not everyone heard the same speakers in the same order")
   }
-
-  if exec.stop(server, :term, 10s) is not :exited(0) { panic("the server didn't stop cleanly") }
 }
+
+fn main() { with_server(check_flood) }

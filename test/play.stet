@@ -1,11 +1,9 @@
 // Plays whole rounds against the built server, in many rooms at once, as a client that knows only
 // what it's shown. It judges blends in its own way, and shares no code with the server.
 import arrays
-import exec
 import net
-import settings
 import tasks
-import server/listener { Connection }
+import ./helpers { Player, connect, join, with_server }
 
 const room_count = 24
 const colors = ["red", "yellow", "blue"]
@@ -27,18 +25,18 @@ fn number(text: Str) -> Int { text.to_int() else panic("not a number: {text}") }
 fn words(text: Str) -> List<Text> { text.words().map(word => Text(word)) }
 
 // Returns all that has arrived, up to the end of the replies to `commands`.
-fn ask(edit player: Connection, commands: Str) -> List<Text> {
+fn ask(edit player: Player, commands: Str) -> List<Text> {
   player.send("{commands}\nspin b1\n")
   var lines = List<Text>()
   loop {
-    line = player.read_line(2000).utf8_lossy()
+    line = player.read_line()
     if line.starts_with("b1 = ") { return lines }
     if line.starts_with("No:") { panic("{commands} was refused: {line}") }
     lines.push(line)
   }
 }
 
-fn look(edit player: Connection) -> Board {
+fn look(edit player: Player) -> Board {
   var board = Board {}
   for line in ask(edit player, "look") {
     if line.starts_with("==") { board = Board {} }
@@ -108,13 +106,7 @@ fn Board.plan(self) -> Text {
 
 // Returns whether someone ran out.
 fn play_round(port: net.Port, room: Int, player_count: Int) -> Bool {
-  var sockets = List<net.Conn>(), players = List<Connection>()
-  for seat in 0..player_count {
-    sockets.push(net.connect("127.0.0.1", port))
-    players.push(listener.wrap_outgoing(sockets[seat].id(), 60s))
-    _ = ask(edit players[seat], "join room{room} p{seat}")
-  }
-
+  var players = List.filled_by(player_count, i => join(port, "room{room}", "p{i}"))
   _ = ask(edit players[0], "start")
   for turn in 0..1000 {
     var boards = List<Board>()
@@ -145,23 +137,16 @@ fn play_round(port: net.Port, room: Int, player_count: Int) -> Bool {
 }
 
 fn send_longest_line(port: net.Port) {
-  socket = net.connect("127.0.0.1", port)
-  var player = listener.wrap_outgoing(socket.id(), 60s)
+  var player = connect(port)
   reply = ask(edit player, "spin" + " r4 y2".repeat(170)).join("\n")
   if not reply.ends_with("= 680 red : 340 yellow = vermilion") { panic("wrong blend: {reply}") }
 }
 
-fn main() {
-  program = Env.get("PROGRAM") else panic("PROGRAM isn't set")
-  port = settings.port("PORT") else panic("PORT isn't set")
-  command = exec.any_program(program, ["--listen", "127.0.0.1:{port}"])
-  :started(server) = exec.start(command, exec.Start { output: :pipe, error: :inherit })
-    else panic("the server didn't start")
-  if Exec.stream(server, :output)?.next() is none { panic("the server didn't start") }
-
+fn check_rounds(port: net.Port) {
   send_longest_line(port)
   wins = tasks.map_index(room_count, room => play_round(port, room, 2 + room % 4)).count(won => won)
   Console.print("{wins} of {room_count} rounds were won")
   if wins == 0 { panic("nobody ever ran out") }
-  if exec.stop(server, :term, 10s) is not :exited(0) { panic("the server didn't stop cleanly") }
 }
+
+fn main() { with_server(check_rounds) }
