@@ -95,22 +95,18 @@ pub fn deal(festival: Festival, names: [Text], deck: [Ribbon]) -> Round {
 pub fn Round.current(self) -> read Player { @players[@turn] }
 
 pub fn Round.move(edit self, name: Str, move: Move) -> Moved fails Refusal {
-  claim if name != (old self).current().name { fails }
-  claim if fails { identical(self, old self) }
-  claim if move is not :finish { @costumes == old @costumes }
-  claim if move is not (:finish | :draw) { @is_only_redrafted(old self) }
-  claim if move is :abandon and name == (old self).current().name {
-    succeeds and @draft == @costumes
-  }
-
-  claim if move is :finish {
-    offered = (old @draft).filter(costume => not costume.is_empty())
-    succeeds == (old self).is_fair_turn(name, offered) and (fails or @costumes == offered)
-  }
-
-  // The player whose turn it is can take any step for which the ribbons are there.
+  // A move succeeds just when it's that player's turn and the ribbons are there for it.
   claim succeeds == (old self).allows(name, move)
+  claim if fails { identical(self, old self) }
+
   claim if succeeds { @is_redrafted_by(move, old @draft) }
+  claim if move is not (:finish | :draw) { @is_only_redrafted(old self) }
+
+  // Only a finished turn changes the table, and it becomes just what was offered.
+  claim if move is not :finish { @costumes == old @costumes }
+  claim if succeeds and move is :finish {
+    @costumes == (old @draft).filter(costume => not costume.is_empty())
+  }
 
   claim if succeeds { (result is :redrafted) == (move is not (:finish | :draw)) }
   claim if succeeds { (result is :played(_)) == (move is :finish) }
