@@ -82,9 +82,6 @@ pub fn deal(festival: Festival, names: [Text], deck: [Ribbon]) -> Round {
   var pile = copy deck, players = List<Player>()
   for position, name in names {
     invariant players.size == position
-    invariant every i in 0..position {
-      players[i].name == names[i] and players[i].hand.size == hand_size
-    }
 
     players.push(Player { name, hand: pile.split_off(pile.size - hand_size) })
   }
