@@ -32,7 +32,11 @@ pub type Hall {
 }
 
 // A room, with all else that lasts as long as it does.
-type Venue { room: Room = Room(), joins_left: Bucket, talk_left: Bucket }
+type Venue {
+  room: Room = Room(),
+  joins_left: Bucket,
+  talk_left: Bucket? = none,  // none until someone talks without a pause
+}
 
 // All that lasts as long as a seat is taken, and that the room isn't to know. News is worded from
 // the Room alone, so it can't give away a key that's kept here.

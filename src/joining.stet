@@ -30,11 +30,7 @@ fn Hall.list_rooms(self) -> Text {
 fn Hall.join(edit self, edit tx: Tx, client: ClientId, seat: Seat) {
   if @seats.has(client) { fail Refusal.already_in_a_room }
   now = Clock.monotonic()
-  edit venue = @venues.get_or_insert(seat.room, Venue {
-    joins_left: Bucket.full(@join_limit, now),
-    talk_left: Bucket.full(talk_limit, now),
-  })
-
+  edit venue = @venues.get_or_insert(seat.room, Venue { joins_left: Bucket.full(@join_limit, now) })
   venue.room.join(client, seat.name)
   if venue.joins_left.try_take(@join_limit, now) is :wait(_) { fail Refusal.too_many_joins }
 

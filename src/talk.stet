@@ -66,7 +66,7 @@ spec fn Hall.keeps_key_secret(self, seat: Seat, speech: Speech) -> Bool {
 
 fn Hall.count_talk(edit self, room_name: Str, line: Str, now: MonotonicTime) {
   // Editing the venue copies its room, which a flood of refused lines shouldn't cost.
-  var allowance = @venues.at(room_name).talk_left
+  var allowance = @venues.at(room_name).talk_left else Bucket.full(talk_limit, now)
   decision = allowance.try_take_many(talk_limit, now, line.size + "\n".size) catch _ {
     panic("a full allowance covers any line")
   }
