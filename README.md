@@ -1,13 +1,68 @@
 # Spinning Ribbon Suits
 
-A TCP server for a melding card game, in which ribbons blur into a mixed color when they're spun.
+This is a server for a card game that two to five people play by typing lines. They dress spinning
+dancers in ribbons, which blur into a mixed color, and each costume has to blur into a color that
+the festival has requested. On your turn you may rebuild anyone's costumes to fit your own ribbons
+in, and the first to run out of ribbons wins the round.
+
+## Starting the server
+
+Build it and run it from this folder:
 
     stet build
     tmp/main --listen 127.0.0.1:9000
 
-Each player connects with a line-by-line client, such as `nc 127.0.0.1 9000`, and types
-`join den ann`, with a room and a name of their own. With two to five in the room, any of them
-types `start`. Games are kept in memory only, and anyone who can reach the port may play.
+It prints `listening on 127.0.0.1:9000` when it's ready. Games are kept in memory only, and anyone
+who can reach the port may play.
+
+## A first round
+
+Open a terminal for each of two players, and connect each with a line-by-line TCP client, such as
+`nc 127.0.0.1 9000`. Then type these lines, in this order:
+
+1. In the first terminal, type `join den ann`. That makes a room called den, and seats ann in it.
+2. In the second, type `join den bob`.
+3. In the first, type `start`. Anyone in a room of two to five may deal like that.
+4. In the first, type `draw`, to take a ribbon and end ann's turn.
+
+This is the first terminal, with `>` added to mark what ann types. **The key, the festival with its
+colors, the hand and the ribbon that's drawn are random,** so yours will differ. The rest won't.
+
+    Welcome to Spinning Ribbon Suits! Type help to learn how to play.
+    > join den ann
+    ann joined den: ann
+    If you're cut off, type: resume den ann 5tymrb9sh4tj2ykb
+    bob joined den: ann, bob
+    > start
+    ann dealt a round.
+
+    == The lantern festival requests ==
+      orange     1 red : 1 yellow
+      teal       1 yellow : 2 blue
+      magenta    2 red : 1 blue
+    Table: empty
+    Hand: r1 r2 r2 r2 r3 r3 r4 y1 y2 b2 b3 b4
+    Ribbons left: ann 12, bob 12, the pile 72
+    Points: ann 0, bob 0
+    Your turn.
+    > draw
+    ann drew a ribbon.
+    You got y4.
+    It's bob's turn.
+
+Once bob has typed `draw` too, ann is shown the board again, and this time she makes a costume. Her
+`r2` is a red ribbon of width 2, and `y2` is a yellow one, so together they're orange. **In their
+place, choose ribbons from your own hand** that make one of your own festival's colors.
+
+    > dress r2 y2
+    Table:
+       1. r2 y2 = 2 red : 2 yellow = orange
+    Hand: r1 r2 r2 r3 r3 r4 y1 y4 b2 b3 b4
+    > done
+    ann played r2 y2.
+
+Both players are then shown the new board. They go on taking turns until one of them runs out, and
+`start` then deals another round.
 
 ## How to play
 
@@ -15,7 +70,7 @@ The deck has 96 ribbons: red, yellow and blue, 1 to 4 wide, eight of each. `r3` 
 width 3. Everyone is dealt 12, and a festival requests three or four mixed colors. Ribbons blend by
 width, which you can try at any time:
 
-    spin r4 y1 y1
+    > spin r4 y1 y1
     r4 y1 y1 = 4 red : 2 yellow = vermilion
 
 On your turn, add at least one ribbon to the table, or else draw. You may rebuild any costumes, if
@@ -112,8 +167,7 @@ Since anyone who can reach the server may play, **a stranger can:**
 These hold for every input to the game's rules, unless a check at run time fails (see below).
 
 The proofs stop short of the connections. They cover what each step of the game does, and whom each
-message is addressed to. That the server takes the right step for the right player, and that a
-message reaches only the connection that it's addressed to, are only tested.
+message is addressed to. The next section has what they leave out, under the same headings.
 
 **Blends and turns**
 
@@ -140,45 +194,38 @@ message reaches only the connection that it's addressed to, are only tested.
 - A leaver's hand goes under the pile, and the others keep their order. If it was the leaver's turn,
   it's the next player's.
 - However a round ends, no rearrangement is left standing.
-- A room never has more than five people, or two with the same name, and it refuses a newcomer for
-  no other reason, apart from the limit on how fast people may join, which is only tested.
+- A room never has more than five people, or two with the same name. Leaving aside the limit on how
+  fast people may join, it refuses a newcomer for no other reason.
 
 **The clock**
 
 - Every turn has a start time, and there's none between rounds. It's set at the deal and when the
-  turn passes to someone else, and no other move, join or leave changes it. Ending the right turn
-  when its time is up is only tested.
+  turn passes to someone else, and no other move, join or leave changes it.
 - A missed turn leaves the table as the turn began, and the player's hand too, but for the ribbon
   that's drawn. If they leave on their turn, the hand that they began it with goes under the pile.
 - Once a player has played, drawn, passed or been drawn for, it's no longer their turn.
 - A player is drawn for the first two times running that they miss a turn, and not the third. Only
-  their own `draw` or accepted `done` clears that count, and a newcomer starts at nothing. Taking
-  their seat the third time is only tested.
+  their own `draw` or accepted `done` clears that count, and a newcomer starts at nothing.
 
 **Coming back**
 
 - A `resume` succeeds only with the key that's stored for that seat. The connection that had the
-  seat then has none. Storing the key that was sent, and forgetting it with the seat, are only
-  tested.
+  seat then has none.
 - If you aren't in a room, the right key can be refused only as too soon after the seat's last
-  resume. That you never have to wait more than a second is only tested.
+  resume.
 - The check of a key gives every wrong key the same refusal, and doesn't count a refused try.
 - Keeping a seat while fewer than 5,000 are away, and coming back to it, change nothing in the
-  round, the time that its turn began, or anyone's place, points or missed turns. That a lost
-  connection's seat is kept in the first place is only tested.
-- The alarm that ends a seat's time never goes off early. Setting it when the connection is lost,
-  and calling it off, are only tested.
+  round, the time that its turn began, or anyone's place, points or missed turns.
+- The alarm that ends a seat's time never goes off early.
 
 **Talking**
 
-- What's said is addressed only to people in the speaker's room, under the speaker's name. That all
-  of them get it, in the same order, is only tested.
+- What's said is addressed only to people in the speaker's room, under the speaker's name.
 - Talking changes no round, clock, seat, key, points or missed turns.
 - Nobody is sent talk whose text, in small letters, has `says:` in it, or the key that's stored for
-  its speaker's seat. That keys have no capitals is only tested.
-- A member's `say` of 1 to 200 plain characters is refused only for those, or within a second of the
-  time that's recorded for their last one, and then the room is sent nothing. Recording that time,
-  and the size of the room's allowance, are only tested.
+  its speaker's seat.
+- A member's `say` of 1 to 200 plain characters is refused only for one of those two reasons, or
+  within a second of the time that's recorded for their last one. The room is then sent nothing.
 
 **Who sees what**
 
@@ -190,43 +237,84 @@ message reaches only the connection that it's addressed to, are only tested.
 - What the others are told of a join is the same whatever the joiner's key is.
 - A room addresses to each member only the news that was worded for them.
 - As you rearrange, your board has each ribbon of the table and of your hand exactly once: in a
-  costume, loose or in hand. Turning that board into text is only tested.
+  costume, loose or in hand.
 
 ## What's only tested
 
-- **Getting a line to the rules:** reading commands, tying a connection to its seat, and handing the
-  round the move that was typed and the deck that was shuffled.
-- **The text:** that it's complete and right, and that it arrives at the right connection and no
-  other. Also that `rooms`, `help`, `spin` and the refusals of anything but a move give no hand
-  away.
-- **The tables that the proofs take as given:** each color's proportions and each festival's
-  requests.
-- That shuffles are fair and every festival comes up, and who starts a round.
-- That keys are random, and that no other reply has one.
-- Clients that race, drop out or stop reading, and the limits on names, lines, joins, talk and
-  silence.
-- That strangers who come and go, resume, deal, draw and talk send a player who waits at most 32 KB
-  at once. Their plays come on top of that.
-- That someone who reads 4 KB a second sees every play of a fast round, and keeps their seat with
+Tests check each of these on many inputs, but nothing proves them.
+
+**Connections**
+
+- Each command is read correctly, and the server takes the right step for the player whose
+  connection it came on.
+- Each message's text is complete and right, and arrives at the connection that it's addressed to,
+  and no other.
+- The server copes with clients that race, drop out or stop reading, and keeps its limits on names,
+  lines and silence.
+- A full server turns away the newcomer, whatever the others have or haven't typed.
+- A watcher isn't closed for silence until an hour after the round ends.
+- Strangers who come and go, resume, deal, draw and talk send a player who waits at most 32 KB at
+  once. Their plays come on top of that.
+- Someone who reads 4 KB a second sees every play of a fast round, and keeps their seat with
   60-second turns. Those tests assume that the network holds 64 KB for a reader.
-- That a full server turns away the newcomer, whatever the others have or haven't typed.
-- That a watcher isn't closed for silence until an hour after the round ends.
-- That a kept seat is lost only to its time or to missed turns, at most a second late, and that a
-  resume which races that either keeps the seat or is refused. Also the limit of 5,000.
-- That a connection whose seat was resumed elsewhere can do nothing more, and is sent nothing more.
-- That the warning and the end of a turn come once, never early and at most a second late, that one
-  turn's clock never ends another, and that a move which races the clock doesn't end a turn twice.
-- That no request's memory grows with the number of rooms.
+
+**Blends and turns**
+
+- Each color has the right proportions, and each festival the right requests. The proofs take those
+  two tables as given.
+- The round is handed the move that was typed.
+
+**Ribbons, endings and rooms**
+
+- Shuffles are fair, and the round is dealt from the deck that was shuffled.
+- Every festival comes up, and the right player starts each round.
+- A room keeps its limit on how fast people may join.
+- No request's memory grows with the number of rooms.
+
+**The clock**
+
+- The warning and the end of a turn come once, never early and at most a second late.
+- The right turn ends when its time is up, and one turn's clock never ends another.
+- A move that races the clock doesn't end a turn twice.
+- A player who misses three turns running loses their seat.
+
+**Coming back**
+
+- Keys are random, and have no capitals. The key that's stored is the one that was sent, and it's
+  forgotten with the seat.
+- You never have to wait more than a second to resume a seat.
+- A lost connection's seat is kept, up to the limit of 5,000. Its alarm is set when the connection
+  is lost, and called off when the player comes back or loses the seat.
+- A kept seat is lost only to its time or to missed turns, at most a second late. A resume that
+  races that either keeps the seat or is refused.
+- A connection whose seat was resumed elsewhere can do nothing more, and is sent nothing more after
+  its goodbye.
+
+**Talking**
+
+- Everyone who is connected in the room gets what's said, in the same order.
+- The time of each member's last `say` is recorded, and the room's allowance is the size that's
+  given above.
+
+**Who sees what**
+
+- The text of your board has just the ribbons that are on that board.
+- `rooms`, `help`, `spin` and the refusals of anything but a move give no hand away.
+- The server puts your key in its reply to your `join`, and in no other.
+
+## How it's tested
+
+    stet prove --thorough
+    stet test --thorough --scripts
+
+Each module's rules are tested beside it. The tests in src/scenes/ run the whole server on a
+simulated network and clock, with a file for each subject.
 
 src/model.tests is a plain model of the server. Crowds type at random, stall, drop out, resume and
 play whole rounds, and after each step, every connection has to have been sent exactly what the
 model says. Against the built server, test/play.stet plays 24 whole rounds at once, test/clock.stet
 lets 2,000 rooms run out of time together, test/away.stet cuts off 5,200 players at once, and
 test/flood.stet floods a slow reader with talk.
-
-Nothing checks whether the time that a reply takes gives anything away, and there's one small known
-leak. Each costume in another player's rearrangement slows a refusal by about 0.03 microseconds,
-which a program on the server's own machine can measure.
 
 ## What's checked at run time
 
@@ -237,3 +325,9 @@ fits in a full allowance, and that points don't overflow. If such a check fails,
 nothing and its connection ends. If one fails as a connection closes, its seat stays taken, and the
 player isn't shown as away. If one fails as a turn's or a kept seat's time runs out, that's logged
 and it goes on without a clock, while the others keep theirs.
+
+## What isn't checked
+
+Nothing checks whether the time that a reply takes gives anything away, and there's one small known
+leak. Each costume in another player's rearrangement slows a refusal by about 0.03 microseconds,
+which a program on the server's own machine can measure.
